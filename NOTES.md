@@ -1,0 +1,18 @@
+# Notes
+
+## Open questions about the spec
+- **How far off is "plainly"?** The spec gives no number, and it depends on how the marks are made.
+  So the editor gives a tolerance, which is how far off a good mark may be. The default is 2 ms.
+- **What if the wrong mark can't be told from a good one, or several are wrong?** The library
+  refuses the marks, and names the suspects if there are any. A guess could warp the recording.
+- **Is the drift steady?** It's taken to be: one offset and one speed for the whole take. If a clock
+  wanders by more than the tolerance, its marks look like wrong ones.
+
+## Rules that must always hold
+1. The tracks line up at every mark that was kept, and still do at the end of a long take.
+2. A mark that plainly disagrees with all the others is set aside, I'm told which, and it has no
+   effect on the recording.
+3. A good mark is never blamed for a slip on another one.
+4. The result is the same, bit for bit, however the track was cut into chunks.
+5. The result sounds clean: no dulled highs, no aliases and no added noise.
+6. No audio is lost or repeated, and a chunk that's refused changes nothing.

@@ -1,0 +1,3 @@
+# lockstep
+
+A streaming resampler that keeps two recorders in step. SPEC.md says what it's for.

@@ -1,0 +1,1 @@
+// Puts a second recorder's track on the first one's clock.
