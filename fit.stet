@@ -1,0 +1,74 @@
+// Decides whether some marks agree with each other, and fits a timeline to those that do.
+//
+// Marks agree if one timeline of a plausible speed passes close enough to them all. Asking that,
+// and not how far each is from a trend, means that a lone mark at the far end of a take isn't
+// doubted just because the marks near the start predict it badly.
+
+import ./timeline { Frame, Step, Timeline, one_frame }
+
+// One moment that was heard on both tracks, as a count of frames from the start of each.
+pub data Mark { first: Frame, second: Frame }
+
+// The steps from `low` to `high`, including both.
+pub data Steps { low: Step, high: Step } where low <= high
+
+// How far a good mark may be from the timeline, in the timeline's units.
+pub type Slack = i128 where 0 <= it <= 1 << 72
+
+// Returns the plausible steps at which one timeline can pass within `slack` of every mark, or none
+// if the marks disagree.
+pub fn agreed_steps(marks: [Mark], plausible: Steps, slack: Slack) -> Steps? {
+  var steps = plausible
+  for a in marks {
+    for b in marks {
+      if a.first <= b.first { steps = try narrow(steps, a, b, slack) }
+    }
+  }
+
+  steps
+}
+
+// Keeps the steps that suit a pair of marks, each of which may be off by `slack`.
+fn narrow(steps: Steps, earlier: Mark, later: Mark, slack: Slack) -> Steps? {
+  require earlier.first <= later.first
+
+  frames = i128(later.first - earlier.first)
+  distance = i128(later.second - earlier.second) * one_frame
+  if frames == 0 {
+    return if distance.abs() <= 2 * slack { steps } else { none }
+  }
+
+  low = max(i128(steps.low), -(2 * slack - distance).floor_div(frames))
+  high = min(i128(steps.high), (distance + 2 * slack).floor_div(frames))
+  if low <= high { Steps { low: Int(low), high: Int(high) } } else { none }
+}
+
+// Returns true if the marks are at two or more moments, which it takes to measure a speed.
+pub fn span_time(marks: [Mark]) -> Bool { marks.any(mark => mark.first != marks[0].first) }
+
+// Returns the least-squares timeline, moved just as far as it takes to pass within `slack` of every
+// mark. `agreed` is what `agreed_steps` returned for these marks.
+pub fn best_timeline(marks: [Mark], agreed: Steps, slack: Slack) -> Timeline {
+  require span_time(marks)
+
+  step =
+    (least_squares_slope(marks) * F64(one_frame)).round().to_int_clamped(agreed.low, agreed.high)
+
+  starts = marks.map(mark => start_through(mark, step))
+  lowest = starts.min() else panic("there are marks")
+  highest = starts.max() else panic("there are marks")
+  mean = starts.sum() / starts.size
+  Timeline { start: mean.clamp(highest - slack, lowest + slack), step }
+}
+
+// Returns the start of the timeline that has this step and passes exactly through the mark.
+fn start_through(mark: Mark, step: Step) -> i128 {
+  i128(mark.second) * one_frame - i128(mark.first) * step
+}
+
+fn least_squares_slope(marks: [Mark]) -> F64 {
+  mean_first = marks.sum(mark => F64(mark.first)) / F64(marks.size)
+  mean_second = marks.sum(mark => F64(mark.second)) / F64(marks.size)
+  covariance = marks.sum(mark => (F64(mark.first) - mean_first) * (F64(mark.second) - mean_second))
+  covariance / marks.sum(mark => (F64(mark.first) - mean_first).powi(2))
+}

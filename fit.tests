@@ -1,0 +1,48 @@
+const near_one = Steps { low: one_frame - one_frame / 1000, high: one_frame + one_frame / 1000 }
+const ten_frames = 10 * one_frame
+
+fn marks_at(pairs: [(Frame, Frame)]) -> List<Mark> {
+  pairs.map(((first, second)) => Mark { first, second })
+}
+
+fn agree(pairs: [(Frame, Frame)]) -> Bool {
+  agreed_steps(marks_at(pairs), near_one, ten_frames) is not none
+}
+
+fn fitted(pairs: [(Frame, Frame)]) -> Timeline {
+  marks = marks_at(pairs)
+  agreed = agreed_steps(marks, near_one, ten_frames) else panic("the marks should agree")
+  best_timeline(marks, agreed, ten_frames)
+}
+
+test "a middle mark may be twice the slack from the line through its neighbors" {
+  expect agree([(0, 0), (65_536, 65_556), (131_072, 131_072)])
+  expect not agree([(0, 0), (65_536, 65_557), (131_072, 131_072)])
+}
+
+test "marks that need an implausible speed disagree" {
+  expect agree([(0, 0), (100_000, 100_119)]) and agree([(0, 0), (100_000, 99_881)])
+  expect not agree([(0, 0), (100_000, 100_121)]) and not agree([(0, 0), (100_000, 99_879)])
+}
+
+test "two marks of one moment have to be close" {
+  expect agree([(500, 700), (500, 720)])
+  expect not agree([(500, 700), (500, 721)])
+}
+
+test "exact marks give the exact timeline, in any order" {
+  expected = Timeline { start: -100 * one_frame, step: one_frame + one_frame / 4096 }
+  expect fitted([(4096, 3997), (8192, 8094), (40_960, 40_870)]) == expected
+  expect fitted([(40_960, 40_870), (4096, 3997), (8192, 8094)]) == expected
+}
+
+test "errors in the marks are averaged" {
+  timeline = fitted([(0, 103), (10_000, 10_097), (20_000, 20_097), (30_000, 30_103)])
+  expect timeline == Timeline { start: 100 * one_frame, step: one_frame }
+}
+
+test "the timeline is moved to reach a mark that least squares would miss" {
+  timeline =
+    fitted([(0, 0), (10_000, 10_000), (20_000, 20_018), (30_000, 30_000), (40_000, 40_000)])
+  expect timeline == Timeline { start: 8 * one_frame, step: one_frame }
+}

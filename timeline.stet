@@ -1,0 +1,24 @@
+// Says where each frame of the first track falls on the second.
+//
+// Positions are fixed-point integers, so the last frame of a long take is placed as exactly as the
+// first, with no rounding that could build up.
+
+// 265 days at 48 kHz. Up to here, rounding the step moves a position by under 1/100 of a frame.
+pub const max_frames = 1 << 40
+
+// A count of frames from the start of a track.
+pub type Frame = Int where 0 <= it <= max_frames
+
+// Positions and steps count in units of which this many make one frame of the second track.
+pub const one_frame = 1 << 48
+
+// How far the second track moves during one frame of the first.
+pub type Step = Int where one_frame / 2048 <= it <= one_frame * 2048
+
+// Where the first track's frame 0 falls. It's negative if the second recorder was started later.
+pub type Start = i128 where -(1 << 100) <= it <= 1 << 100
+
+pub data Timeline { start: Start, step: Step }
+
+// Returns the position on the second track of one of the first track's frames.
+pub fn Timeline.position(self, frame: Size) -> i128 { @start + i128(frame) * @step }
