@@ -50,3 +50,85 @@ test "the longest take lines up at its end, at the extremes of the rates" {
   alignment = Alignment.new(marks, Setup { first_rate, second_rate })
   expect alignment.second_position(last.first).is_near(F64(last.second), 0.01)
 }
+
+fn with_slip(take marks: List<Mark>, index: Size, frames: Int) -> List<Mark> {
+  marks[index].second += frames
+  marks
+}
+
+test "a slip on any mark is set aside, and has no effect" {
+  good = marks_at_minutes([1, 20, 40, 59])
+  index = each(0..4)
+  alignment = Alignment.new(with_slip(good, index, each(-44_100, -800, 800, 1 << 39)), setup)
+  expect alignment.set_aside() == index
+  expect alignment.timeline == Alignment.new(without(good, index), setup).timeline
+}
+
+test "a lone mark at the far end is kept, though the others predict it badly" {
+  // The first three point 28,000 frames away from the last.
+  marks = with_slip(with_slip(marks_at_minutes([0, 5, 10, 3600]), 0, -40), 2, 40)
+  alignment = Alignment.new(marks, setup)
+  expect alignment.set_aside() is none
+  expect alignment.error_at(3600 * minute) < 40.0
+}
+
+test "of three marks, one is blamed only if it needs an impossible drift" {
+  good = marks_at_minutes([1, 30, 59])
+  expect Alignment.new(with_slip(good, 1, 4410), setup) fails :ambiguous([0, 1, 2])
+  expect Alignment.new(with_slip(good, 1, 441_000), setup).set_aside() == 1
+}
+
+test "of two marks that disagree, neither is blamed" {
+  expect Alignment.new(with_slip(marks_at_minutes([1, 59]), 1, 441_000), setup) fails :ambiguous([
+    0, 1,
+  ])
+}
+
+test "two slips are refused" {
+  marks = with_slip(with_slip(marks_at_minutes([1, 10, 20, 30, 40, 59]), 1, 4410), 4, -2000)
+  expect Alignment.new(marks, setup) fails :inconsistent
+}
+
+test "setting a mark aside has to leave two moments" {
+  expect Alignment.new(with_slip(marks_at_minutes([1, 1, 59]), 2, 441_000), setup) fails :too_few
+}
+
+test "a wider tolerance accepts rougher marks" {
+  marks = with_slip(with_slip(marks_at_minutes([1, 10, 20, 30, 40, 59]), 1, 400), 4, -400)
+  expect Alignment.new(marks, setup) fails :inconsistent
+  expect Alignment.new(marks, Setup { ..setup, tolerance: 10ms }).set_aside() is none
+}
+
+// The tolerance is 88 frames, of which rounding may use half of one.
+type Wobble = Int where -87 <= it <= 87
+
+fn wobbly_marks(wobbles: [Wobble; 6]) -> List<Mark> {
+  var marks = marks_at_minutes([59, 1, 12, 25, 33, 47])
+  for index, wobble in wobbles { marks[index].second += wobble }
+  marks
+}
+
+test "marks that are within the tolerance are all kept and all line up" (wobbles: [Wobble; 6]) {
+  marks = wobbly_marks(wobbles)
+  alignment = Alignment.new(marks, setup)
+  expect alignment.set_aside() is none
+  expect marks.all(mark => alignment.second_position(mark.first).is_near(F64(mark.second), 88.21))
+}
+
+test "a slip of any size is caught or harmless" (wobbles: [Wobble; 6], which: u8, frames: i16) {
+  index = Int(which) % 6
+  alignment = Alignment.new(with_slip(wobbly_marks(wobbles), index, frames), setup) catch e {
+    expect e is :ambiguous(suspects) and suspects.has(index)
+    expect Int(frames).abs() < 1000
+    return
+  }
+
+  expect alignment.set_aside() == index
+    or (alignment.set_aside() is none and Int(frames).abs() < 1000)
+  expect alignment.error_at(30 * minute) < 177.0
+}
+
+test "a refusal says what's wrong" {
+  expect "{BadMarks.ambiguous([0, 2])}"
+    == "one of the marks at indexes [0, 2] is wrong, but which isn't clear"
+}
