@@ -1,0 +1,82 @@
+// Reads a track between its frames, through a bank of Kaiser-windowed sinc filters.
+//
+// Each filter, or phase, is the same low-pass delayed by another fraction of a frame. It's flat up
+// to 90.7% of the lower rate's Nyquist frequency (20 kHz at 44.1 kHz), and stops all that's above
+// that Nyquist frequency.
+
+import math { pi }
+import ./timeline { Step, one_frame }
+
+// A part of a frame, in the timeline's units.
+pub type Fraction = Int where 0 <= it < one_frame
+
+// The edge of the low-pass, as a share of the Nyquist frequency. It's midway from 90.7% to 100%.
+const cutoff = 0.9535
+
+// Kaiser's formulas give these for that transition and 125 dB, counted in frames of the lower rate.
+const kaiser_beta = 12.8
+const filter_frames = 184
+
+// With this many phases to a frame of the lower rate, blending two neighbors errs by under -120 dB.
+const max_phases = 1024
+
+// A filter's length is a multiple of this, so that it fills whole vectors.
+const lanes = 16
+
+type Reach = Int where 1 <= it <= filter_frames * 2048
+type Phases = Int where 1 <= it <= max_phases
+
+pub type FilterBank {
+  // How many frames a filter reads on each side of a position.
+  pub readonly reach: Reach,
+  phases: Phases,
+  // One row for each phase, and one more that's a whole frame late, to blend the last one with.
+  weights: List<F32>,
+} where weights.size == (phases + 1) * 2 * reach
+
+// Designs the filters for a timeline with this step.
+pub fn FilterBank.new(step: Step) -> FilterBank {
+  // To lower the rate, the filter is stretched. It's then smoother, and needs fewer phases.
+  stretch = max(step, one_frame)
+  reach = Int(i128(filter_frames / 2) * stretch / one_frame).round_up(lanes / 2)
+  phases = (max_phases * one_frame).ceil_div(stretch)
+  bandwidth = cutoff * F64(one_frame) / F64(stretch)
+  window_peak = bessel_i0(kaiser_beta)
+
+  weights = List.filled_by((phases + 1) * 2 * reach, index => {
+    phase = index / (2 * reach)
+    tap = index % (2 * reach)
+    distance = F64(tap - (reach - 1)) - F64(phase) / F64(phases)
+    window = bessel_i0(kaiser_beta * (1.0 - (distance / F64(reach)).powi(2)).sqrt()) / window_peak
+    F32(bandwidth * sinc(bandwidth * distance) * window)
+  })
+
+  FilterBank { reach, phases, weights }
+}
+
+// Returns the track's value at `fraction` past `frames[reach - 1]`.
+pub fn FilterBank.interpolate(self, frames: [F32], fraction: Fraction) -> F32 {
+  require frames.size == 2 * @reach
+
+  scaled = fraction * @phases
+  row = scaled / one_frame * frames.size
+  early = math.dot(frames, @weights[row..row + frames.size])
+  late = math.dot(frames, @weights[row + frames.size..row + 2 * frames.size])
+  early + (late - early) * (F32(scaled % one_frame) / F32(one_frame))
+}
+
+fn sinc(x: F64) -> F64 {
+  if x == 0.0 { 1.0 } else { (pi * x).sin() / (pi * x) }
+}
+
+// The modified Bessel function of order 0. Its series has converged by then for x up to
+// kaiser_beta.
+fn bessel_i0(x: F64) -> F64 {
+  var total = 1.0, term = 1.0
+  for k in 1..=28 {
+    term *= x * x / F64(4 * k * k)
+    total += term
+  }
+
+  total
+}

@@ -1,0 +1,45 @@
+import math { tau }
+
+// -120 dB of a full-scale tone.
+const inaudible = 0.000_001
+
+// Steps that raise the rate, barely change it, take 48 kHz to 44.1, and lower it a long way.
+const steps = [one_frame / 6, one_frame + one_frame / 20_000, one_frame / 147 * 160, one_frame * 12]
+
+// Returns how far, at worst, the bank is from `gain` times a tone, whose frequency is a share of
+// the lower Nyquist frequency.
+fn worst_error(bank: FilterBank, step: Step, frequency: F64, gain: F64) -> F64 {
+  radians_per_frame = tau / 2.0 * frequency * F64(one_frame) / F64(max(step, one_frame))
+  var worst = 0.0
+  for trial in 0..=40 {
+    fraction = (one_frame - 1) / 40 * trial
+    tone = List.filled_by(2 * bank.reach, i => F32((radians_per_frame * F64(i) + F64(trial)).sin()))
+    at = F64(bank.reach - 1) + F64(fraction) / F64(one_frame)
+    expected = gain * (radians_per_frame * at + F64(trial)).sin()
+    worst = max(worst, (F64(bank.interpolate(tone, fraction)) - expected).abs())
+  }
+
+  worst
+}
+
+test "a tone in the passband keeps its level and its timing" {
+  step = each(steps)
+  bank = FilterBank.new(step)
+  for frequency in [0.0, 0.01, 0.1, 0.3, 0.5, 0.7, 0.85, 0.9, 0.907] {
+    expect worst_error(bank, step, frequency, 1.0) < 2.0 * inaudible
+  }
+}
+
+test "a tone that the lower rate can't hold is removed" {
+  step = each(steps[2..])
+  bank = FilterBank.new(step)
+  for frequency in [1.0, 1.001, 1.003, 1.005, 1.01, 1.03, 1.08] {
+    expect worst_error(bank, step, frequency, 0.0) < inaudible
+  }
+}
+
+test "the Bessel function matches published values" {
+  expect bessel_i0(0.0) == 1.0
+  expect bessel_i0(1.0).is_near(1.266_065_877_752, 1e-11)
+  expect bessel_i0(10.0).is_near(2815.716_628_466, 1e-8)
+}
