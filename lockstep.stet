@@ -1,1 +1,108 @@
 // Puts a second recorder's track on the first one's clock.
+//
+// Make an Alignment from the marks, and a Resampler from that. Then push the second track in
+// chunks, pull what's ready after each, and finish.
+
+import ./alignment { Alignment }
+import ./filter_bank { FilterBank }
+import ./timeline { Frame, Timeline, max_frames, one_frame }
+
+// Why a chunk was refused. None of it was taken.
+pub type BadChunk =
+  // The sample at this index in the chunk is NaN, infinite or beyond 1e30.
+  | bad_sample(Size)
+  // The track would be longer than 2^40 frames.
+  | too_long
+  | already_finished
+
+BadChunk is Shown {
+  fn text(self) -> Text {
+    match self {
+      :bad_sample(index) => "the sample at index {index} is NaN, infinite or beyond 1e30"
+      :too_long => "the track is longer than {max_frames} frames"
+      :already_finished => "the track has already been finished"
+    }
+  }
+}
+
+// A sample beyond this could overflow in the filter, and so spoil its neighbors as a NaN would.
+const max_sample: F32 = 1e30
+
+// Converts one channel of the second track. Frame n of its output belongs at frame n of the first
+// track, so it begins with silence if the second recorder was started later, and leaves out what
+// was recorded before the first one started.
+pub type Resampler {
+  timeline: Timeline,
+  bank: FilterBank,
+  // The second track from frame `held_from` on, with silence for the filter to read at each end.
+  held: List<F32>,
+  held_from: Int,
+  frames_in: Frame = 0,
+  frames_out: Size = 0,
+  is_finished: Bool = false,
+}
+
+// Designs the filters, and gets ready for the second track's frame 0.
+export fn Resampler.new(alignment: Alignment) -> Resampler {
+  bank = FilterBank.new(alignment.timeline.step)
+  lead_in = 2 * bank.reach
+  held = List.filled(lead_in, F32(0))
+  Resampler { timeline: alignment.timeline, bank, held, held_from: -lead_in }
+}
+
+// Takes the next frames of the second track, in a chunk of any size. They're kept until `pull` has
+// used them.
+export fn Resampler.push(edit self, chunk: [F32]) fails BadChunk {
+  if @is_finished { fail :already_finished }
+  if chunk.size > max_frames - @frames_in { fail :too_long }
+  if chunk.find_where(sample => not sample.abs() <= max_sample) is some(index) {
+    fail :bad_sample(index)
+  }
+
+  @forget_used_frames()
+  @held.extend(chunk)
+  @frames_in += chunk.size
+}
+
+// Says that the second track has ended, which makes its last frames ready. A second call does
+// nothing.
+export fn Resampler.finish(edit self) {
+  if @is_finished { return }
+  @held.grow_by(@bank.reach, 0.0)
+  @is_finished = true
+}
+
+// Returns how many frames `pull` could give now.
+export fn Resampler.ready(self) -> Size {
+  // Until the track ends, a frame has to wait for all that its filter reads.
+  end = if @is_finished { @frames_in } else { @frames_in - @bank.reach }
+  @timeline.frames_before(end) - @frames_out
+}
+
+// Writes as many frames as are ready and fit to the start of `out`, and returns how many that was.
+export fn Resampler.pull(edit self, edit out: [F32]) -> Size {
+  count = min(@ready(), out.size)
+  for index in 0..count { out[index] = @output_frame(@frames_out + index) }
+  @frames_out += count
+  count
+}
+
+fn Resampler.output_frame(self, frame: Size) -> F32 {
+  position = @timeline.position(frame)
+  center = Int(position.floor_div(one_frame))
+  if center + @bank.reach < 0 { return 0.0 }  // The second recorder hadn't started.
+
+  from = center + 1 - @bank.reach - @held_from
+  @bank.interpolate(@held[from..from + 2 * @bank.reach], Int(position.floor_mod(one_frame)))
+}
+
+fn Resampler.forget_used_frames(edit self) {
+  first_needed = @timeline.position(@frames_out).floor_div(one_frame) + 1 - @bank.reach
+  used = Int(min(first_needed - @held_from, i128(@held.size)))
+
+  // Waiting until half are used keeps the cost of moving the rest in proportion to the input.
+  if used > @held.size / 2 {
+    @held.remove_range(0, used)
+    @held_from += used
+  }
+}

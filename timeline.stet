@@ -22,3 +22,9 @@ pub data Timeline { start: Start, step: Step }
 
 // Returns the position on the second track of one of the first track's frames.
 pub fn Timeline.position(self, frame: Size) -> i128 { @start + i128(frame) * @step }
+
+// Returns how many of the first track's frames fall before one of the second track's.
+pub fn Timeline.frames_before(self, second: Int) -> Size {
+  distance = i128(second) * one_frame - @start
+  if distance <= 0 { 0 } else { Int((distance - 1) / @step + 1) }
+}

@@ -1,0 +1,136 @@
+import random
+import ./alignment { Rate, Setup }
+import ./fit { Mark }
+
+// Aligns two recorders whose clocks don't drift, and which were at these frames at one moment.
+fn aligned(first_rate: Rate, second_rate: Rate, first: Frame, second: Frame) -> Alignment {
+  later = Mark { first: first + 100 * first_rate, second: second + 100 * second_rate }
+  Alignment.new([Mark { first, second }, later], Setup { first_rate, second_rate })
+}
+
+fn Resampler.pull_up_to(edit self, room: Size) -> List<F32> {
+  var out = List.filled(room, F32(0))
+  out.truncate(@pull(edit out))
+  out
+}
+
+fn convert(alignment: Alignment, track: [F32]) -> List<F32> {
+  var resampler = Resampler.new(alignment)
+  resampler.push(track)
+  resampler.finish()
+  resampler.pull_up_to(resampler.ready())
+}
+
+fn click(frames: Size, at: Size) -> List<F32> { List.filled_by(frames, i => F32(Int(i == at))) }
+
+fn loudest(track: [F32]) -> Int? { track.find_max_by(sample => sample.abs()) }
+
+fn noise(frames: Size) -> List<F32> {
+  var rng = random.new(7)
+  List.filled_by(frames, _ => F32(rng.float() - 0.5))
+}
+
+test "a click lands on the first track's clock" {
+  out = convert(aligned(48_000, 44_100, 0, 0), click(1470, 735))
+  expect out.size == 1600 and loudest(out) == 800
+}
+
+test "a second recorder that was started later gets silence in front" {
+  out = convert(aligned(48_000, 24_000, 1000, 0), click(300, 0))
+  expect out.size == 1600 and loudest(out) == 1000
+  expect out[..800].all(sample => sample == 0.0)
+}
+
+test "what was recorded before the first recorder started is left out" {
+  out = convert(aligned(24_000, 48_000, 0, 1000), click(1600, 1598))
+  expect out.size == 300 and loudest(out) == 299
+}
+
+test "a track that's empty, or ends before the first one starts, gives nothing" {
+  expect convert(aligned(48_000, 44_100, 0, 0), []).is_empty()
+  expect convert(aligned(48_000, 44_100, 0, 1000), noise(1000)).is_empty()
+}
+
+test "pull leaves the rest of its buffer alone" {
+  var resampler = Resampler.new(aligned(8000, 8000, 0, 0)), out = [F32(9); 3]
+  resampler.push([0.0, 0.0])
+  expect resampler.pull(edit out) == 0
+  resampler.finish()
+  resampler.finish()
+  expect resampler.pull(edit out) == 2 and out == [0.0, 0.0, 9.0]
+  expect resampler.pull(edit out) == 0
+}
+
+test "a refused chunk changes nothing" {
+  alignment = aligned(8000, 8000, 0, 0)
+  var resampler = Resampler.new(alignment)
+  resampler.push([0.5])
+  for bad in [F32.nan(), F32.infinity(), -F32.max_value()] {
+    expect resampler.push([0.1, bad]) fails :bad_sample(1)
+  }
+
+  resampler.push([0.25])
+  resampler.finish()
+  expect resampler.push([0.1]) fails :already_finished
+  expect resampler.pull_up_to(10) == convert(alignment, [0.5, 0.25])
+}
+
+test "the loudest samples that are accepted don't overflow" {
+  track = noise(400).map(sample => max_sample.copysign(sample))
+  expect convert(aligned(48_000, 44_100, 0, 0), track).all(sample => sample.is_finite())
+}
+
+test "a track can't grow beyond the longest that's supported" {
+  // This is as if the track were already nearly that long, and all before the first one started.
+  fresh = Resampler.new(aligned(8000, 8000, 0, 0))
+  var resampler = Resampler {
+    ..fresh,
+    timeline: Timeline { start: i128(max_frames - 1) * one_frame, step: one_frame },
+    held_from: fresh.held_from + max_frames - 1,
+    frames_in: max_frames - 1,
+  }
+
+  expect resampler.push([0.0, 0.0]) fails :too_long
+  resampler.push([1.0])
+  resampler.finish()
+  expect resampler.pull_up_to(10).size == 1
+}
+
+test "the frames that have been used are forgotten" {
+  var resampler = Resampler.new(aligned(48_000, 44_100, 0, each(0, 3000)))
+  for _ in 0..50 {
+    resampler.push(noise(100))
+    _ = resampler.pull_up_to(200)
+    expect resampler.held.size <= 4 * resampler.bank.reach + 100
+  }
+}
+
+type Call = push(u8) | pull(u8)
+type Pairing = raise_rate | lower_rate | same_rate
+
+test "any pushes and pulls give the same bits" (calls: List<Call>, pairing: Pairing, lead: i8) {
+  (first_rate, second_rate) = match pairing {
+    :raise_rate => (48_000, 44_100)
+    :lower_rate => (16_000, 44_100)
+    :same_rate => (48_000, 48_000)
+  }
+
+  alignment = aligned(first_rate, second_rate, 500, 500 + 3 * Int(lead))
+  track = noise(1500)
+  var resampler = Resampler.new(alignment), out = List<F32>(), pushed = 0
+  for call in calls {
+    match call {
+      :push(size) => {
+        chunk = track[pushed..].first_items(size)
+        resampler.push(chunk)
+        pushed += chunk.size
+      }
+      :pull(room) => out.append(resampler.pull_up_to(room))
+    }
+  }
+
+  resampler.push(track[pushed..])
+  resampler.finish()
+  out.append(resampler.pull_up_to(resampler.ready()))
+  expect out.map(sample => sample.bits()) == convert(alignment, track).map(sample => sample.bits())
+}
