@@ -1,0 +1,29 @@
+//! A small caller: the loop that an editor needs, and made-up recorders to try it on.
+
+pub mod field;
+
+use std::error::Error;
+use stet_lockstep::{Alignment, Resampler};
+
+/// Streams one channel of the second track onto the first one's clock.
+pub fn convert(
+    alignment: &Alignment,
+    chunks: impl IntoIterator<Item = impl AsRef<[f32]>>,
+    mut write: impl FnMut(&[f32]),
+) -> Result<(), Box<dyn Error>> {
+    let mut resampler = Resampler::new(alignment)?;
+    let mut buffer = [0.0; 4096];
+    let mut drain = |resampler: &mut Resampler| -> Result<(), Box<dyn Error>> {
+        while let count @ 1.. = resampler.pull(&mut buffer)? {
+            write(&buffer[..count]);
+        }
+        Ok(())
+    };
+
+    for chunk in chunks {
+        resampler.push(chunk.as_ref())?;
+        drain(&mut resampler)?;
+    }
+    resampler.finish()?;
+    drain(&mut resampler)
+}

@@ -1,0 +1,44 @@
+//! What the editor sees when it passes something wrong.
+
+use stet_lockstep::stet::{Error, Micros};
+use stet_lockstep::{Alignment, BadChunk, BadMarks, Mark, Resampler, Setup};
+
+fn marks(pairs: &[(i64, i64)]) -> Vec<Mark> {
+    pairs.iter().map(|&(first, second)| Mark { first, second }).collect()
+}
+
+#[test]
+fn marks_that_cannot_be_told_apart_are_named() {
+    let marks = marks(&[(0, 0), (48_000_000, 48_005_000), (96_000_000, 96_000_000)]);
+    let error = Alignment::new(&marks, &Setup::with_defaults(48_000, 48_000)).unwrap_err();
+    assert!(error.to_string().contains("indexes [0, 1, 2]"), "{error}");
+    assert!(matches!(error, Error::Failed(BadMarks::Ambiguous(suspects)) if suspects == [0, 1, 2]));
+}
+
+#[test]
+fn numbers_out_of_range_are_rejected() {
+    let good = marks(&[(0, 0), (48_000, 48_000)]);
+    let setup = Setup::with_defaults(48_000, 48_000);
+    for (marks, setup) in [
+        (marks(&[(0, -1), (48_000, 48_000)]), setup),
+        (marks(&[(0, 0), (i64::MAX, 48_000)]), setup),
+        (good.clone(), Setup { first_rate: 0, ..setup }),
+        (good.clone(), Setup { tolerance: Micros(0), ..setup }),
+        (good.clone(), Setup { max_drift_ppm: -1, ..setup }),
+    ] {
+        assert!(matches!(Alignment::new(&marks, &setup), Err(Error::Call(_))));
+    }
+}
+
+#[test]
+fn the_handle_survives_a_bad_chunk() {
+    let marks = marks(&[(0, 0), (48_000, 48_000)]);
+    let alignment = Alignment::new(&marks, &Setup::with_defaults(48_000, 48_000)).unwrap();
+    let mut resampler = Resampler::new(&alignment).unwrap();
+    let refused = resampler.push(&[0.0, f32::NAN]);
+    assert!(matches!(refused, Err(Error::Failed(BadChunk::BadSample(1)))));
+
+    resampler.push(&[0.0; 10]).unwrap();
+    resampler.finish().unwrap();
+    assert_eq!(resampler.ready().unwrap(), 10);
+}

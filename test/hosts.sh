@@ -1,0 +1,15 @@
+#!/bin/sh
+# Builds the crate, and runs the Rust caller's tests and its demo.
+set -e
+
+stet build --lib rust lockstep.stet -o dist/rust
+export CARGO_TARGET_DIR=dist/target
+cargo test --release --offline --quiet --manifest-path hosts/rust/Cargo.toml
+
+# The demo's marks are rounded to whole frames, which accounts for the 0.29.
+cargo run --release --offline --quiet --manifest-path hosts/rust/Cargo.toml > dist/demo.txt
+diff - dist/demo.txt <<END
+The mark at index 3 was set aside.
+The second clock runs 37.00 ppm fast, or 133 ms an hour.
+All 60 clicks line up to within 0.29 frames.
+END
