@@ -1,0 +1,107 @@
+//! Generated tones and clicks, through the built library.
+
+use chorus::field::{clicks, mark, ClickFinder, Recorder};
+use std::f64::consts::TAU;
+use stet_lockstep::{Alignment, Setup};
+
+const RATES: [(i64, i64); 9] = [
+    (48_000, 44_100),
+    (44_100, 48_000),
+    (48_000, 48_000),
+    (96_000, 44_100),
+    (44_100, 96_000),
+    (8000, 384_000),
+    (384_000, 8000),
+    (1000, 1_000_000),
+    (1_000_000, 1000),
+];
+
+fn recorders(first_rate: i64, second_rate: i64) -> (Recorder, Recorder) {
+    (
+        Recorder { rate: first_rate, fast_ppm: -20.0, started_at: 0.0 },
+        Recorder { rate: second_rate, fast_ppm: 61.3, started_at: -0.0123 },
+    )
+}
+
+fn align(first: Recorder, second: Recorder, times: &[f64]) -> Alignment {
+    let marks: Vec<_> = times.iter().map(|&time| mark(first, second, time)).collect();
+    Alignment::new(&marks, &Setup::with_defaults(first.rate, second.rate)).unwrap()
+}
+
+fn convert(alignment: &Alignment, chunks: impl Iterator<Item = impl AsRef<[f32]>>) -> Vec<f32> {
+    let mut out = Vec::new();
+    chorus::convert(alignment, chunks, |chunk| out.extend(chunk)).unwrap();
+    out
+}
+
+/// Converts a tone, and returns how far the result is from `gain` times the ideal one, in decibels
+/// of the tone's power. That counts noise, aliases, images, and errors in level and timing.
+fn tone_error_db(first: Recorder, second: Recorder, hertz: f64, gain: f64) -> f64 {
+    let alignment = align(first, second, &[1.0, 3600.0]);
+    let tone = |time: f64| (TAU * hertz * time).sin();
+    let seconds = 1500.0 / first.rate.min(second.rate) as f64;
+    let out = convert(&alignment, second.record(tone, seconds));
+
+    // The tone starts and stops abruptly, so its ends are left out.
+    let middle = out.len() / 10..out.len() * 9 / 10;
+    let error = |frame: usize| {
+        let time = second.time_of(alignment.second_position(frame as i64).unwrap());
+        (f64::from(out[frame]) - gain * tone(time)).powi(2)
+    };
+    10.0 * (middle.clone().map(error).sum::<f64>() / middle.len() as f64 / 0.5).log10()
+}
+
+#[test]
+fn tones_in_the_passband_come_through_clean() {
+    for (first, second) in RATES.map(|(first, second)| recorders(first, second)) {
+        let nyquist = first.rate.min(second.rate) as f64 / 2.0;
+        for hertz in (1..=20).map(|step| nyquist * 0.907 * f64::from(step) / 20.0) {
+            let db = tone_error_db(first, second, hertz, 1.0);
+            assert!(db < -115.0, "{hertz} Hz, {} to {}: {db} dB", second.rate, first.rate);
+        }
+    }
+}
+
+#[test]
+fn tones_that_the_first_rate_cannot_hold_leave_no_alias() {
+    for (first, second) in RATES.map(|(first, second)| recorders(first, second)) {
+        if second.rate <= first.rate {
+            continue;
+        }
+
+        // Most of the tones are just above the edge, where a filter is weakest.
+        let (low, high) = (first.rate as f64 / 2.0, second.rate as f64 / 2.0);
+        for hertz in (0..=30).map(|step| low * (high / low).powf((f64::from(step) / 30.0).powi(3)))
+        {
+            let db = tone_error_db(first, second, hertz, 0.0);
+            assert!(db < -120.0, "{hertz} Hz, {} to {}: {db} dB", second.rate, first.rate);
+        }
+    }
+}
+
+#[test]
+fn the_size_of_the_chunks_changes_no_bit() {
+    for (first, second) in RATES.map(|(first, second)| recorders(first, second)) {
+        let alignment = align(first, second, &[1.0, 3600.0]);
+        let sweep = |time: f64| (9000.0 * time * time).sin();
+        let track: Vec<f32> = second.record(sweep, 0.7).flatten().collect();
+        let bits = |size| convert(&alignment, track.chunks(size)).into_iter().map(f32::to_bits);
+        for size in [1, 7, 192, 4097] {
+            assert!(bits(size).eq(bits(track.len())), "{size}, {} to {}", second.rate, first.rate);
+        }
+    }
+}
+
+#[test]
+fn every_click_of_a_three_hour_take_lines_up() {
+    let (first, second) = recorders(16_000, 22_050);
+    let end = 3.0 * 3600.0;
+    let alignment = align(first, second, &[30.0, 3630.0, 7230.0, end - 30.0]);
+    let mut finder = ClickFinder::new(first);
+    chorus::convert(&alignment, second.record(clicks, end), |chunk| finder.listen(chunk)).unwrap();
+
+    let lags = finder.lags();
+    assert_eq!(lags.len(), 180);
+    assert!(lags.iter().all(|lag| lag.abs() < 1.0), "{lags:?}");
+    assert!((finder.frames as f64 - first.frame_at(end)).abs() < 2.0);
+}
