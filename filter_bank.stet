@@ -23,7 +23,11 @@ const max_phases = 1024
 // A filter's length is a multiple of this, so that it fills whole vectors.
 const lanes = 16
 
-type Reach = Int where 1 <= it <= filter_frames * 2048
+// A long filter is added up this many taps at a time, since an F32 sum's rounding grows with
+// length.
+const block_taps = 64 * lanes
+
+type Reach = Int where 1 <= it <= filter_frames * 2048 and 2 * it % lanes == 0
 type Phases = Int where 1 <= it <= max_phases
 
 pub type FilterBank {
@@ -60,9 +64,43 @@ pub fn FilterBank.interpolate(self, frames: [F32], fraction: Fraction) -> F32 {
 
   scaled = fraction * @phases
   row = scaled / one_frame * frames.size
-  early = math.dot(frames, @weights[row..row + frames.size])
-  late = math.dot(frames, @weights[row + frames.size..row + 2 * frames.size])
-  early + (late - early) * (F32(scaled % one_frame) / F32(one_frame))
+  early = @weights[row..row + frames.size]
+  late = @weights[row + frames.size..row + 2 * frames.size]
+  blend = F32(scaled % one_frame) / F32(one_frame)
+  if frames.size <= block_taps { return blended_dot(frames, early, late, blend) }
+
+  var total = 0.0
+  for from in 0..frames.size by block_taps {
+    to = min(from + block_taps, frames.size)
+    total += F64(blended_dot(frames[from..to], early[from..to], late[from..to], blend))
+  }
+
+  F32(total)
+}
+
+// Applies two filters in one pass, and returns the value that's `blend` of the way between their
+// results. The order of the additions is fixed, so every processor gives the same bits.
+simd fn blended_dot(frames: [F32], early: [F32], late: [F32], blend: F32) -> F32 {
+  require frames.size % lanes == 0, early.size == frames.size, late.size == frames.size
+
+  var early_sums = [F32(0); lanes], late_sums = [F32(0); lanes], at: Size = 0
+  while at + lanes <= frames.size {
+    for k in 0..lanes {
+      early_sums[k] += frames[at + k] * early[at + k]
+      late_sums[k] += frames[at + k] * late[at + k]
+    }
+
+    at += lanes
+  }
+
+  var sums = [F32(0); lanes]
+  for k in 0..lanes {
+    sums[k] = early_sums[k] + (late_sums[k] - early_sums[k]) * blend
+  }
+
+  for k in 0..8 { sums[k] += sums[k + 8] }
+  for k in 0..4 { sums[k] += sums[k + 4] }
+  (sums[0] + sums[2]) + (sums[1] + sums[3])
 }
 
 fn sinc(x: F64) -> F64 {

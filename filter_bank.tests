@@ -43,3 +43,16 @@ test "the Bessel function matches published values" {
   expect bessel_i0(1.0).is_near(1.266_065_877_752, 1e-11)
   expect bessel_i0(10.0).is_near(2815.716_628_466, 1e-8)
 }
+
+test "the vector code agrees with plain sums" (taps: [(i8, i8, i8); 48]) {
+  // Small whole numbers add up exactly, in any order.
+  early = taps.sum(tap => Int(tap.0) * tap.1)
+  late = taps.sum(tap => Int(tap.0) * tap.2)
+  actual = blended_dot(
+    taps.map(tap => F32(tap.0)),
+    taps.map(tap => F32(tap.1)),
+    taps.map(tap => F32(tap.2)),
+    0.25,
+  )
+  expect actual == F32(3 * early + late) / 4.0
+}
