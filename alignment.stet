@@ -1,6 +1,6 @@
 // Works out from the recordist's marks how the two recorders' clocks relate.
 
-import ./fit { Mark, Slack, Steps, agreed_steps, best_timeline, span_time }
+import ./fit { Mark, Slack, Steps, agreed_steps, best_timeline, has_timeline, is_close, span_time }
 import ./timeline { Frame, Timeline, one_frame }
 
 // A sample rate, in frames per second.
@@ -45,9 +45,52 @@ BadMarks is Shown {
 // Where the second track lies on the first one's clock.
 pub type Alignment { setup: Setup, pub readonly timeline: Timeline, agreed: Steps, slipped: Size? }
 
+// Whether the timeline drifts no more than is allowed, and is within the tolerance of every mark.
+spec fn explains(timeline: Timeline, marks: [Mark], setup: Setup) -> Bool {
+  setup.plausible_steps().has(timeline.step)
+    and every mark in marks { is_close(timeline, mark, setup.slack()) }
+}
+
+spec fn can_be_explained(marks: [Mark], setup: Setup) -> Bool {
+  any timeline: Timeline { explains(timeline, marks, setup) }
+}
+
+spec fn all_but(marks: [Mark], index: Int) -> [Mark] {
+  if 0 <= index < marks.size { marks[..index] + marks[index + 1..] } else { marks }
+}
+
+// Whether the other marks would make sense if this one were a slip.
+spec fn could_be_slip(index: Int, marks: [Mark], setup: Setup) -> Bool {
+  can_be_explained(all_but(marks, index), setup)
+}
+
 // Estimates the offset and the drift from marks, which may be in any order. If the marks disagree,
 // and there's just one without which they'd agree, it's set aside.
 export fn Alignment.new(marks: [Mark], setup: Setup) -> Alignment fails BadMarks {
+  // The tracks line up at every mark that's kept.
+  claim if succeeds {
+    explains(result.timeline, all_but(marks, result.slipped else -1), setup)
+  }
+
+  // Marks that are all good are all kept.
+  claim if span_time(marks) and can_be_explained(marks, setup) {
+    succeeds and result.slipped is none
+  }
+
+  // A good mark is never blamed for a slip on another.
+  claim if succeeds and result.slipped is some(blamed) {
+    blamed < marks.size
+      and every index in 0..marks.size { could_be_slip(index, marks, setup) == (index == blamed) }
+  }
+
+  // The only mark that could be the slip is set aside.
+  claim every slip in 0..marks.size {
+    if span_time(all_but(marks, slip))
+        and every index in 0..marks.size { could_be_slip(index, marks, setup) == (index == slip) } {
+      succeeds and result.slipped == slip
+    }
+  }
+
   if not span_time(marks) { fail :too_few }
 
   slipped = find_slip(marks, setup)
@@ -57,6 +100,13 @@ export fn Alignment.new(marks: [Mark], setup: Setup) -> Alignment fails BadMarks
   agreed = agreed_steps(kept, setup.plausible_steps(), setup.slack())
     else panic("the marks that are kept agree")
   Alignment { setup, timeline: best_timeline(kept, agreed, setup.slack()), agreed, slipped }
+}
+
+// The mark that's set aside has no effect: the timeline is the one that the others give alone.
+pub proof fn a_slip_has_no_effect(marks: [Mark], setup: Setup) {
+  claim if Alignment.new(marks, setup) returns with_slip and with_slip.slipped is some(slip) {
+    Alignment.new(without(marks, slip), setup).timeline == with_slip.timeline
+  }
 }
 
 // Returns the index of the mark that was set aside, if one was.
@@ -78,10 +128,23 @@ export fn Alignment.second_position(self, first: Frame) -> F64 {
 
 // Returns the index of the one mark that keeps the others from agreeing, or none if they all agree.
 fn find_slip(marks: [Mark], setup: Setup) -> Size? fails BadMarks {
+  claim can_be_explained(marks, setup) == (succeeds and result is none)
+  claim if succeeds and result is some(slip) { slip < marks.size }
+  claim if not can_be_explained(marks, setup) {
+    every slip in 0..marks.size {
+      (succeeds and result == slip)
+        == every index in 0..marks.size { could_be_slip(index, marks, setup) == (index == slip) }
+    }
+  }
+
   if agree(marks, setup) { return none }
 
   var suspects = List<Size>()
   for index in 0..marks.size {
+    invariant every suspect in suspects { suspect < index and could_be_slip(suspect, marks, setup) }
+    invariant every done in 0..index { not could_be_slip(done, marks, setup) or suspects.has(done) }
+    invariant suspects.size < 2 or suspects[0] != suspects[1]
+
     if agree(without(marks, index), setup) { suspects.push(index) }
   }
 
@@ -93,11 +156,16 @@ fn find_slip(marks: [Mark], setup: Setup) -> Size? fails BadMarks {
 }
 
 fn agree(marks: [Mark], setup: Setup) -> Bool {
-  agreed_steps(marks, setup.plausible_steps(), setup.slack()) is not none
+  claim result == can_be_explained(marks, setup)
+
+  agreed = agreed_steps(marks, setup.plausible_steps(), setup.slack()) else return false
+  proof has_timeline(marks, agreed.low, setup.slack())
+  true
 }
 
 fn without(marks: [Mark], index: Size) -> List<Mark> {
   require index < marks.size
+  claim result == all_but(marks, index)
 
   marks[..index] + marks[index + 1..]
 }

@@ -15,12 +15,51 @@ pub data Steps { low: Step, high: Step } where low <= high
 // How far a good mark may be from the timeline, in the timeline's units.
 pub type Slack = i128 where 0 <= it <= 1 << 72
 
+pub spec fn Steps.has(self, step: Int) -> Bool { @low <= step <= @high }
+
+// Whether the timeline passes within `slack` of the mark.
+pub spec fn is_close(timeline: Timeline, mark: Mark, slack: Slack) -> Bool {
+  -slack <= timeline.start + mark.first * timeline.step - mark.second * one_frame <= slack
+}
+
+// Whether a timeline with this step could pass within `slack` of both marks.
+pub spec fn suits(step: Int, a: Mark, b: Mark, slack: Slack) -> Bool {
+  -2 * slack <= (b.second - a.second) * one_frame - (b.first - a.first) * step <= 2 * slack
+}
+
+pub spec fn suits_all(step: Int, marks: [Mark], slack: Slack) -> Bool {
+  every a in marks {
+    every b in marks { suits(step, a, b, slack) }
+  }
+}
+
+spec fn suits_after(step: Int, a: Mark, marks: [Mark], slack: Slack) -> Bool {
+  every b in marks { a.first > b.first or suits(step, a, b, slack) }
+}
+
+spec fn allows(steps: Steps?, step: Int) -> Bool { steps is some(range) and range.has(step) }
+
 // Returns the plausible steps at which one timeline can pass within `slack` of every mark, or none
 // if the marks disagree.
 pub fn agreed_steps(marks: [Mark], plausible: Steps, slack: Slack) -> Steps? {
+  claim every step: Step {
+    allows(result, step) == (plausible.has(step) and suits_all(step, marks, slack))
+  }
+
   var steps = plausible
-  for a in marks {
-    for b in marks {
+  for i, a in marks {
+    invariant every step: Step {
+      steps.has(step)
+        == (plausible.has(step)
+          and every done in marks[..i] { suits_after(step, done, marks, slack) })
+    }
+
+    spec before = steps
+    for j, b in marks {
+      invariant every step: Step {
+        steps.has(step) == (before.has(step) and suits_after(step, a, marks[..j], slack))
+      }
+
       if a.first <= b.first { steps = try narrow(steps, a, b, slack) }
     }
   }
@@ -31,6 +70,9 @@ pub fn agreed_steps(marks: [Mark], plausible: Steps, slack: Slack) -> Steps? {
 // Keeps the steps that suit a pair of marks, each of which may be off by `slack`.
 fn narrow(steps: Steps, earlier: Mark, later: Mark, slack: Slack) -> Steps? {
   require earlier.first <= later.first
+  claim every step: Step {
+    allows(result, step) == (steps.has(step) and suits(step, earlier, later, slack))
+  }
 
   frames = i128(later.first - earlier.first)
   distance = i128(later.second - earlier.second) * one_frame
@@ -50,6 +92,12 @@ pub fn span_time(marks: [Mark]) -> Bool { marks.any(mark => mark.first != marks[
 // mark. `agreed` is what `agreed_steps` returned for these marks.
 pub fn best_timeline(marks: [Mark], agreed: Steps, slack: Slack) -> Timeline {
   require span_time(marks)
+  proved require every step: Step {
+    if agreed.has(step) { suits_all(step, marks, slack) }
+  }
+
+  claim agreed.has(result.step)
+  claim every mark in marks { is_close(result, mark, slack) }
 
   step =
     (least_squares_slope(marks) * F64(one_frame)).round().to_int_clamped(agreed.low, agreed.high)
@@ -57,13 +105,25 @@ pub fn best_timeline(marks: [Mark], agreed: Steps, slack: Slack) -> Timeline {
   starts = marks.map(mark => start_through(mark, step))
   lowest = starts.min() else panic("there are marks")
   highest = starts.max() else panic("there are marks")
-  mean = starts.sum() / starts.size
+  mean = lowest + starts.sum(start => start - lowest) / starts.size
   Timeline { start: mean.clamp(highest - slack, lowest + slack), step }
 }
 
 // Returns the start of the timeline that has this step and passes exactly through the mark.
 fn start_through(mark: Mark, step: Step) -> i128 {
   i128(mark.second) * one_frame - i128(mark.first) * step
+}
+
+// If a step suits every pair of marks, then one timeline with that step is close to them all.
+pub proof fn has_timeline(marks: [Mark], step: Step, slack: Slack) {
+  require suits_all(step, marks, slack)
+  claim any timeline: Timeline {
+    timeline.step == step and every mark in marks { is_close(timeline, mark, slack) }
+  }
+
+  highest = marks.map(mark => start_through(mark, step)).max() else 0
+  lowest_timeline = Timeline { start: highest - slack, step }
+  prove every mark in marks { is_close(lowest_timeline, mark, slack) }
 }
 
 fn least_squares_slope(marks: [Mark]) -> F64 {
