@@ -97,6 +97,7 @@ export fn Alignment.new(marks: [Mark], setup: Setup) -> Alignment fails BadMarks
   kept = if slipped is some(index) { without(marks, index) } else { copy marks }
   if not span_time(kept) { fail :too_few }
 
+  prove can_be_explained(kept, setup)
   agreed = agreed_steps(kept, setup.plausible_steps(), setup.slack())
     else panic("the marks that are kept agree")
   Alignment { setup, timeline: best_timeline(kept, agreed, setup.slack()), agreed, slipped }
@@ -110,7 +111,11 @@ pub proof fn a_slip_has_no_effect(marks: [Mark], setup: Setup) {
 }
 
 // Returns the index of the mark that was set aside, if one was.
-export fn Alignment.set_aside(self) -> Size? { @slipped }
+export fn Alignment.set_aside(self) -> Size? {
+  claim result == @slipped
+
+  @slipped
+}
 
 // Returns how much faster the second recorder's clock ran than the first's, in parts per million.
 export fn Alignment.drift_ppm(self) -> F64 { @setup.drift_ppm(@timeline.step) }
@@ -129,7 +134,10 @@ export fn Alignment.second_position(self, first: Frame) -> F64 {
 // Returns the index of the one mark that keeps the others from agreeing, or none if they all agree.
 fn find_slip(marks: [Mark], setup: Setup) -> Size? fails BadMarks {
   claim can_be_explained(marks, setup) == (succeeds and result is none)
-  claim if succeeds and result is some(slip) { slip < marks.size }
+  claim if succeeds and result is some(slip) {
+    slip < marks.size and could_be_slip(slip, marks, setup)
+  }
+
   claim if not can_be_explained(marks, setup) {
     every slip in 0..marks.size {
       (succeeds and result == slip)

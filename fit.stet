@@ -4,7 +4,7 @@
 // and not how far each is from a trend, means that a lone mark at the far end of a take isn't
 // doubted just because the marks near the start predict it badly.
 
-import ./timeline { Frame, Step, Timeline, one_frame }
+import ./timeline { Frame, Start, Step, Timeline, max_slack, one_frame }
 
 // One moment that was heard on both tracks, as a count of frames from the start of each.
 pub data Mark { first: Frame, second: Frame }
@@ -13,7 +13,7 @@ pub data Mark { first: Frame, second: Frame }
 pub data Steps { low: Step, high: Step } where low <= high
 
 // How far a good mark may be from the timeline, in the timeline's units.
-pub type Slack = i128 where 0 <= it <= 1 << 72
+pub type Slack = i128 where 0 <= it <= max_slack
 
 pub spec fn Steps.has(self, step: Int) -> Bool { @low <= step <= @high }
 
@@ -105,8 +105,22 @@ pub fn best_timeline(marks: [Mark], agreed: Steps, slack: Slack) -> Timeline {
   starts = marks.map(mark => start_through(mark, step))
   lowest = starts.min() else panic("there are marks")
   highest = starts.max() else panic("there are marks")
-  mean = lowest + starts.sum(start => start - lowest) / starts.size
+  mean = mean_above(lowest, starts)
   Timeline { start: mean.clamp(highest - slack, lowest + slack), step }
+}
+
+// Returns the mean of starts that are close together, without adding up their whole size.
+fn mean_above(lowest: Start, starts: [i128]) -> i128 {
+  proved require starts.size > 0, every start in starts { 0 <= start - lowest <= 2 * max_slack }
+
+  var excess: i128 = 0
+  for index, start in starts {
+    invariant 0 <= excess <= index * 2 * max_slack
+
+    excess += start - lowest
+  }
+
+  lowest + excess / starts.size
 }
 
 // Returns the start of the timeline that has this step and passes exactly through the mark.

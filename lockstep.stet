@@ -3,6 +3,9 @@
 // Make an Alignment from the marks, and a Resampler from that. Then push the second track in
 // chunks, pull what's ready after each, and finish.
 
+// A panic would cost the editor its handle, in the middle of a take.
+must not panic
+
 import ./alignment { Alignment }
 import ./filter_bank { FilterBank }
 import ./timeline { Frame, Timeline, max_frames, one_frame }
@@ -40,10 +43,49 @@ pub type Resampler {
   frames_in: Frame = 0,
   frames_out: Size = 0,
   is_finished: Bool = false,
+  // All that has been pushed, with no trace of where the chunks were cut.
+  track: ProofOnly<List<F32>> = proof_only([]),
+}
+  claim @track.size == @frames_in
+  claim @held_from + @held.size == @frames_in + if @is_finished { @bank.reach } else { 0 }
+  claim every index in 0..@held.size {
+    identical(@held[index], sample_at(@track, @held_from + index))
+  }
+  // Nothing is forgotten that a later frame needs, and no frame is given before it's settled.
+  claim @held_from >= -2 * @bank.reach
+  claim @held_from == -2 * @bank.reach
+    or (@held_from + @bank.reach - 1) * one_frame <= @timeline.position(@frames_out)
+  claim @frames_out
+    <= @timeline.frames_before(@frames_in - if @is_finished { 0 } else { @bank.reach })
+  claim every method { identical(@bank, old @bank) and @timeline == old @timeline }
+
+spec fn sample_at(track: [F32], index: Int) -> F32 {
+  if 0 <= index < track.size { track[index] } else { 0.0 }
+}
+
+spec fn frames_around(track: [F32], center: Int, reach: Int) -> [F32] {
+  range_list(center + 1 - reach, center + 1 + reach).map(index => sample_at(track, index))
+}
+
+// What one frame of the output should be, given the whole of the second track at once.
+spec fn converted(track: [F32], timeline: Timeline, bank: FilterBank, frame: Size) -> F32 {
+  position = timeline.start + frame * timeline.step
+  center = position.floor_div(one_frame)
+  if center + bank.reach < 0 { return 0.0 }
+  bank.interpolate(frames_around(track, center, bank.reach), position.floor_mod(one_frame))
+}
+
+// Whether the whole track could turn out to be this one.
+spec fn Resampler.may_become(self, whole: [F32]) -> Bool {
+  (if @is_finished { whole.size == @track.size } else { whole.size >= @track.size })
+    and every index in 0..@track.size { identical(whole[index], @track[index]) }
 }
 
 // Designs the filters, and gets ready for the second track's frame 0.
 export fn Resampler.new(alignment: Alignment) -> Resampler {
+  claim result.timeline == alignment.timeline
+  claim result.track.size == 0 and result.frames_out == 0 and not result.is_finished
+
   bank = FilterBank.new(alignment.timeline.step)
   lead_in = 2 * bank.reach
   held = List.filled(lead_in, F32(0))
@@ -53,6 +95,14 @@ export fn Resampler.new(alignment: Alignment) -> Resampler {
 // Takes the next frames of the second track, in a chunk of any size. They're kept until `pull` has
 // used them.
 export fn Resampler.push(edit self, chunk: [F32]) fails BadChunk {
+  claim succeeds
+    == (not old @is_finished
+      and old @frames_in + chunk.size <= max_frames
+      and chunk.all(sample => sample.abs() <= max_sample))
+  claim if fails { identical(self, old self) }
+  claim if succeeds { identical(@track, old @track + chunk) }
+  claim @frames_out == old @frames_out and @is_finished == old @is_finished
+
   if @is_finished { fail :already_finished }
   if chunk.size > max_frames - @frames_in { fail :too_long }
   if chunk.find_where(sample => not sample.abs() <= max_sample) is some(index) {
@@ -62,11 +112,14 @@ export fn Resampler.push(edit self, chunk: [F32]) fails BadChunk {
   @forget_used_frames()
   @held.extend(chunk)
   @frames_in += chunk.size
+  @track = proof_only(@track + chunk)
 }
 
 // Says that the second track has ended, which makes its last frames ready. A second call does
 // nothing.
 export fn Resampler.finish(edit self) {
+  claim @is_finished and identical(@track, old @track) and @frames_out == old @frames_out
+
   if @is_finished { return }
   @held.grow_by(@bank.reach, 0.0)
   @is_finished = true
@@ -74,6 +127,13 @@ export fn Resampler.finish(edit self) {
 
 // Returns how many frames `pull` could give now.
 export fn Resampler.ready(self) -> Size {
+  // In the end, the output covers just the time up to the second track's end.
+  claim if @is_finished {
+    every frame: Size {
+      (frame < @frames_out + result) == (@timeline.position(frame) < @track.size * one_frame)
+    }
+  }
+
   // Until the track ends, a frame has to wait for all that its filter reads.
   end = if @is_finished { @frames_in } else { @frames_in - @bank.reach }
   @timeline.frames_before(end) - @frames_out
@@ -81,6 +141,19 @@ export fn Resampler.ready(self) -> Size {
 
 // Writes as many frames as are ready and fit to the start of `out`, and returns how many that was.
 export fn Resampler.pull(edit self, edit out: [F32]) -> Size {
+  claim never allocates
+  claim result == min((old self).ready(), out.size)
+  claim identical(self, Resampler { ..old self, frames_out: old @frames_out + result })
+
+  // Each frame is what the whole track would give, whatever is still to be pushed.
+  claim every whole: List<F32> {
+    if @may_become(whole) {
+      every index in 0..result {
+        identical(out[index], converted(whole, @timeline, @bank, old @frames_out + index))
+      }
+    }
+  }
+
   count = min(@ready(), out.size)
   for index in 0..count { out[index] = @output_frame(@frames_out + index) }
   @frames_out += count
@@ -88,6 +161,11 @@ export fn Resampler.pull(edit self, edit out: [F32]) -> Size {
 }
 
 fn Resampler.output_frame(self, frame: Size) -> F32 {
+  proved require @frames_out <= frame < @frames_out + @ready()
+  claim every whole: List<F32> {
+    if @may_become(whole) { identical(result, converted(whole, @timeline, @bank, frame)) }
+  }
+
   position = @timeline.position(frame)
   center = Int(position.floor_div(one_frame))
   if center + @bank.reach < 0 { return 0.0 }  // The second recorder hadn't started.

@@ -18,13 +18,21 @@ pub type Step = Int where one_frame / 2048 <= it <= one_frame * 2048
 // Where the first track's frame 0 falls. It's negative if the second recorder was started later.
 pub type Start = i128 where -(1 << 100) <= it <= 1 << 100
 
-pub data Timeline { start: Start, step: Step }
+// How far a good mark may be from a timeline.
+pub const max_slack: i128 = 1 << 72
+
+// The second track starts no later than a mark could put it, so the first one's frames can be
+// counted.
+pub data Timeline { start: Start, step: Step } where start >= -(i128(max_frames) * step + max_slack)
 
 // Returns the position on the second track of one of the first track's frames.
 pub fn Timeline.position(self, frame: Size) -> i128 { @start + i128(frame) * @step }
 
 // Returns how many of the first track's frames fall before one of the second track's.
 pub fn Timeline.frames_before(self, second: Int) -> Size {
+  require second <= max_frames
+  claim every frame: Size { (frame < result) == (@position(frame) < second * one_frame) }
+
   distance = i128(second) * one_frame - @start
   if distance <= 0 { 0 } else { Int((distance - 1) / @step + 1) }
 }
