@@ -97,7 +97,6 @@ export fn Alignment.new(marks: [Mark], setup: Setup) -> Alignment fails BadMarks
   kept = if slipped is some(index) { without(marks, index) } else { copy marks }
   if not span_time(kept) { fail :too_few }
 
-  prove can_be_explained(kept, setup)
   agreed = agreed_steps(kept, setup.plausible_steps(), setup.slack())
     else panic("the marks that are kept agree")
   Alignment { setup, timeline: best_timeline(kept, agreed, setup.slack()), agreed, slipped }

@@ -86,7 +86,13 @@ fn narrow(steps: Steps, earlier: Mark, later: Mark, slack: Slack) -> Steps? {
 }
 
 // Returns true if the marks are at two or more moments, which it takes to measure a speed.
-pub fn span_time(marks: [Mark]) -> Bool { marks.any(mark => mark.first != marks[0].first) }
+pub fn span_time(marks: [Mark]) -> Bool {
+  claim result == any a in marks {
+    any b in marks { a.first < b.first }
+  }
+
+  marks.any(mark => mark.first != marks[0].first)
+}
 
 // Returns the least-squares timeline, moved just as far as it takes to pass within `slack` of every
 // mark. `agreed` is what `agreed_steps` returned for these marks.
