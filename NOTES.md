@@ -16,3 +16,16 @@
 4. The result is the same, bit for bit, however the track was cut into chunks.
 5. The result sounds clean: no dulled highs, no aliases and no added noise.
 6. No audio is lost or repeated, and a chunk that's refused changes nothing.
+
+## Other rules that a user would notice
+- Rates run from 1 kHz to 1 MHz, and a track or a mark up to 2^40 frames (265 days at 48 kHz). That
+  keeps positions exact and the filters' size bounded.
+- The tolerance is above 0 and at most 10 s, and the drift limit is at most 10%.
+- Marks may come in any order, and may repeat. Indexes count from 0, in the order given.
+- The fit is least squares, moved if need be to come within the tolerance of every mark that's kept.
+  So a slip that the other marks can't expose is kept, and pulls the fit toward itself.
+- A chunk with a sample that's NaN, infinite or beyond 1e30 is refused whole, and the handle goes on.
+- Samples aren't clipped, so the output can pass 1.0 where the input peaks between its frames.
+- The track is filtered even if the rates are equal and there's no drift.
+- Until `finish`, the output waits for about 96 frames (of the lower rate) of later input.
+- After `finish`, `push` is refused, and another `finish` does nothing.

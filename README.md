@@ -1,3 +1,112 @@
 # lockstep
 
-A streaming resampler that keeps two recorders in step. SPEC.md says what it's for.
+Keeps two recorders in step. It's a library, written in Stet, for an audio editor in Rust. Give it a
+few moments that were heard on both tracks, and both sample rates. It estimates the offset and the
+drift, sets aside a mark that slipped, and streams the second track onto the first one's clock.
+
+## Using it
+
+Build the crate, and add `stet_lockstep = { path = "dist/rust" }` to your dependencies:
+
+    stet release lockstep.stet --lib rust -o dist/rust
+
+```rust
+use stet_lockstep::{Alignment, Mark, Resampler, Setup};
+
+fn main() -> Result<(), Box<dyn std::error::Error>> {
+    // Each mark is one moment, in frames from the start of each track.
+    let marks = [
+        Mark { first: 480_000, second: 529_222 },
+        Mark { first: 57_600_000, second: 53_010_846 },
+        Mark { first: 115_200_000, second: 105_942_000 }, // A slip of the hand.
+        Mark { first: 172_800_000, second: 158_856_138 },
+    ];
+    let alignment = Alignment::new(&marks, &Setup::with_defaults(48_000, 44_100))?;
+    if let Some(index) = alignment.set_aside()? {
+        println!("set aside the mark at index {index}"); // 2
+    }
+    println!("drift: {:.1} ppm", alignment.drift_ppm()?); // 50.0
+
+    let second_track = vec![0.0; 10 * 44_100];
+    let mut resampler = Resampler::new(&alignment)?;
+    let mut buffer = [0.0; 4096];
+    let mut aligned = Vec::new();
+    let mut chunks = second_track.chunks(1000);
+    loop {
+        let chunk = chunks.next();
+        match chunk {
+            Some(chunk) => resampler.push(chunk)?,
+            None => resampler.finish()?,
+        }
+        while let count @ 1.. = resampler.pull(&mut buffer)? {
+            aligned.extend_from_slice(&buffer[..count]);
+        }
+        if chunk.is_none() {
+            break;
+        }
+    }
+    println!("{} frames at 48 kHz", aligned.len());
+    Ok(())
+}
+```
+
+Frame n of the output belongs at frame n of the first track, with no filter delay to allow for. If
+the second recorder was started later, the output begins with silence. If it was started earlier,
+that part is left out. The output ends where the second track does. A `Resampler` takes one channel
+of `f32`, so for stereo make two from one `Alignment`.
+
+hosts/rust is a small caller. Its demo lines up an hour of generated clicks:
+
+    cargo run --release --manifest-path hosts/rust/Cargo.toml
+
+## Marks
+
+Marks *agree* if one steady drift puts them all within the tolerance. `Setup` has the `tolerance`
+(2 ms by default) and the `max_drift_ppm` (1,000). Raise the tolerance for rough marks, or for
+microphones that are far apart, since sound takes 3 ms to go a meter.
+
+| The marks | `Alignment::new` |
+|-|-|
+| Agree | Keeps them all |
+| Agree without one, and only that one | Sets it aside. `set_aside()` gives its index |
+| Agree without any one of several | Fails with `Ambiguous` and their indexes. Check those, or add a mark |
+| Disagree whichever one is left out | Fails with `Inconsistent`. Check the rates too |
+| Leave fewer than two moments | Fails with `TooFew` |
+
+**Make four or more marks, spread from one end of the take to the other.** Two can't show a slip,
+and three can seldom show which slipped, unless it's so large that no clock could explain it. Nor
+can a cluster of marks check a lone one far away. `drift_range_ppm()` says how well the marks pin
+the drift down, and `second_position(frame)` lets you show how far each is from the fit.
+
+## Sound and speed
+
+The filters are Kaiser-windowed sincs, 192 taps long when the rate isn't lowered. They're flat to
+90.7% of the lower rate's Nyquist frequency, which is 20 kHz at 44.1 kHz. A tone up to there comes
+out with errors below -115 dB, and one that the first rate can't hold is cut by over 120 dB.
+
+An hour at 44.1 kHz becomes 48 kHz in about 5 s on one core of a recent Xeon. At such rates a handle
+holds about 1 MB, and whatever has been pushed and not yet pulled.
+
+## What's proved
+
+- The fitted timeline passes within the tolerance of every mark that's kept.
+- Marks that agree, and cover two moments, are all kept. If just one mark keeps the others from
+  agreeing, and they cover two moments, it's set aside, and no mark is set aside otherwise. So a
+  good mark is never blamed for one slip on another.
+- The timeline is then exactly the one that the other marks give alone.
+- Each output frame depends only on the whole track, the timeline and its own number, and not on how
+  the track was pushed or pulled. Its position is exact, so no error builds up in a long take.
+- Once the track is finished, the frames given are just those before its end, each once and in order.
+- A refused chunk changes nothing. No call panics, and `pull` doesn't allocate.
+
+## What's only tested
+
+- How it sounds: the figures above, by generated tones at nine pairs of rates.
+- That the estimate is near the true drift, and that clicks line up to within a frame through a
+  three-hour take.
+- Turning the rates, the tolerance and the drift limit into the timeline's units, and the numbers
+  that `drift_ppm`, `drift_range_ppm` and `second_position` report.
+- Which error a refusal gives, and which marks `Ambiguous` names.
+- That frames are ready before the track is finished, and that used input is forgotten.
+
+The ranges of the arguments are checked on every call. test/hosts.sh runs the Rust tests.
