@@ -1,7 +1,7 @@
 // Works out from the recordist's marks how the two recorders' clocks relate.
 
 import ./fit { Mark, Slack, Steps, agreed_steps, best_timeline, has_timeline, is_close, span_time }
-import ./timeline { Frame, Timeline, one_frame }
+import ./timeline { Frame, Step, Timeline, one_frame }
 
 // A sample rate, in frames per second.
 pub type Rate = Int where 1000 <= it <= 1_000_000
@@ -45,10 +45,28 @@ BadMarks is Shown {
 // Where the second track lies on the first one's clock.
 pub type Alignment { setup: Setup, pub readonly timeline: Timeline, agreed: Steps, slipped: Size? }
 
+// The claims take their limits from the Setup's own fields, and not from the code that converts
+// them, so that a mistake in that code can't move the limits too.
+
+// Whether a step is within `max_drift_ppm` of the ratio of the rates. Steps are whole numbers, so
+// the limit is rounded outward, by less than 2^-48 of a frame.
+spec fn is_allowed_drift(step: Int, setup: Setup) -> Bool {
+  slowest = setup.second_rate * one_frame * (1_000_000 - setup.max_drift_ppm)
+  fastest = setup.second_rate * one_frame * (1_000_000 + setup.max_drift_ppm)
+  slowest < (step + 1) * setup.first_rate * 1_000_000
+    and (step - 1) * setup.first_rate * 1_000_000 < fastest
+}
+
+// Whether a distance along the second track, in either direction, lasts at most the tolerance.
+spec fn is_tolerated(distance: Int, setup: Setup) -> Bool {
+  distance.abs() * 1_000_000 <= setup.tolerance.micros() * setup.second_rate * one_frame
+}
+
 // Whether the timeline drifts no more than is allowed, and is within the tolerance of every mark.
 spec fn explains(timeline: Timeline, marks: [Mark], setup: Setup) -> Bool {
-  setup.plausible_steps().has(timeline.step)
-    and every mark in marks { is_close(timeline, mark, setup.slack()) }
+  is_allowed_drift(timeline.step, setup) and every mark in marks {
+    is_tolerated(timeline.start + mark.first * timeline.step - mark.second * one_frame, setup)
+  }
 }
 
 spec fn can_be_explained(marks: [Mark], setup: Setup) -> Bool {
@@ -97,6 +115,7 @@ export fn Alignment.new(marks: [Mark], setup: Setup) -> Alignment fails BadMarks
   kept = if slipped is some(index) { without(marks, index) } else { copy marks }
   if not span_time(kept) { fail :too_few }
 
+  proof limits_are_converted(kept, setup)
   agreed = agreed_steps(kept, setup.plausible_steps(), setup.slack())
     else panic("the marks that are kept agree")
   Alignment { setup, timeline: best_timeline(kept, agreed, setup.slack()), agreed, slipped }
@@ -165,9 +184,19 @@ fn find_slip(marks: [Mark], setup: Setup) -> Size? fails BadMarks {
 fn agree(marks: [Mark], setup: Setup) -> Bool {
   claim result == can_be_explained(marks, setup)
 
+  proof limits_are_converted(marks, setup)
   agreed = agreed_steps(marks, setup.plausible_steps(), setup.slack()) else return false
   proof has_timeline(marks, agreed.low, setup.slack())
   true
+}
+
+// The limits that the fit is given mean just what the Setup's do.
+proof fn limits_are_converted(marks: [Mark], setup: Setup) {
+  claim every timeline: Timeline {
+    explains(timeline, marks, setup)
+      == (setup.plausible_steps().has(timeline.step)
+        and every mark in marks { is_close(timeline, mark, setup.slack()) })
+  }
 }
 
 fn without(marks: [Mark], index: Size) -> List<Mark> {
@@ -180,12 +209,17 @@ fn without(marks: [Mark], index: Size) -> List<Mark> {
 const million = 1_000_000
 
 fn Setup.plausible_steps(self) -> Steps {
-  nominal = i128(@second_rate) * one_frame / @first_rate
-  margin = nominal * @max_drift_ppm / million
-  Steps { low: Int(nominal - margin), high: Int(nominal + margin) }
+  claim every step: Step { result.has(step) == is_allowed_drift(step, self) }
+
+  slowest = i128(@second_rate) * one_frame * (million - @max_drift_ppm)
+  fastest = i128(@second_rate) * one_frame * (million + @max_drift_ppm)
+  scale = million * @first_rate
+  Steps { low: Int(slowest / scale), high: Int((fastest + scale - 1) / scale) }
 }
 
 fn Setup.slack(self) -> Slack {
+  claim is_tolerated(result, self) and not is_tolerated(result + 1, self)
+
   i128(@tolerance.micros()) * @second_rate * one_frame / million
 }
 

@@ -99,6 +99,34 @@ test "a wider tolerance accepts rougher marks" {
   expect Alignment.new(marks, Setup { ..setup, tolerance: 10ms }).set_aside() is none
 }
 
+test "the tolerance is the one that was asked for, to the frame" {
+  (tolerance, frames) = each((20us, 1), (2ms, 100), (11ms, 550), (1s, 50_000), (10s, 500_000))
+  asked = Setup { first_rate: 8000, second_rate: 50_000, tolerance, max_drift_ppm: 0 }
+  marks = [0, 100, 200].map(second => Mark { first: 8000 * second, second: 50_000 * second })
+
+  // The timeline can pass midway between the middle mark and the other two.
+  expect Alignment.new(with_slip(marks, 1, 2 * frames), asked).set_aside() is none
+  expect Alignment.new(with_slip(marks, 1, 2 * frames + 1), asked).set_aside() == 1
+}
+
+// Two marks 1,000 s apart, where the second clock is fast by this much. A tolerance of 2 ms on each
+// hides 4 ppm.
+fn drifting_marks(ppm: Int) -> List<Mark> {
+  [Mark { first: 0, second: 0 }, Mark { first: 48_000_000, second: 44_100_000 + 441 * ppm / 10 }]
+}
+
+test "the drift limit is the one that was asked for" {
+  max_drift_ppm = each(0, 30, 1000, 20_000, 100_000)
+  asked = Setup { ..setup, max_drift_ppm }
+  sign = each(-1, 1)
+  expect Alignment.new(drifting_marks(sign * (max_drift_ppm + 3)), asked)
+    .drift_ppm()
+    .is_near(F64(sign * max_drift_ppm), 1e-6)
+  expect Alignment.new(drifting_marks(sign * (max_drift_ppm + 5)), asked) fails :ambiguous([0, 1])
+}
+
+expect setup.tolerance == 2ms and setup.max_drift_ppm == 1000
+
 // The tolerance is 88 frames, of which rounding may use half of one.
 type Wobble = Int where -87 <= it <= 87
 
