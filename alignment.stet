@@ -82,6 +82,22 @@ spec fn could_be_slip(index: Int, marks: [Mark], setup: Setup) -> Bool {
   can_be_explained(all_but(marks, index), setup)
 }
 
+// Whether this is the one mark that could be the slip.
+spec fn is_only_suspect(slip: Int, marks: [Mark], setup: Setup) -> Bool {
+  every index in 0..marks.size { could_be_slip(index, marks, setup) == (index == slip) }
+}
+
+// Whether these are the indexes of all the marks that could be the slip, in order, and no others.
+spec fn are_the_suspects(suspects: [Size], marks: [Mark], setup: Setup) -> Bool {
+  (every suspect in suspects {
+    suspect < marks.size and could_be_slip(suspect, marks, setup)
+  })
+    and (every index in 0..marks.size {
+      if could_be_slip(index, marks, setup) { suspects.has(index) }
+    })
+    and every at in 1..suspects.size { suspects[at - 1] < suspects[at] }
+}
+
 // Estimates the offset and the drift from marks, which may be in any order. If the marks disagree,
 // and there's just one without which they'd agree, it's set aside.
 export fn Alignment.new(marks: [Mark], setup: Setup) -> Alignment fails BadMarks {
@@ -97,16 +113,28 @@ export fn Alignment.new(marks: [Mark], setup: Setup) -> Alignment fails BadMarks
 
   // A good mark is never blamed for a slip on another.
   claim if succeeds and result.slipped is some(blamed) {
-    blamed < marks.size
-      and every index in 0..marks.size { could_be_slip(index, marks, setup) == (index == blamed) }
+    blamed < marks.size and is_only_suspect(blamed, marks, setup)
   }
 
   // The only mark that could be the slip is set aside.
   claim every slip in 0..marks.size {
-    if span_time(all_but(marks, slip))
-        and every index in 0..marks.size { could_be_slip(index, marks, setup) == (index == slip) } {
+    if span_time(all_but(marks, slip)) and is_only_suspect(slip, marks, setup) {
       succeeds and result.slipped == slip
     }
+  }
+
+  // A refusal gives the true reason, and names every mark that could be the slip.
+  claim (fails :too_few)
+    == (not span_time(marks) or any slip in 0..marks.size {
+      is_only_suspect(slip, marks, setup) and not span_time(all_but(marks, slip))
+    })
+
+  claim if fails :ambiguous(suspects) {
+    suspects.size >= 2 and are_the_suspects(suspects, marks, setup)
+  }
+
+  claim if fails :inconsistent {
+    every index in 0..marks.size { not could_be_slip(index, marks, setup) }
   }
 
   if not span_time(marks) { fail :too_few }
@@ -158,9 +186,14 @@ fn find_slip(marks: [Mark], setup: Setup) -> Size? fails BadMarks {
 
   claim if not can_be_explained(marks, setup) {
     every slip in 0..marks.size {
-      (succeeds and result == slip)
-        == every index in 0..marks.size { could_be_slip(index, marks, setup) == (index == slip) }
+      (succeeds and result == slip) == is_only_suspect(slip, marks, setup)
     }
+  }
+
+  claim never fails :too_few
+  claim if fails :ambiguous(named) { named.size >= 2 and are_the_suspects(named, marks, setup) }
+  claim if fails :inconsistent {
+    every index in 0..marks.size { not could_be_slip(index, marks, setup) }
   }
 
   if agree(marks, setup) { return none }
@@ -169,7 +202,7 @@ fn find_slip(marks: [Mark], setup: Setup) -> Size? fails BadMarks {
   for index in 0..marks.size {
     invariant every suspect in suspects { suspect < index and could_be_slip(suspect, marks, setup) }
     invariant every done in 0..index { not could_be_slip(done, marks, setup) or suspects.has(done) }
-    invariant suspects.size < 2 or suspects[0] != suspects[1]
+    invariant every at in 1..suspects.size { suspects[at - 1] < suspects[at] }
 
     if agree(without(marks, index), setup) { suspects.push(index) }
   }

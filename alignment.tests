@@ -84,6 +84,20 @@ test "of two marks that disagree, neither is blamed" {
   ])
 }
 
+test "a mark that was made twice isn't a suspect" {
+  marks = with_slip(marks_at_minutes([1, 1, 30, 59]), 2, 4410)
+  expect Alignment.new(marks, setup) fails :ambiguous([2, 3])
+}
+
+test "four suspects are all named" {
+  // More than three takes a tie. These use up the whole tolerance, so they need a speed of exactly
+  // 25/24, which falls between two steps.
+  marks = [(0, 0), (0, 200), (4_800_000, 5_000_000), (4_800_000, 5_000_200)].map(
+    ((first, second)) => Mark { first, second }
+  )
+  expect Alignment.new(marks, Setup { ..setup, second_rate: 50_000 }) fails :ambiguous([0, 1, 2, 3])
+}
+
 test "two slips are refused" {
   marks = with_slip(with_slip(marks_at_minutes([1, 10, 20, 30, 40, 59]), 1, 4410), 4, -2000)
   expect Alignment.new(marks, setup) fails :inconsistent
@@ -159,4 +173,7 @@ test "a slip of any size is caught or harmless" (wobbles: [Wobble; 6], which: u8
 test "a refusal says what's wrong" {
   expect "{BadMarks.ambiguous([0, 2])}"
     == "one of the marks at indexes [0, 2] is wrong, but which isn't clear"
+  expect "{BadMarks.too_few}" == "it takes good marks at two or more moments to measure the drift"
+  expect "{BadMarks.inconsistent}"
+    == "the marks disagree: check them, the sample rates and the tolerance"
 }
