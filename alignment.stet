@@ -1,7 +1,7 @@
 // Works out from the recordist's marks how the two recorders' clocks relate.
 
 import ./fit { Mark, Slack, Steps, agreed_steps, best_timeline, has_timeline, is_close, span_time }
-import ./timeline { Frame, Step, Timeline, one_frame }
+import ./timeline { Frame, Step, Timeline, gap_is_linear, one_frame }
 
 // A sample rate, in frames per second.
 pub type Rate = Int where 1000 <= it <= 1_000_000
@@ -152,7 +152,57 @@ export fn Alignment.new(marks: [Mark], setup: Setup) -> Alignment fails BadMarks
 // The mark that's set aside has no effect: the timeline is the one that the others give alone.
 pub proof fn a_slip_has_no_effect(marks: [Mark], setup: Setup) {
   claim if Alignment.new(marks, setup) returns with_slip and with_slip.slipped is some(slip) {
-    Alignment.new(without(marks, slip), setup).timeline == with_slip.timeline
+    Alignment.new(without(marks, slip), setup) returns alone
+      and alone.slipped is none
+      and alone.timeline == with_slip.timeline
+      and alone.agreed == with_slip.agreed
+  }
+}
+
+// No echo builds up. Say that `truth` is how the clocks really ran, and that the kept marks are
+// good. Then a frame between any two of them is within twice the tolerance of its true place.
+// Beyond them, that grows by four times the tolerance for each further span of the two.
+pub proof fn stays_near_the_truth(
+  marks: [Mark],
+  setup: Setup,
+  truth: Timeline,
+  early: Mark,
+  late: Mark,
+  frame: Frame,
+) {
+  require early.first < late.first
+  claim if Alignment.new(marks, setup) returns fitted {
+    kept = all_but(marks, fitted.slipped else -1)
+    if explains(truth, kept, setup) and kept.has(early) and kept.has(late) {
+      fitted.timeline.gap(truth, frame).abs() * (late.first - early.first)
+        <= 2 * setup.slack() * ((frame - early.first).abs() + (frame - late.first).abs())
+    }
+  }
+
+  if Alignment.new(marks, setup) returns fitted {
+    kept = all_but(marks, fitted.slipped else -1)
+    if explains(truth, kept, setup) and kept.has(early) and kept.has(late) {
+      limit = 2 * setup.slack()
+      prove fitted.timeline.gap(truth, early.first).abs() <= limit
+      prove fitted.timeline.gap(truth, late.first).abs() <= limit
+      gap_is_linear(fitted.timeline, truth, early.first, late.first, frame, limit)
+    }
+  }
+}
+
+// The steps behind `drift_range_ppm` are just those that the kept marks allow. So if those marks
+// are good, the true drift is in the range.
+pub proof fn the_range_is_what_the_marks_allow(marks: [Mark], setup: Setup, step: Step) {
+  claim if Alignment.new(marks, setup) returns fitted {
+    fitted.agreed.has(step) == any timeline: Timeline {
+      timeline.step == step and explains(timeline, all_but(marks, fitted.slipped else -1), setup)
+    }
+  }
+
+  if Alignment.new(marks, setup) returns fitted {
+    kept = all_but(marks, fitted.slipped else -1)
+    limits_are_converted(kept, setup)
+    if fitted.agreed.has(step) { has_timeline(kept, step, setup.slack()) }
   }
 }
 

@@ -36,3 +36,27 @@ pub fn Timeline.frames_before(self, second: Int) -> Size {
   distance = i128(second) * one_frame - @start
   if distance <= 0 { 0 } else { Int((distance - 1) / @step + 1) }
 }
+
+// How far this timeline puts one of the first track's frames after where the other does.
+pub spec fn Timeline.gap(self, other: Timeline, frame: Int) -> Int {
+  @start + frame * @step - (other.start + frame * other.step)
+}
+
+// Timelines are straight, so a limit on their gap at two frames gives one at every frame.
+pub proof fn gap_is_linear(
+  a: Timeline,
+  b: Timeline,
+  early: Int,
+  late: Int,
+  frame: Int,
+  limit: Int,
+) {
+  require early < late, a.gap(b, early).abs() <= limit, a.gap(b, late).abs() <= limit
+  claim a.gap(b, frame).abs() * (late - early)
+    <= limit * ((frame - early).abs() + (frame - late).abs())
+
+  prove a.gap(b, frame) * (late - early)
+    == a.gap(b, early) * (late - frame) + a.gap(b, late) * (frame - early)
+  prove (a.gap(b, early) * (late - frame)).abs() <= limit * (frame - late).abs()
+  prove (a.gap(b, late) * (frame - early)).abs() <= limit * (frame - early).abs()
+}
