@@ -31,6 +31,23 @@ test "the range of the drift shows how little close marks say" {
   expect least.is_near(-350.0, 3.0) and most.is_near(450.0, 3.0)
 }
 
+type Drift = Int where -99_000 <= it <= 99_000
+
+test "any rates give the true numbers" (first_rate: Rate, second_rate: Rate, ppm: Drift, at: u32) {
+  // In a million seconds, the second recorder takes a whole number of frames at any drift.
+  (first_span, second_span) = (1_000_000 * first_rate, (1_000_000 + ppm) * second_rate)
+  marks = [Mark { first: 0, second: 7 }, Mark { first: first_span, second: 7 + second_span }]
+  alignment =
+    Alignment.new(marks, Setup { first_rate, second_rate, tolerance: 1s, max_drift_ppm: 100_000 })
+  expect alignment.drift_ppm().is_near(F64(ppm), 1e-5)
+
+  (low, high) = alignment.drift_range_ppm()
+  expect low.is_near(F64(ppm - 2), 1e-5) and high.is_near(F64(ppm + 2), 1e-5)
+
+  position = 7.0 + F64(at) * F64(second_span) / F64(first_span)
+  expect alignment.second_position(at).is_near(position, 0.01)
+}
+
 test "marks at fewer than two moments are refused" {
   expect Alignment.new([], setup) fails :too_few
   expect Alignment.new(marks_at_minutes([5]), setup) fails :too_few

@@ -1,3 +1,5 @@
+import ./timeline { max_frames }
+
 const near_one = Steps { low: one_frame - one_frame / 1000, high: one_frame + one_frame / 1000 }
 const ten_frames = 10 * one_frame
 
@@ -45,4 +47,31 @@ test "the timeline is moved to reach a mark that least squares would miss" {
   timeline =
     fitted([(0, 0), (10_000, 10_000), (20_000, 20_018), (30_000, 30_000), (40_000, 40_000)])
   expect timeline == Timeline { start: 8 * one_frame, step: one_frame }
+}
+
+type Wobble = Int where -50 <= it <= 50
+
+test "the fit is least squares, wherever the marks are" (rough: [(u16, Wobble); 5], far: Bool) {
+  from = if far { max_frames - (1 << 30) } else { 0 }
+  marks = ([(u16(0), 0), (u16(65_535), 0)] + rough.map(((at, wobble)) => (at, Int(wobble)))).map(
+    ((at, wobble)) => Mark { first: from + 1000 * at, second: from + 1000 * at + 99 + wobble }
+  )
+
+  // The textbook formula, in whole numbers.
+  count = i128(marks.size)
+  x = marks.sum(mark => i128(mark.first - from))
+  y = marks.sum(mark => i128(mark.second - from))
+  xx = marks.sum(mark => i128(mark.first - from) * (mark.first - from))
+  xy = marks.sum(mark => i128(mark.first - from) * (mark.second - from))
+  step = (count * xy - x * y) * one_frame / (count * xx - x * x)
+
+  // This is wide enough that the fit never has to be moved.
+  slack = 1000 * one_frame
+  agreed = agreed_steps(marks, near_one, slack) else panic("the marks should agree")
+  timeline = best_timeline(marks, agreed, slack)
+  expect (timeline.step - step).abs() <= 1
+
+  // The errors cancel, apart from rounding.
+  errors = marks.sum(mark => timeline.position(mark.first) - i128(mark.second) * one_frame)
+  expect errors.abs() < count
 }
