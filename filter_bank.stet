@@ -13,8 +13,9 @@ pub type Fraction = Int where 0 <= it < one_frame
 // The edge of the low-pass, as a share of the Nyquist frequency. It's midway from 90.7% to 100%.
 const cutoff = 0.9535
 
-// Kaiser's formulas give these for that transition and 125 dB, counted in frames of the lower rate.
-const kaiser_beta = 12.8
+// The length is in frames of the lower rate. A smaller beta leaves more ripple, and a larger one
+// soon makes the transition too wide for this length.
+const kaiser_beta = 13.3
 const filter_frames = 184
 
 // With this many phases to a frame of the lower rate, blending two neighbors errs by under -120 dB.
@@ -42,7 +43,8 @@ pub type FilterBank {
 pub fn FilterBank.new(step: Step) -> FilterBank {
   // To lower the rate, the filter is stretched. It's then smoother, and needs fewer phases.
   stretch = max(step, one_frame)
-  reach = Int(i128(filter_frames / 2) * stretch / one_frame).round_up(lanes / 2)
+  least_reach = (i128(filter_frames / 2) * stretch + one_frame - 1) / one_frame
+  reach = Int(least_reach).round_up(lanes / 2)
   phases = (max_phases * one_frame).ceil_div(stretch)
   bandwidth = cutoff * F64(one_frame) / F64(stretch)
   window_peak = bessel_i0(kaiser_beta)

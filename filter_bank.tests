@@ -1,41 +1,56 @@
 import math { tau }
 
-// -120 dB of a full-scale tone.
-const inaudible = 0.000_001
+// What README.md promises, as shares of a tone's level: -115 dB and -120 dB.
+const max_error = 0.000_001_778
+const max_alias = 0.000_001
 
 // Steps that raise the rate, barely change it, take 48 kHz to 44.1, and lower it a long way.
 const steps = [one_frame / 6, one_frame + one_frame / 20_000, one_frame / 147 * 160, one_frame * 12]
 
 // Returns how far, at worst, the bank is from `gain` times a tone, whose frequency is a share of
-// the lower Nyquist frequency.
+// the lower Nyquist frequency. A sine and a cosine together stand for the tone at any phase.
 fn worst_error(bank: FilterBank, step: Step, frequency: F64, gain: F64) -> F64 {
   radians_per_frame = tau / 2.0 * frequency * F64(one_frame) / F64(max(step, one_frame))
+  sine = List.filled_by(2 * bank.reach, i => F32((radians_per_frame * F64(i)).sin()))
+  cosine = List.filled_by(2 * bank.reach, i => F32((radians_per_frame * F64(i)).cos()))
   var worst = 0.0
   for trial in 0..=40 {
     fraction = (one_frame - 1) / 40 * trial
-    tone = List.filled_by(2 * bank.reach, i => F32((radians_per_frame * F64(i) + F64(trial)).sin()))
-    at = F64(bank.reach - 1) + F64(fraction) / F64(one_frame)
-    expected = gain * (radians_per_frame * at + F64(trial)).sin()
-    worst = max(worst, (F64(bank.interpolate(tone, fraction)) - expected).abs())
+    angle = radians_per_frame * (F64(bank.reach - 1) + F64(fraction) / F64(one_frame))
+    sine_error = F64(bank.interpolate(sine, fraction)) - gain * angle.sin()
+    cosine_error = F64(bank.interpolate(cosine, fraction)) - gain * angle.cos()
+    error = sine_error.hypot(cosine_error)
+    if error.is_nan() { return F64.infinity() }
+    worst = max(worst, error)
   }
 
   worst
 }
 
+// A filter is weakest in its first few ripples on each side of the edge. They're under 1% of the
+// Nyquist frequency wide, so it takes closely spaced tones to find their peaks.
+const below_the_edge = List.filled_by(24, i => 0.907 - 0.0007 * F64(i))
+const above_the_edge = List.filled_by(24, i => 1.0 + 0.0007 * F64(i))
+
 test "a tone in the passband keeps its level and its timing" {
   step = each(steps)
   bank = FilterBank.new(step)
-  for frequency in [0.0, 0.01, 0.1, 0.3, 0.5, 0.7, 0.85, 0.9, 0.907] {
-    expect worst_error(bank, step, frequency, 1.0) < 2.0 * inaudible
+  for frequency in below_the_edge + [0.0, 0.01, 0.1, 0.3, 0.5, 0.7, 0.85, 0.9] {
+    expect worst_error(bank, step, frequency, 1.0) < max_error
   }
 }
 
 test "a tone that the lower rate can't hold is removed" {
   step = each(steps[2..])
   bank = FilterBank.new(step)
-  for frequency in [1.0, 1.001, 1.003, 1.005, 1.01, 1.03, 1.08] {
-    expect worst_error(bank, step, frequency, 0.0) < inaudible
+  for frequency in above_the_edge + [1.001, 1.003, 1.005, 1.01, 1.03, 1.08] {
+    expect worst_error(bank, step, frequency, 0.0) < max_alias
   }
+}
+
+test "a tone is removed even if only the drift puts it out of reach" {
+  step = one_frame + one_frame / 10_000
+  expect worst_error(FilterBank.new(step), step, each(1.0, 1.0001), 0.0) < max_alias
 }
 
 test "the Bessel function matches published values" {

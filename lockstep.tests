@@ -1,3 +1,4 @@
+import math { tau }
 import random
 import ./alignment { Rate, Setup }
 import ./fit { Mark }
@@ -33,6 +34,28 @@ fn noise(frames: Size) -> List<F32> {
 test "a click lands on the first track's clock" {
   out = convert(aligned(48_000, 44_100, 0, 0), click(1470, 735))
   expect out.size == 1600 and loudest(out) == 800
+}
+
+test "a tone at the top of the passband is within -115 dB of where an hour's marks put it" {
+  marks = [
+    Mark { first: 1_920_000, second: 320_028 },
+    Mark { first: 691_200_000, second: 115_205_772 },
+  ]
+  alignment = Alignment.new(marks, Setup { first_rate: 192_000, second_rate: 32_000 })
+  out = convert(alignment, List.filled_by(2000, i => F32((tau * 0.4531 * F64(i)).sin())))
+
+  // This measures from the line through the marks, so it counts the rounding of the step as well as
+  // the filter's error. Here that's a delay of 0.0000005 frames, which alone comes to -117 dB.
+  var squares = List<F64>()
+  for frame, sample in out {
+    position = 320_028.0 + F64(frame - 1_920_000) * 114_885_744.0 / 689_280_000.0
+    if 200.0 <= position <= 1800.0 {
+      squares.push((F64(sample) - (tau * 0.4531 * position).sin()).powi(2))
+    }
+  }
+
+  expect squares.size > 9500
+  expect 10.0 * (squares.sum() / F64(squares.size) / 0.5).log10() < -115.0
 }
 
 test "a second recorder that was started later gets silence in front" {
