@@ -41,6 +41,12 @@ pub type FilterBank {
 
 // Designs the filters for a timeline with this step.
 pub fn FilterBank.new(step: Step) -> FilterBank {
+  // At any ratio, a filter reads 92 frames of the lower rate on each side, and less than a vector
+  // more in all. There are at least 1,024 phases to such a frame.
+  spec lower_frame = max(step, one_frame)
+  claim (result.reach - 8) * one_frame < 92 * lower_frame <= result.reach * one_frame
+  claim result.phases * lower_frame >= 1024 * one_frame
+
   // To lower the rate, the filter is stretched. It's then smoother, and needs fewer phases.
   stretch = max(step, one_frame)
   least_reach = (i128(filter_frames / 2) * stretch + one_frame - 1) / one_frame

@@ -53,6 +53,45 @@ test "a tone is removed even if only the drift puts it out of reach" {
   expect worst_error(FilterBank.new(step), step, each(1.0, 1.0001), 0.0) < max_alias
 }
 
+// Checks a tone in the passband, one that's `beyond` of the way from the edge to the second track's
+// Nyquist frequency, and the ones on each edge.
+fn expect_clean(step: Step, within: F64, beyond: F64) {
+  bank = FilterBank.new(step)
+  for frequency in [0.907 * within, 0.907] {
+    expect worst_error(bank, step, frequency, 1.0) < max_error
+  }
+
+  if step <= one_frame { return }
+  for frequency in [1.0, (F64(step) / F64(one_frame)).pow(beyond)] {
+    expect worst_error(bank, step, frequency, 0.0) < max_alias
+  }
+}
+
+fn step_at_octave(octave: F64) -> Step {
+  (F64(one_frame) * 2.0.pow(octave)).to_int_clamped(one_frame / 2048, one_frame * 2048)
+}
+
+test "the sound is clean at each quarter of an octave that the rate can be lowered by" {
+  expect_clean(step_at_octave(F64(each(0..=41)) / 4.0), 0.997, 0.5)
+}
+
+test "the sound is clean where rounding adds nothing to the filter's length" {
+  reach = each(96, 104, 112, 184, 368)
+  step = reach * one_frame / 92
+  bank = FilterBank.new(step)
+  expect bank.reach == reach
+  expect below_the_edge.all(frequency => worst_error(bank, step, frequency, 1.0) < max_error)
+  expect above_the_edge.all(frequency => worst_error(bank, step, frequency, 0.0) < max_alias)
+}
+
+type Octave = Int where -11 <= it <= 10
+
+test "any tone is clean at any ratio" (octave: Octave, part: u16, within: u16, beyond: u16) {
+  set_time_limit(120s)
+  step = step_at_octave(F64(octave) + F64(part) / 65_535.0)
+  expect_clean(step, 1.0 - F64(within) / 65_535.0, F64(beyond) / 65_535.0)
+}
+
 test "the Bessel function matches published values" {
   expect bessel_i0(0.0) == 1.0
   expect bessel_i0(1.0).is_near(1.266_065_877_752, 1e-11)

@@ -46,6 +46,7 @@ pub type Resampler {
   // All that has been pushed, with no trace of where the chunks were cut.
   track: ProofOnly<List<F32>> = proof_only([]),
 }
+  claim identical(@bank, FilterBank.new(@timeline.step))
   claim @track.size == @frames_in
   claim @held_from + @held.size == @frames_in + if @is_finished { @bank.reach } else { 0 }
   claim every index in 0..@held.size {

@@ -16,6 +16,10 @@ const RATES: [(i64, i64); 9] = [
     (1_000_000, 1000),
 ];
 
+const USUAL_RATES: [i64; 12] = [
+    8000, 11_025, 16_000, 22_050, 32_000, 44_100, 48_000, 88_200, 96_000, 176_400, 192_000, 384_000,
+];
+
 fn recorders(first_rate: i64, second_rate: i64) -> (Recorder, Recorder) {
     (
         Recorder { rate: first_rate, fast_ppm: -20.0, started_at: 0.0 },
@@ -75,6 +79,23 @@ fn tones_that_the_first_rate_cannot_hold_leave_no_alias() {
         {
             let db = tone_error_db(first, second, hertz, 0.0);
             assert!(db < -120.0, "{hertz} Hz, {} to {}: {db} dB", second.rate, first.rate);
+        }
+    }
+}
+
+#[test]
+fn every_pair_of_the_usual_rates_sounds_clean() {
+    for (first, second) in USUAL_RATES.iter().flat_map(|&a| USUAL_RATES.map(|b| recorders(a, b))) {
+        let nyquist = first.rate.min(second.rate) as f64 / 2.0;
+        for share in [0.4, 0.902, 0.9045, 0.907] {
+            let db = tone_error_db(first, second, share * nyquist, 1.0);
+            assert!(db < -115.0, "{share}, {} to {}: {db} dB", second.rate, first.rate);
+        }
+        if second.rate > first.rate {
+            for hertz in [nyquist, 1.003 * nyquist, 0.499 * second.rate as f64] {
+                let db = tone_error_db(first, second, hertz, 0.0);
+                assert!(db < -120.0, "{hertz} Hz, {} to {}: {db} dB", second.rate, first.rate);
+            }
         }
     }
 }
