@@ -119,6 +119,37 @@ test "a track can't grow beyond the longest that's supported" {
   expect resampler.pull_up_to(10).size == 1
 }
 
+// Returns a resampler that's as if it had been given this much silence, and had passed it on.
+fn after_silence(alignment: Alignment, frames: Frame) -> Resampler {
+  fresh = Resampler.new(alignment)
+  Resampler {
+    ..fresh,
+    held_from: fresh.held_from + frames,
+    frames_in: frames,
+    frames_out: fresh.timeline.frames_before(frames - fresh.bank.reach),
+  }
+}
+
+test "a tone is clean and on time however late in the take it comes" {
+  // The second clock is 50 ppm fast. This speed is a whole number of steps, so nothing is rounded.
+  (second_frames, first_frames) = (963_427, 1 << 20)
+  marks = [Mark { first: 0, second: 0 }, Mark { first: first_frames, second: second_frames }]
+  alignment = Alignment.new(marks, Setup { first_rate: 48_000, second_rate: 44_100 })
+
+  // The tone has 29 cycles in 64 frames. It crosses the counts at which an F32, an i32 and a u32
+  // run out, and then ends the longest track.
+  from = each(1 << 24, 1 << 31, 1 << 32, max_frames - 1024) - 1024
+  var resampler = after_silence(alignment, from)
+  skipped = resampler.frames_out
+  resampler.push(List.filled_by(2048, i => F32((tau * F64(29 * i) / 64.0).sin())))
+  out = resampler.pull_up_to(3000)
+  expect out.size > 2200
+  for index in 220..out.size {
+    position = F64((skipped + index) * second_frames - from * first_frames) / F64(first_frames)
+    expect F64(out[index]).is_near((tau * 29.0 * position / 64.0).sin(), 0.000_001_778)
+  }
+}
+
 test "the frames that have been used are forgotten" {
   var resampler = Resampler.new(aligned(48_000, 44_100, 0, each(0, 3000)))
   for _ in 0..50 {

@@ -41,15 +41,21 @@ fn convert(alignment: &Alignment, chunks: impl Iterator<Item = impl AsRef<[f32]>
 /// Converts a tone, and returns how far the result is from `gain` times the ideal one, in decibels
 /// of the tone's power. That counts noise, aliases, images, and errors in level and timing.
 fn tone_error_db(first: Recorder, second: Recorder, hertz: f64, gain: f64) -> f64 {
-    let alignment = align(first, second, &[1.0, 3600.0]);
+    let times = [1.0, 100.0];
+    let alignment = align(first, second, &times);
     let tone = |time: f64| (TAU * hertz * time).sin();
     let seconds = 1500.0 / first.rate.min(second.rate) as f64;
     let out = convert(&alignment, second.record(tone, seconds));
 
+    // The ideal is timed by the line through the two marks, and not by asking the library.
+    let [from, to] = times.map(|time| mark(first, second, time));
+    let speed = (to.second - from.second) as f64 / (to.first - from.first) as f64;
+    let position = |frame: usize| from.second as f64 + (frame as i64 - from.first) as f64 * speed;
+
     // The tone starts and stops abruptly, so its ends are left out.
     let middle = out.len() / 10..out.len() * 9 / 10;
     let error = |frame: usize| {
-        let time = second.time_of(alignment.second_position(frame as i64).unwrap());
+        let time = second.time_of(position(frame));
         (f64::from(out[frame]) - gain * tone(time)).powi(2)
     };
     10.0 * (middle.clone().map(error).sum::<f64>() / middle.len() as f64 / 0.5).log10()
@@ -125,4 +131,32 @@ fn every_click_of_a_three_hour_take_lines_up() {
     assert_eq!(lags.len(), 180);
     assert!(lags.iter().all(|lag| lag.abs() < 1.0), "{lags:?}");
     assert!((finder.frames as f64 - first.frame_at(end)).abs() < 2.0);
+}
+
+#[test]
+fn a_tone_is_clean_and_on_time_in_every_second_of_an_hour() {
+    // Both clocks are at a whole frame every 200 s, so the marks are exact, and the ideal is what the
+    // first recorder itself would have heard.
+    let first = Recorder { rate: 48_000, fast_ppm: 0.0, started_at: 0.0 };
+    let second = Recorder { rate: 44_100, fast_ppm: 50.0, started_at: -200.0 };
+    let alignment = align(first, second, &[200.0, 1400.0, 2200.0, 3400.0]);
+    let tone = |time: f64| (TAU * (19_937.0 * time).fract()).sin();
+
+    // A whole number of hertz repeats every second.
+    let ideal: Vec<_> = (0..48_000).map(|frame| tone(first.time_of(f64::from(frame)))).collect();
+    let mut squared_errors = vec![0.0; 3602];
+    let mut frame = 0;
+    chorus::convert(&alignment, second.record(tone, 3601.0), |chunk| {
+        for &sample in chunk {
+            squared_errors[frame / 48_000] += (f64::from(sample) - ideal[frame % 48_000]).powi(2);
+            frame += 1;
+        }
+    })
+    .unwrap();
+
+    assert!(frame.abs_diff(3601 * 48_000) < 2);
+    for (at, sum) in squared_errors[..3600].iter().enumerate() {
+        let db = 10.0 * (sum / 48_000.0 / 0.5).log10();
+        assert!(db < -115.0, "{db} dB at {at} s");
+    }
 }
