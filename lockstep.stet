@@ -76,6 +76,9 @@ spec fn converted(track: [F32], timeline: Timeline, bank: FilterBank, frame: Siz
   bank.interpolate(frames_around(track, center, bank.reach), position.floor_mod(one_frame))
 }
 
+// This is false for a NaN too.
+spec fn is_usable(sample: F32) -> Bool { -1e30 <= sample <= 1e30 }
+
 // Whether the whole track could turn out to be this one.
 spec fn Resampler.may_become(self, whole: [F32]) -> Bool {
   (if @is_finished { whole.size == @track.size } else { whole.size >= @track.size })
@@ -98,11 +101,21 @@ export fn Resampler.new(alignment: Alignment) -> Resampler {
 export fn Resampler.push(edit self, chunk: [F32]) fails BadChunk {
   claim succeeds
     == (not old @is_finished
-      and old @frames_in + chunk.size <= max_frames
-      and chunk.all(sample => sample.abs() <= max_sample))
+      and old @frames_in + chunk.size <= 1 << 40
+      and chunk.all(sample => is_usable(sample)))
   claim if fails { identical(self, old self) }
   claim if succeeds { identical(@track, old @track + chunk) }
   claim @frames_out == old @frames_out and @is_finished == old @is_finished
+
+  // A refusal gives a true reason, and points to the first bad sample.
+  claim (fails :already_finished) == old @is_finished
+  claim if fails :too_long { old @frames_in + chunk.size > 1 << 40 }
+  claim if fails :bad_sample(bad) {
+    bad < chunk.size and every index in 0..=bad { is_usable(chunk[index]) == (index < bad) }
+  }
+
+  // If the caller pulls all that's ready, what's held doesn't grow with the take.
+  claim if succeeds and (old self).ready() == 0 { @held.size <= 4 * @bank.reach + chunk.size }
 
   if @is_finished { fail :already_finished }
   if chunk.size > max_frames - @frames_in { fail :too_long }
@@ -135,7 +148,14 @@ export fn Resampler.ready(self) -> Size {
     }
   }
 
-  // Until the track ends, a frame has to wait for all that its filter reads.
+  // Until the track ends, a frame waits for all that its filter reads, and for no more.
+  claim if not @is_finished {
+    every frame: Size {
+      (frame < @frames_out + result)
+        == (@timeline.position(frame) < (@track.size - @bank.reach) * one_frame)
+    }
+  }
+
   end = if @is_finished { @frames_in } else { @frames_in - @bank.reach }
   @timeline.frames_before(end) - @frames_out
 }
@@ -145,6 +165,7 @@ export fn Resampler.pull(edit self, edit out: [F32]) -> Size {
   claim never allocates
   claim result == min((old self).ready(), out.size)
   claim identical(self, Resampler { ..old self, frames_out: old @frames_out + result })
+  claim every index in result..out.size { identical(out[index], (old out)[index]) }
 
   // Each frame is what the whole track would give, whatever is still to be pushed.
   claim every whole: List<F32> {

@@ -98,6 +98,20 @@ test "a refused chunk changes nothing" {
   expect resampler.pull_up_to(10) == convert(alignment, [0.5, 0.25])
 }
 
+test "a refusal says what's wrong" {
+  expect "{BadChunk.bad_sample(3)}" == "the sample at index 3 is NaN, infinite or beyond 1e30"
+  expect "{BadChunk.too_long}" == "the track is longer than 1099511627776 frames"
+  expect "{BadChunk.already_finished}" == "the track has already been finished"
+}
+
+test "a very quiet or loud track sounds the same, with no gate and no clipping" {
+  // Scaling by a power of two is exact. The lower rate takes the path for long filters.
+  alignment = aligned(each(48_000, 4000), 44_100, 0, 0)
+  gain = F32(2.0.powi(each(-60, 3, 90)))
+  expect convert(alignment, noise(1000).map(sample => sample * gain))
+    == convert(alignment, noise(1000)).map(sample => sample * gain)
+}
+
 test "the loudest samples that are accepted don't overflow" {
   track = noise(400).map(sample => max_sample.copysign(sample))
   expect convert(aligned(48_000, 44_100, 0, 0), track).all(sample => sample.is_finite())
