@@ -22,11 +22,26 @@ fn numbers_out_of_range_are_rejected() {
     for (marks, setup) in [
         (marks(&[(0, -1), (48_000, 48_000)]), setup),
         (marks(&[(0, 0), (i64::MAX, 48_000)]), setup),
+        (marks(&[(0, 0), (48_000, (1 << 40) + 1)]), setup),
         (good.clone(), Setup { first_rate: 0, ..setup }),
+        (good.clone(), Setup { first_rate: 999, ..setup }),
+        (good.clone(), Setup { second_rate: 1_000_001, ..setup }),
+        (good.clone(), Setup { tolerance: Micros(10_000_001), ..setup }),
+        (good.clone(), Setup { max_drift_ppm: 100_001, ..setup }),
         (good.clone(), Setup { tolerance: Micros(0), ..setup }),
         (good.clone(), Setup { max_drift_ppm: -1, ..setup }),
     ] {
         assert!(matches!(Alignment::new(&marks, &setup), Err(Error::Call(_))));
+    }
+}
+
+#[test]
+fn numbers_at_the_ends_of_their_ranges_are_accepted() {
+    let marks = marks(&[(0, 0), (1 << 40, 1 << 40)]);
+    for (rate, micros, max_drift_ppm) in [(1000, 1, 0), (1_000_000, 10_000_000, 100_000)] {
+        let setup =
+            Setup { first_rate: rate, second_rate: rate, tolerance: Micros(micros), max_drift_ppm };
+        assert_eq!(Alignment::new(&marks, &setup).unwrap().drift_ppm().unwrap(), 0.0);
     }
 }
 

@@ -120,6 +120,18 @@ fn the_size_of_the_chunks_changes_no_bit() {
 }
 
 #[test]
+fn channels_that_share_an_alignment_can_be_converted_at_the_same_time() {
+    let (first, second) = recorders(48_000, 44_100);
+    let alignment = align(first, second, &[1.0, 3600.0]);
+    let channel = |hertz: f64| convert(&alignment, second.record(|t| (TAU * hertz * t).sin(), 5.0));
+    let tones = [440.0, 1000.0, 7000.0, 15_000.0];
+    let together = std::thread::scope(|scope| {
+        tones.map(|hertz| scope.spawn(move || channel(hertz))).map(|thread| thread.join().unwrap())
+    });
+    assert!(together == tones.map(channel));
+}
+
+#[test]
 fn every_click_of_a_three_hour_take_lines_up() {
     let (first, second) = recorders(16_000, 22_050);
     let end = 3.0 * 3600.0;
