@@ -7,6 +7,9 @@
   refuses the marks, and names the suspects if there are any. A guess could warp the recording.
 - **Is the drift steady?** It's taken to be: one offset and one speed for the whole take. If a clock
   wanders by more than the tolerance, its marks look like wrong ones.
+- **Is a delay part of "clean"?** It's taken not to be. README.md's -115 dB is measured from the
+  fitted timeline, and rule 1 covers where that lies. Holding -115 dB against exact marks in a take
+  of any length would need a finer speed than 2^-48, and real marks are off by far more than that.
 
 ## Rules that must always hold
 1. The tracks line up at every mark that was kept, and still do at the end of a long take.

@@ -84,29 +84,59 @@ The filters are Kaiser-windowed sincs, 192 taps long when the rate isn't lowered
 90.7% of the lower rate's Nyquist frequency, which is 20 kHz at 44.1 kHz. A tone up to there comes
 out with errors below -115 dB, and one that the first rate can't hold is cut by over 120 dB.
 
+Those errors are measured from where the fitted timeline puts the tone. How well that's placed is up
+to the marks, and rounding one to a whole frame can move it by half a frame. Exact marks leave just
+the rounding of the speed to 2^-48, which is about a millionth of a frame in an hour at 192 kHz and
+1/100 in the longest take. That's a delay and not a noise, but if you subtract an ideal tone that's
+timed by the marks, it will show, and in a long enough take it will pass -115 dB.
+
 An hour at 44.1 kHz becomes 48 kHz in about 5 s on one core of a recent Xeon. At such rates a handle
 holds about 1 MB, and whatever has been pushed and not yet pulled.
 
 ## What's proved
 
-- The fitted timeline passes within the tolerance of every mark that's kept.
+About the marks, for any rates, tolerance and drift limit:
+
+- The fitted timeline passes within the tolerance of every mark that's kept, and its drift is within
+  the limit. The proofs take both from your `Setup`.
 - Marks that agree, and cover two moments, are all kept. If just one mark keeps the others from
   agreeing, and they cover two moments, it's set aside, and no mark is set aside otherwise. So a
   good mark is never blamed for one slip on another.
-- The timeline is then exactly the one that the other marks give alone.
+- The other marks are then accepted alone, and give exactly the same timeline.
+- A refusal gives the error in the table above, and `Ambiguous` names every suspect and no other.
+- If the true drift is steady and within the limit, and the kept marks are good, then every frame
+  between them is within twice the tolerance of its true place. Beyond them, that grows by at most
+  four times the tolerance for each further span of the marks.
+- The speeds behind `drift_range_ppm` are just those that the kept marks allow.
+
+These proofs count speeds in whole 2^-48ths of a frame. So the drift limit is rounded outward to one,
+and marks that need the very last of the tolerance may be found to disagree.
+
+About the stream:
+
 - Each output frame depends only on the whole track, the timeline and its own number, and not on how
-  the track was pushed or pulled. Its position is exact, so no error builds up in a long take.
-- Once the track is finished, the frames given are just those before its end, each once and in order.
-- A refused chunk changes nothing. No call panics, and `pull` doesn't allocate.
+  the track was pushed or pulled. Its position on the timeline is exact, however long the take.
+- The filters are the ones designed for that timeline, and they're at least 184 frames of the lower
+  rate long at any ratio. Nothing is proved about their weights, or the sums that apply them.
+- A frame is ready as soon as all that its filter reads has been pushed. Once the track is finished,
+  the frames given are just those before its end, each once and in order.
+- If you pull all that's ready before each push, a handle holds at most that chunk and two filters'
+  lengths of input. That counts frames, and not the room that its buffer has reserved.
+- A chunk is refused only if it has a bad sample, makes the track too long or comes after `finish`.
+  The error gives a true reason, or the first bad sample, and the chunk changes nothing.
+- No call panics. `pull` doesn't allocate, and leaves the rest of your buffer alone.
 
 ## What's only tested
 
-- How it sounds: the figures above, by generated tones at nine pairs of rates.
-- That the estimate is near the true drift, and that clicks line up to within a frame through a
-  three-hour take.
-- Turning the rates, the tolerance and the drift limit into the timeline's units, and the numbers
-  that `drift_ppm`, `drift_range_ppm` and `second_position` report.
-- Which error a refusal gives, and which marks `Ambiguous` names.
-- That frames are ready before the track is finished, and that used input is forgotten.
+- How it sounds: the figures above, by generated tones. The filters are tried at random ratios and
+  at each quarter of an octave, and the built library at every pair of 12 usual rates and at 1000:1
+  each way. Quiet and loud tracks sound alike.
+- That a tone stays clean and on time by the true clocks, through every second of an hour and at the
+  end of the longest take, and that clicks line up to within a frame through three hours.
+- That the fit is least squares, which makes it much closer than the proved bound.
+- Turning the timeline into the floats that `drift_ppm`, `drift_range_ppm` and `second_position`
+  report.
+- The Rust side: its errors, and converting several channels at once. test/hosts.sh runs those tests.
 
-The ranges of the arguments are checked on every call. test/hosts.sh runs the Rust tests.
+The ranges of the arguments are checked on every call. The speed, and the memory in bytes, were
+measured by hand.
