@@ -87,8 +87,8 @@ out with errors below -115 dB, and one that the first rate can't hold is cut by 
 Those errors are measured from where the fitted timeline puts the tone. How well that's placed is up
 to the marks, and rounding one to a whole frame can move it by half a frame. Exact marks leave just
 the rounding of the speed to 2^-48, which is about a millionth of a frame in an hour at 192 kHz and
-1/100 in the longest take. That's a delay and not a noise, but if you subtract an ideal tone that's
-timed by the marks, it will show, and in a long enough take it will pass -115 dB.
+1/100 in the longest take. That's a delay and not a noise, but it shows if you subtract an ideal
+tone that's timed by the marks, and in a long take it can leave more than -115 dB.
 
 An hour at 44.1 kHz becomes 48 kHz in about 5 s on one core of a recent Xeon. At such rates a handle
 holds about 1 MB, and whatever has been pushed and not yet pulled.
@@ -109,7 +109,7 @@ About the marks, for any rates, tolerance and drift limit:
   four times the tolerance for each further span of the marks.
 - The speeds behind `drift_range_ppm` are just those that the kept marks allow.
 
-These proofs count speeds in whole 2^-48ths of a frame. So the drift limit is rounded outward to one,
+These proofs count speeds in whole 2^-48ths of a frame. So the drift limit is rounded outward,
 and marks that need the very last of the tolerance may be found to disagree.
 
 About the stream:
@@ -136,7 +136,7 @@ About the stream:
 - That the fit is least squares, which makes it much closer than the proved bound.
 - Turning the timeline into the floats that `drift_ppm`, `drift_range_ppm` and `second_position`
   report.
-- The Rust side: its errors, and converting several channels at once. test/hosts.sh runs those tests.
+- The Rust side: its errors, and converting several channels at once. test/hosts.sh runs those.
 
 The ranges of the arguments are checked on every call. The speed, and the memory in bytes, were
 measured by hand.

@@ -55,6 +55,7 @@ pub proof fn gap_is_linear(
   claim a.gap(b, frame).abs() * (late - early)
     <= limit * ((frame - early).abs() + (frame - late).abs())
 
+  // The gap at any frame is a weighted sum of those two.
   prove a.gap(b, frame) * (late - early)
     == a.gap(b, early) * (late - frame) + a.gap(b, late) * (frame - early)
   prove (a.gap(b, early) * (late - frame)).abs() <= limit * (frame - late).abs()

@@ -147,8 +147,8 @@ fn every_click_of_a_three_hour_take_lines_up() {
 
 #[test]
 fn a_tone_is_clean_and_on_time_in_every_second_of_an_hour() {
-    // Both clocks are at a whole frame every 200 s, so the marks are exact, and the ideal is what the
-    // first recorder itself would have heard.
+    // Both clocks are at a whole frame every 200 s, so the marks are exact, and the ideal is what
+    // the first recorder itself would have heard.
     let first = Recorder { rate: 48_000, fast_ppm: 0.0, started_at: 0.0 };
     let second = Recorder { rate: 44_100, fast_ppm: 50.0, started_at: -200.0 };
     let alignment = align(first, second, &[200.0, 1400.0, 2200.0, 3400.0]);
