@@ -106,6 +106,19 @@ test "a mark that was made twice isn't a suspect" {
   expect Alignment.new(marks, setup) fails :ambiguous([2, 3])
 }
 
+test "a slip that was given twice doesn't outvote a good mark" {
+  [early, slip, late] = with_slip(marks_at_minutes([1, 2, 59]), 1, 22_050) else panic("three marks")
+  expect Alignment.new([early, slip, late], setup) fails :ambiguous([0, 1])
+  expect Alignment.new([early, slip, slip, late], setup) fails :ambiguous([0, 1])
+}
+
+test "a plain slip that was given twice is set aside" {
+  marks = with_slip(marks_at_minutes([1, 20, 40, 59]), 2, 22_050)
+  alignment = Alignment.new(marks + [marks[2]], setup)
+  expect alignment.set_aside() == 2
+  expect alignment.timeline == Alignment.new(marks_at_minutes([1, 20, 59]), setup).timeline
+}
+
 test "four suspects are all named" {
   // More than three takes a tie. These use up the whole tolerance, so they need a speed of exactly
   // 25/24, which falls between two steps.
