@@ -159,6 +159,21 @@ pub proof fn a_slip_has_no_effect(marks: [Mark], setup: Setup) {
   }
 }
 
+// Say that `truth` is how the clocks really ran, and that every mark is good except `wrong`, which
+// may be in the list any number of times. Then nothing else is set aside, and a refusal doesn't
+// point away from it.
+pub proof fn only_the_slip_is_blamed(marks: [Mark], setup: Setup, truth: Timeline, wrong: Mark) {
+  require explains(truth, marks.filter(mark => mark != wrong), setup)
+  claim if Alignment.new(marks, setup) returns fitted and fitted.slipped is some(blamed) {
+    marks[blamed] == wrong
+  }
+
+  claim not (Alignment.new(marks, setup) fails :inconsistent)
+  claim if Alignment.new(marks, setup) fails :ambiguous(suspects) {
+    any suspect in suspects { marks[suspect] == wrong }
+  }
+}
+
 // No echo builds up. Say that `truth` is how the clocks really ran, and that the kept marks are
 // good. Then a frame between any two of them is within twice the tolerance of its true place.
 // Beyond them, that grows by four times the tolerance for each further span of the two.
