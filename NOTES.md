@@ -25,6 +25,8 @@
   keeps positions exact and the filters' size bounded.
 - The tolerance is above 0 and at most 10 s, and the drift limit is at most 10%.
 - Marks may come in any order, and may repeat. Indexes count from 0, in the order given.
+- Exact copies of a mark don't bear each other out. They're kept or set aside together, and are
+  named by the first one's index. Each copy that's kept has its own weight in the fit.
 - The fit is least squares, moved if need be to come within the tolerance of every mark that's kept.
   So a slip that the other marks can't expose is kept, and pulls the fit toward itself.
 - A chunk with a sample that's NaN, infinite or beyond 1e30 is refused whole, and the handle goes on.

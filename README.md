@@ -101,7 +101,7 @@ About the marks, for any rates, tolerance and drift limit:
   the limit. The proofs take both from your `Setup`.
 - Marks that agree, and cover two moments, are all kept. If just one mark keeps the others from
   agreeing, and they cover two moments, it's set aside, and no mark is set aside otherwise. So a
-  good mark is never blamed for one slip on another.
+  good mark is never blamed for one slip on another, even if the slip is in the list twice.
 - The other marks are then accepted alone, and give exactly the same timeline.
 - A refusal gives the error in the table above, and `Ambiguous` names every suspect and no other.
 - If the true drift is steady and within the limit, and the kept marks are good, then every frame

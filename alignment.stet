@@ -73,13 +73,16 @@ spec fn can_be_explained(marks: [Mark], setup: Setup) -> Bool {
   any timeline: Timeline { explains(timeline, marks, setup) }
 }
 
+// The marks other than this one and its copies.
 spec fn all_but(marks: [Mark], index: Int) -> [Mark] {
-  if 0 <= index < marks.size { marks[..index] + marks[index + 1..] } else { marks }
+  if 0 <= index < marks.size { marks.filter(mark => mark != marks[index]) } else { marks }
 }
 
-// Whether the other marks would make sense if this one were a slip.
+// Whether the other marks would make sense if this one were a slip. A mark that's repeated goes by
+// its first index.
 spec fn could_be_slip(index: Int, marks: [Mark], setup: Setup) -> Bool {
-  can_be_explained(all_but(marks, index), setup)
+  (every earlier in 0..index { marks[earlier] != marks[index] })
+    and can_be_explained(all_but(marks, index), setup)
 }
 
 // Whether this is the one mark that could be the slip.
@@ -99,7 +102,8 @@ spec fn are_the_suspects(suspects: [Size], marks: [Mark], setup: Setup) -> Bool 
 }
 
 // Estimates the offset and the drift from marks, which may be in any order. If the marks disagree,
-// and there's just one without which they'd agree, it's set aside.
+// and there's just one without which they'd agree, it's set aside. Copies of a mark are kept or set
+// aside together, and go by the first one's index.
 export fn Alignment.new(marks: [Mark], setup: Setup) -> Alignment fails BadMarks {
   // The tracks line up at every mark that's kept.
   claim if succeeds {
@@ -139,6 +143,7 @@ export fn Alignment.new(marks: [Mark], setup: Setup) -> Alignment fails BadMarks
 
   if not span_time(marks) { fail :too_few }
 
+  proof agreement_singles_out_no_mark(marks, setup)
   slipped = find_slip(marks, setup)
   kept = if slipped is some(index) { without(marks, index) } else { copy marks }
   if not span_time(kept) { fail :too_few }
@@ -171,6 +176,13 @@ pub proof fn only_the_slip_is_blamed(marks: [Mark], setup: Setup, truth: Timelin
   claim not (Alignment.new(marks, setup) fails :inconsistent)
   claim if Alignment.new(marks, setup) fails :ambiguous(suspects) {
     any suspect in suspects { marks[suspect] == wrong }
+  }
+
+  if marks.find(wrong) is some(index) {
+    prove explains(truth, all_but(marks, index), setup)
+    prove could_be_slip(index, marks, setup)
+  } else {
+    prove explains(truth, marks, setup)
   }
 }
 
@@ -264,12 +276,13 @@ fn find_slip(marks: [Mark], setup: Setup) -> Size? fails BadMarks {
   if agree(marks, setup) { return none }
 
   var suspects = List<Size>()
-  for index in 0..marks.size {
+  for index, mark in marks {
     invariant every suspect in suspects { suspect < index and could_be_slip(suspect, marks, setup) }
     invariant every done in 0..index { not could_be_slip(done, marks, setup) or suspects.has(done) }
     invariant every at in 1..suspects.size { suspects[at - 1] < suspects[at] }
 
-    if agree(without(marks, index), setup) { suspects.push(index) }
+    is_repeat = marks[..index].has(mark)
+    if not is_repeat and agree(without(marks, index), setup) { suspects.push(index) }
   }
 
   match suspects {
@@ -288,6 +301,19 @@ fn agree(marks: [Mark], setup: Setup) -> Bool {
   true
 }
 
+// If the marks agree, then they do without any one of them, and so none is the only suspect.
+proof fn agreement_singles_out_no_mark(marks: [Mark], setup: Setup) {
+  require span_time(marks)
+  claim if can_be_explained(marks, setup) {
+    every slip in 0..marks.size { not is_only_suspect(slip, marks, setup) }
+  }
+
+  if can_be_explained(marks, setup) and marks.find_where(mark => mark != marks[0]) is some(other) {
+    prove could_be_slip(0, marks, setup)
+    prove could_be_slip(other, marks, setup)
+  }
+}
+
 // The limits that the fit is given mean just what the Setup's do.
 proof fn limits_are_converted(marks: [Mark], setup: Setup) {
   claim every timeline: Timeline {
@@ -297,11 +323,12 @@ proof fn limits_are_converted(marks: [Mark], setup: Setup) {
   }
 }
 
+// A mark's copies go with it, or a slip that was given twice would vouch for itself.
 fn without(marks: [Mark], index: Size) -> List<Mark> {
   require index < marks.size
   claim result == all_but(marks, index)
 
-  marks[..index] + marks[index + 1..]
+  marks.filter(mark => mark != marks[index])
 }
 
 const million = 1_000_000

@@ -101,8 +101,13 @@ test "of two marks that disagree, neither is blamed" {
   ])
 }
 
-test "a mark that was made twice isn't a suspect" {
+test "a mark that was given twice is still a suspect, and is named once" {
   marks = with_slip(marks_at_minutes([1, 1, 30, 59]), 2, 4410)
+  expect Alignment.new(marks, setup) fails :ambiguous([0, 2, 3])
+}
+
+test "a second mark that's a frame from the first bears it out" {
+  marks = with_slip(with_slip(marks_at_minutes([1, 1, 30, 59]), 1, 1), 2, 4410)
   expect Alignment.new(marks, setup) fails :ambiguous([2, 3])
 }
 
@@ -134,7 +139,11 @@ test "two slips are refused" {
 }
 
 test "setting a mark aside has to leave two moments" {
-  expect Alignment.new(with_slip(marks_at_minutes([1, 1, 59]), 2, 441_000), setup) fails :too_few
+  marks = with_slip(marks_at_minutes([1, 1, 59]), 2, 441_000)
+  expect Alignment.new(with_slip(marks, 1, 1), setup) fails :too_few
+
+  // If the first two are copies, these are just two marks that disagree.
+  expect Alignment.new(marks, setup) fails :ambiguous([0, 2])
 }
 
 test "a wider tolerance accepts rougher marks" {
