@@ -54,6 +54,16 @@ test "marks at fewer than two moments are refused" {
   expect Alignment.new(marks_at_minutes([5, 5, 5]), setup) fails :too_few
 }
 
+test "one call that was marked twice by hand is one moment" {
+  once = mark_at(minute)
+  again = Mark { first: once.first + 48, second: once.second + 66 }
+  expect Alignment.new([once, again], setup) fails :too_few
+
+  // Nor is it enough once a slip has been set aside.
+  slip = with_slip([mark_at(59 * minute)], 0, 441_000)
+  expect Alignment.new([once, again] + slip, setup) fails :too_few
+}
+
 test "a wrong sample rate isn't taken for drift" {
   marks = marks_at_minutes([1, 20, 40, 59])
   expect Alignment.new(marks, Setup { ..setup, second_rate: 48_000 }) fails :inconsistent
