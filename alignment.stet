@@ -186,6 +186,16 @@ pub proof fn only_the_slip_is_blamed(marks: [Mark], setup: Setup, truth: Timelin
   }
 }
 
+// A drift is never made up from one moment. If the marks that are kept could all be good marks of
+// the same frame, there's no alignment.
+pub proof fn one_moment_gives_no_drift(marks: [Mark], setup: Setup, moment: Frame) {
+  claim if Alignment.new(marks, setup) returns fitted {
+    any mark in all_but(marks, fitted.slipped else -1) {
+      (mark.first - moment).abs() * 1_000_000 > setup.tolerance.micros() * setup.first_rate
+    }
+  }
+}
+
 // No echo builds up. Say that `truth` is how the clocks really ran, and that the kept marks are
 // good. Then a frame between any two of them is within twice the tolerance of its true place.
 // Beyond them, that grows by four times the tolerance for each further span of the two.
