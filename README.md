@@ -71,7 +71,7 @@ microphones that are far apart, since sound takes 3 ms to go a meter.
 | Agree without one, and only that one | Sets it aside. `set_aside()` gives its index |
 | Agree without any one of several | Fails with `Ambiguous` and their indexes. Check those, or add a mark |
 | Disagree whichever one is left out | Fails with `Inconsistent`. Check the rates too |
-| Leave fewer than two moments | Fails with `TooFew` |
+| Leave fewer than two moments | Fails with `TooFew`. Marks within twice the tolerance of each other are one moment |
 
 **Make four or more marks, spread from one end of the take to the other.** Two can't show a slip,
 and three can seldom show which slipped, unless it's so large that no clock could explain it. Nor

@@ -1,6 +1,8 @@
 // Works out from the recordist's marks how the two recorders' clocks relate.
 
-import ./fit { Mark, Slack, Steps, agreed_steps, best_timeline, has_timeline, is_close, span_time }
+import ./fit {
+  Mark, Slack, Steps, agreed_steps, best_timeline, has_timeline, is_close, span_more_than,
+}
 import ./timeline { Frame, Step, Timeline, gap_is_linear, one_frame }
 
 // A sample rate, in frames per second.
@@ -24,7 +26,7 @@ pub data Setup {
 
 // Why no alignment could be made.
 pub type BadMarks =
-  // There aren't good marks at two different moments.
+  // There aren't good marks at two moments that are more than twice the tolerance apart.
   | too_few
   // The marks would agree without any one of these, given by their indexes, so none can be blamed.
   | ambiguous(List<Size>)
@@ -73,6 +75,15 @@ spec fn can_be_explained(marks: [Mark], setup: Setup) -> Bool {
   any timeline: Timeline { explains(timeline, marks, setup) }
 }
 
+// Whether two of the marks are too far apart to be good marks of the same moment.
+spec fn cover_two_moments(marks: [Mark], setup: Setup) -> Bool {
+  any a in marks {
+    any b in marks {
+      (b.first - a.first) * 1_000_000 > 2 * setup.tolerance.micros() * setup.first_rate
+    }
+  }
+}
+
 // The marks other than this one and its copies.
 spec fn all_but(marks: [Mark], index: Int) -> [Mark] {
   if 0 <= index < marks.size { marks.filter(mark => mark != marks[index]) } else { marks }
@@ -111,7 +122,7 @@ export fn Alignment.new(marks: [Mark], setup: Setup) -> Alignment fails BadMarks
   }
 
   // Marks that are all good are all kept.
-  claim if span_time(marks) and can_be_explained(marks, setup) {
+  claim if cover_two_moments(marks, setup) and can_be_explained(marks, setup) {
     succeeds and result.slipped is none
   }
 
@@ -122,15 +133,15 @@ export fn Alignment.new(marks: [Mark], setup: Setup) -> Alignment fails BadMarks
 
   // The only mark that could be the slip is set aside.
   claim every slip in 0..marks.size {
-    if span_time(all_but(marks, slip)) and is_only_suspect(slip, marks, setup) {
+    if cover_two_moments(all_but(marks, slip), setup) and is_only_suspect(slip, marks, setup) {
       succeeds and result.slipped == slip
     }
   }
 
   // A refusal gives the true reason, and names every mark that could be the slip.
   claim (fails :too_few)
-    == (not span_time(marks) or any slip in 0..marks.size {
-      is_only_suspect(slip, marks, setup) and not span_time(all_but(marks, slip))
+    == (not cover_two_moments(marks, setup) or any slip in 0..marks.size {
+      is_only_suspect(slip, marks, setup) and not cover_two_moments(all_but(marks, slip), setup)
     })
 
   claim if fails :ambiguous(suspects) {
@@ -141,13 +152,14 @@ export fn Alignment.new(marks: [Mark], setup: Setup) -> Alignment fails BadMarks
     every index in 0..marks.size { not could_be_slip(index, marks, setup) }
   }
 
-  if not span_time(marks) { fail :too_few }
+  if not span_more_than(marks, setup.moment_frames()) { fail :too_few }
 
   proof agreement_singles_out_no_mark(marks, setup)
   slipped = find_slip(marks, setup)
   kept = if slipped is some(index) { without(marks, index) } else { copy marks }
-  if not span_time(kept) { fail :too_few }
+  if not span_more_than(kept, setup.moment_frames()) { fail :too_few }
 
+  prove can_be_explained(kept, setup)
   proof limits_are_converted(kept, setup)
   agreed = agreed_steps(kept, setup.plausible_steps(), setup.slack())
     else panic("the marks that are kept agree")
@@ -313,7 +325,7 @@ fn agree(marks: [Mark], setup: Setup) -> Bool {
 
 // If the marks agree, then they do without any one of them, and so none is the only suspect.
 proof fn agreement_singles_out_no_mark(marks: [Mark], setup: Setup) {
-  require span_time(marks)
+  require cover_two_moments(marks, setup)
   claim if can_be_explained(marks, setup) {
     every slip in 0..marks.size { not is_only_suspect(slip, marks, setup) }
   }
@@ -357,6 +369,9 @@ fn Setup.slack(self) -> Slack {
 
   i128(@tolerance.micros()) * @second_rate * one_frame / million
 }
+
+// Returns how far apart two good marks of one moment can be, in the first track's frames.
+fn Setup.moment_frames(self) -> Size { 2 * @tolerance.micros() * @first_rate / million }
 
 fn Setup.drift_ppm(self, step: Int) -> F64 {
   speed = F64(step) / F64(one_frame) * F64(@first_rate) / F64(@second_rate)

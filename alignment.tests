@@ -64,6 +64,13 @@ test "one call that was marked twice by hand is one moment" {
   expect Alignment.new([once, again] + slip, setup) fails :too_few
 }
 
+test "it takes more than twice the tolerance to make a second moment" {
+  (tolerance, frames) = each((10us, 0), (11us, 1), (2ms, 192), (10s, 960_000))
+  asked = Setup { ..setup, tolerance }
+  expect Alignment.new([mark_at(frames), mark_at(0)], asked) fails :too_few
+  expect Alignment.new([mark_at(frames + 1), mark_at(0)], asked).set_aside() is none
+}
+
 test "a wrong sample rate isn't taken for drift" {
   marks = marks_at_minutes([1, 20, 40, 59])
   expect Alignment.new(marks, Setup { ..setup, second_rate: 48_000 }) fails :inconsistent

@@ -85,19 +85,20 @@ fn narrow(steps: Steps, earlier: Mark, later: Mark, slack: Slack) -> Steps? {
   if low <= high { Steps { low: Int(low), high: Int(high) } } else { none }
 }
 
-// Returns true if the marks are at two or more moments, which it takes to measure a speed.
-pub fn span_time(marks: [Mark]) -> Bool {
+// Returns true if two of the marks are more than this many of the first track's frames apart.
+pub fn span_more_than(marks: [Mark], frames: Size) -> Bool {
   claim result == any a in marks {
-    any b in marks { a.first < b.first }
+    any b in marks { b.first - a.first > frames }
   }
 
-  marks.any(mark => mark.first != marks[0].first)
+  earliest = marks.min_by(mark => mark.first) else return false
+  marks.any(mark => mark.first - earliest.first > frames)
 }
 
 // Returns the least-squares timeline, moved just as far as it takes to pass within `slack` of every
 // mark. `agreed` is what `agreed_steps` returned for these marks.
 pub fn best_timeline(marks: [Mark], agreed: Steps, slack: Slack) -> Timeline {
-  require span_time(marks)
+  require span_more_than(marks, 0)
   proved require every step: Step {
     if agreed.has(step) { suits_all(step, marks, slack) }
   }
