@@ -1,0 +1,39 @@
+//! How long a track takes shouldn't depend on what's in it.
+
+use std::time::{Duration, Instant};
+use stet_lockstep::{Alignment, Mark, Setup};
+
+const FRAMES: usize = 100_000;
+
+fn tone(level: f32) -> Vec<f32> {
+    (0..FRAMES).map(|frame| level * (0.3 * frame as f32).sin()).collect()
+}
+
+/// Checks that a track takes under 4 times as long as a loud tone. The two take turns, and the best
+/// time of each counts, so that a busy machine doesn't matter.
+fn assert_usual_speed(track: &[f32], name: &str) {
+    let marks = [Mark { first: 0, second: 0 }, Mark { first: 48_000_000, second: 44_102_205 }];
+    let alignment = Alignment::new(&marks, &Setup::with_defaults(48_000, 44_100)).unwrap();
+    let time = |track: &[f32]| {
+        let start = Instant::now();
+        chorus::convert(&alignment, track.chunks(4096), |_| {}).unwrap();
+        start.elapsed()
+    };
+
+    let loud = tone(1.0);
+    let (mut usual, mut taken) = (Duration::MAX, Duration::MAX);
+    for _ in 0..9 {
+        usual = usual.min(time(&loud));
+        taken = taken.min(time(track));
+    }
+    assert!(taken < 4 * usual, "{name} took {taken:?}, and a loud tone {usual:?}");
+}
+
+#[test]
+fn silence_that_has_been_through_a_high_pass_filter_is_no_slower() {
+    // The filter's answer to a click dies away until rounding holds it at about 1e-43.
+    let tail = std::iter::successors(Some(0.5_f32), |sample| Some(0.995 * sample));
+    let track: Vec<_> = tail.skip(FRAMES).take(FRAMES).collect();
+    assert!(track.iter().all(|sample| sample.is_subnormal()));
+    assert_usual_speed(&track, "the silence");
+}
