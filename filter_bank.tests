@@ -92,6 +92,14 @@ test "any tone is clean at any ratio" (octave: Octave, part: u16, within: u16, b
   expect_clean(step, 1.0 - F64(within) / 65_535.0, F64(beyond) / 65_535.0)
 }
 
+test "a sample of 1e-24 is loud enough to keep the filters out of subnormal floats" {
+  // A weight that's almost on one of the sinc's zeros can be as small as it likes, but those are
+  // few.
+  bank = FilterBank.new(step_at_octave(F64(each(0..=21)) / 2.0))
+  subnormal = bank.weights.count(weight => weight.abs() * 1e-24 < F32.smallest_normal())
+  expect subnormal < bank.weights.size / 10_000
+}
+
 test "the Bessel function matches published values" {
   expect bessel_i0(0.0) == 1.0
   expect bessel_i0(1.0).is_near(1.266_065_877_752, 1e-11)

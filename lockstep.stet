@@ -52,6 +52,8 @@ pub type Resampler {
   claim every index in 0..@held.size {
     identical(@held[index], sample_at(@track, @held_from + index))
   }
+  // The filters never read a sample that's faint enough to slow them down.
+  claim every sample in @held { sample == 0.0 or sample.abs() >= 1e-24 }
   // Nothing is forgotten that a later frame needs, and no frame is given before it's settled.
   claim @held_from >= -2 * @bank.reach
   claim @held_from == -2 * @bank.reach

@@ -37,3 +37,10 @@ fn silence_that_has_been_through_a_high_pass_filter_is_no_slower() {
     assert!(track.iter().all(|sample| sample.is_subnormal()));
     assert_usual_speed(&track, "the silence");
 }
+
+#[test]
+fn a_tone_is_no_slower_at_any_level() {
+    for power in (-44..=30).step_by(2) {
+        assert_usual_speed(&tone(10_f64.powi(power) as f32), &format!("a tone at 1e{power}"));
+    }
+}
