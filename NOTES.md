@@ -30,6 +30,7 @@
 - The fit is least squares, moved if need be to come within the tolerance of every mark that's kept.
   So a slip that the other marks can't expose is kept, and pulls the fit toward itself.
 - A chunk with a sample that's NaN, infinite or beyond 1e30 is refused whole, and the handle goes on.
+- A sample below 1e-24 (-480 dB) is read as silence, since it would slow the filters many times over.
 - Samples aren't clipped, so the output can pass 1.0 where the input peaks between its frames.
 - The track is filtered even if the rates are equal and there's no drift.
 - Until `finish`, the output waits for about 96 frames (of the lower rate) of later input.

@@ -31,6 +31,10 @@ BadChunk is Shown {
 // A sample beyond this could overflow in the filter, and so spoil its neighbors as a NaN would.
 const max_sample: F32 = 1e30
 
+// A sample below this, which is -480 dB, is read as silence. Its products with the filter's weights
+// could be subnormal, and some processors take 30 times as long over those.
+const min_sample: F32 = 1e-24
+
 // Converts one channel of the second track. Frame n of its output belongs at frame n of the first
 // track, so it begins with silence if the second recorder was started later, and leaves out what
 // was recorded before the first one started.
@@ -62,8 +66,9 @@ pub type Resampler {
     <= @timeline.frames_before(@frames_in - if @is_finished { 0 } else { @bank.reach })
   claim every method { identical(@bank, old @bank) and @timeline == old @timeline }
 
+// What the filters read at one frame of the track.
 spec fn sample_at(track: [F32], index: Int) -> F32 {
-  if 0 <= index < track.size { track[index] } else { 0.0 }
+  if 0 <= index < track.size and track[index].abs() >= 1e-24 { track[index] } else { 0.0 }
 }
 
 spec fn frames_around(track: [F32], center: Int, reach: Int) -> [F32] {
@@ -126,7 +131,9 @@ export fn Resampler.push(edit self, chunk: [F32]) fails BadChunk {
   }
 
   @forget_used_frames()
+  from = @held.size
   @held.extend(chunk)
+  silence_faint_samples(edit @held[from..])
   @frames_in += chunk.size
   @track = proof_only(@track + chunk)
 }
@@ -196,6 +203,12 @@ fn Resampler.output_frame(self, frame: Size) -> F32 {
 
   from = center + 1 - @bank.reach - @held_from
   @bank.interpolate(@held[from..from + 2 * @bank.reach], Int(position.floor_mod(one_frame)))
+}
+
+fn silence_faint_samples(edit samples: [F32]) {
+  for edit sample in samples {
+    sample = if sample.abs() >= min_sample { sample } else { 0.0 }
+  }
 }
 
 fn Resampler.forget_used_frames(edit self) {

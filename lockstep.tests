@@ -112,6 +112,13 @@ test "a very quiet or loud track sounds the same, with no gate and no clipping" 
     == convert(alignment, noise(1000)).map(sample => sample * gain)
 }
 
+test "only a sample below 1e-24 is read as silence" {
+  alignment = aligned(8000, 8000, 0, 0)
+  faintest = each(F32(1e-24), F32(-1e-24))
+  expect convert(alignment, [faintest])[0].is_near(0.9535 * faintest, 1e-28)
+  expect convert(alignment, [faintest.nextafter(0.0)]) == [0.0]
+}
+
 test "the loudest samples that are accepted don't overflow" {
   track = noise(400).map(sample => max_sample.copysign(sample))
   expect convert(aligned(48_000, 44_100, 0, 0), track).all(sample => sample.is_finite())
