@@ -3,10 +3,25 @@
 ## Open questions about the spec
 - **How far off is "plainly"?** The spec gives no number, and it depends on how the marks are made.
   So the editor gives a tolerance, which is how far off a good mark may be. The default is 2 ms.
-- **What if the wrong mark can't be told from a good one, or several are wrong?** The library
-  refuses the marks, and names the suspects if there are any. A guess could warp the recording.
-- **Is the drift steady?** It's taken to be: one offset and one speed for the whole take. If a clock
-  wanders by more than the tolerance, its marks look like wrong ones.
+- **What if the wrong mark can't be told from a good one?** The library refuses the marks, and names
+  the suspects. A guess could warp the recording.
+- **What if several are wrong?** They're usually refused, but two slips that line up with a good mark
+  outvote another. With marks at 1, 20, 39 and 59 minutes, and the middle two 100 and 200 ms late,
+  the last is set aside and the hour ends 310 ms out. Asking for more marks before one is set aside
+  would make that rarer, and would refuse more single slips.
+- **Should marks that barely measure the drift be refused?** They're accepted, since the library
+  isn't told how long the take is, and only `drift_range_ppm` warns. Two marks 10 s apart, one of
+  them 1 ms off, leave 360 ms after an hour, and closer ones up to 3.6 s. Setting a far mark aside
+  can leave just such a pair. And marks at 1 to 4 minutes can't expose a slip of 70 ms at 59. With
+  the take's length in `Setup`, the library could refuse the close pairs.
+- **Is the drift steady, and within the limit?** It's taken to be: one offset and one speed for the
+  whole take. Otherwise good marks look wrong, and a lone far one can be set aside. With marks at 1,
+  10, 20, 30 and 59 minutes, a clock that speeds up by 20 ppm over the hour loses the last and ends
+  19 ms out. At 1,020 ppm, marks at 0, 1, 2 and 59 minutes lose the last too, and end 70 ms out.
+  Following a clock that wanders would take a timeline that bends at each mark.
+- **Could there be thousands of marks?** The spec says a few, so there's no limit and no fast search.
+  Finding a slip can take time that grows with the cube of their number: 0.2 s for 300 marks, and
+  about a minute for 2,000. An editor that finds marks by itself would need a better one.
 - **Is a delay part of "clean"?** It's taken not to be. README.md's -115 dB is measured from the
   fitted timeline, and rule 1 covers where that lies. Holding -115 dB against exact marks in a take
   of any length would need a finer speed than 2^-48, and real marks are off by far more than that.
@@ -15,7 +30,7 @@
 1. The tracks line up at every mark that was kept, and still do at the end of a long take.
 2. A mark that plainly disagrees with all the others is set aside, I'm told which, and it has no
    effect on the recording.
-3. A good mark is never blamed for a slip on another one.
+3. A good mark is never blamed for one slip on another, however often the slip is repeated.
 4. The result is the same, bit for bit, however the track was cut into chunks.
 5. The result sounds clean: no dulled highs, no aliases and no added noise.
 6. No audio is lost or repeated, and a chunk that's refused changes nothing.

@@ -76,7 +76,11 @@ microphones that are far apart, since sound takes 3 ms to go a meter.
 **Make four or more marks, spread from one end of the take to the other.** Two can't show a slip,
 and three can seldom show which slipped, unless it's so large that no clock could explain it. Nor
 can a cluster of marks check a lone one far away. `drift_range_ppm()` says how well the marks pin
-the drift down, and `second_position(frame)` lets you show how far each is from the fit.
+the drift down, so check it: marks a few seconds apart are accepted, and can leave the end of an
+hour seconds out. `second_position(frame)` lets you show how far each is from the fit.
+
+Show the recordist which mark was set aside. It can be a good one if two others slipped, or if a
+clock wandered or drifted beyond the limit.
 
 ## Sound and speed
 
@@ -91,7 +95,8 @@ the rounding of the speed to 2^-48, which is about a millionth of a frame in an 
 tone that's timed by the marks, and in a long take it can leave more than -115 dB.
 
 An hour at 44.1 kHz becomes 48 kHz in about 5 s on one core of a recent Xeon. At such rates a handle
-holds about 1 MB, and whatever has been pushed and not yet pulled.
+holds about 1 MB, and room for the most input that has ever waited to be pulled. It keeps that room
+until it's dropped, so push a long track in chunks.
 
 ## What's proved
 
@@ -100,10 +105,13 @@ About the marks, for any rates, tolerance and drift limit:
 - The fitted timeline passes within the tolerance of every mark that's kept, and its drift is within
   the limit. The proofs take both from your `Setup`.
 - Marks that agree, and cover two moments, are all kept. If just one mark keeps the others from
-  agreeing, and they cover two moments, it's set aside, and no mark is set aside otherwise. So a
-  good mark is never blamed for one slip on another, even if the slip is in the list twice.
+  agreeing, and they cover two moments, it's set aside with any copies of it, and no mark is set
+  aside otherwise.
 - The other marks are then accepted alone, and give exactly the same timeline.
-- A refusal gives the error in the table above, and `Ambiguous` names every suspect and no other.
+- If the true drift is steady and within the limit, a good mark is never blamed for one slip on
+  another, however often the slip is repeated.
+- A refusal gives the error in the table above, and `Ambiguous` names every suspect once and no
+  other mark. Marks that could all be of one moment never give an alignment.
 - If the true drift is steady and within the limit, and the kept marks are good, then every frame
   between them is within twice the tolerance of its true place. Beyond them, that grows by at most
   four times the tolerance for each further span of the marks.
@@ -117,7 +125,8 @@ About the stream:
 - Each output frame depends only on the whole track, the timeline and its own number, and not on how
   the track was pushed or pulled. Its position on the timeline is exact, however long the take.
 - The filters are the ones designed for that timeline, and they're at least 184 frames of the lower
-  rate long at any ratio. Nothing is proved about their weights, or the sums that apply them.
+  rate long at any ratio. They read each sample as it was pushed, or as silence if it's below 1e-24.
+  Nothing is proved about their weights, or the sums that apply them.
 - A frame is ready as soon as all that its filter reads has been pushed. Once the track is finished,
   the frames given are just those before its end, each once and in order.
 - If you pull all that's ready before each push, a handle holds at most that chunk and two filters'
@@ -130,7 +139,7 @@ About the stream:
 
 - How it sounds: the figures above, by generated tones. The filters are tried at random ratios and
   at each quarter of an octave, and the built library at every pair of 12 usual rates and at 1000:1
-  each way. Quiet and loud tracks sound alike.
+  each way. Quiet and loud tracks sound alike, and no level is much slower than another.
 - That a tone stays clean and on time by the true clocks, through every second of an hour and at the
   end of the longest take, and that clicks line up to within a frame through three hours.
 - That the fit is least squares, which makes it much closer than the proved bound.
