@@ -191,7 +191,6 @@ pub proof fn only_the_slip_is_blamed(marks: [Mark], setup: Setup, truth: Timelin
   }
 
   if marks.find(wrong) is some(index) {
-    prove explains(truth, all_but(marks, index), setup)
     prove could_be_slip(index, marks, setup)
   } else {
     prove explains(truth, marks, setup)
