@@ -13,6 +13,9 @@ pub type Tolerance = Duration where 0s < it <= 10s
 // A difference in speed, in parts per million.
 pub type Ppm = Int where 0 <= it <= 100_000
 
+// How long each track is, in its own frames.
+pub data Lengths { first: Frame, second: Frame }
+
 // What the editor knows about the two recorders, and about how the marks were made.
 pub data Setup {
   first_rate: Rate,
@@ -22,6 +25,7 @@ pub data Setup {
   tolerance: Tolerance = 2ms,
   // The most that the clocks could drift. Marks that would need more are taken to be wrong.
   max_drift_ppm: Ppm = 1000,
+  lengths: Lengths? = none,
 }
 
 // Why no alignment could be made.

@@ -195,7 +195,7 @@ test "the drift limit is the one that was asked for" {
   expect Alignment.new(drifting_marks(sign * (max_drift_ppm + 5)), asked) fails :ambiguous([0, 1])
 }
 
-expect setup.tolerance == 2ms and setup.max_drift_ppm == 1000
+expect setup.tolerance == 2ms and setup.max_drift_ppm == 1000 and setup.lengths is none
 
 // The tolerance is 88 frames, of which rounding may use half of one.
 type Wobble = Int where -87 <= it <= 87

@@ -1,6 +1,6 @@
 import math { tau }
 import random
-import ./alignment { Rate, Setup }
+import ./alignment { Lengths, Rate, Setup }
 import ./fit { Mark }
 
 // Aligns two recorders whose clocks don't drift, and which were at these frames at one moment.
@@ -72,6 +72,24 @@ test "what was recorded before the first recorder started is left out" {
 test "a track that's empty, or ends before the first one starts, gives nothing" {
   expect convert(aligned(48_000, 44_100, 0, 0), []).is_empty()
   expect convert(aligned(48_000, 44_100, 0, 1000), noise(1000)).is_empty()
+}
+
+test "the lengths change no bit of the stream, even if the track runs past them" {
+  marks = [(10, 0), (1200, 0), (2400, 22_050), (3590, 0)].map(((at, late)) => Mark {
+    first: 48_000 * at,
+    second: 44_100 * at + late,
+  })
+
+  setup = Setup { first_rate: 48_000, second_rate: 44_100 }
+  seconds = each(3600, 1)
+  lengths = Lengths { first: 48_000 * seconds, second: 44_100 * seconds }
+  alignment = Alignment.new(marks, Setup { ..setup, lengths })
+  expect alignment.set_aside() == 2
+
+  track = noise(10 * 44_100)
+  out = convert(alignment, track).map(sample => sample.bits())
+  expect out.size >= 10 * 48_000
+  expect out == convert(Alignment.new(marks, setup), track).map(sample => sample.bits())
 }
 
 test "pull leaves the rest of its buffer alone" {

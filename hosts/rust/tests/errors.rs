@@ -1,7 +1,7 @@
 //! What the editor sees when it passes something wrong.
 
 use stet_lockstep::stet::{Error, Micros};
-use stet_lockstep::{Alignment, BadChunk, BadMarks, Mark, Resampler, Setup};
+use stet_lockstep::{Alignment, BadChunk, BadMarks, Lengths, Mark, Resampler, Setup};
 
 fn marks(pairs: &[(i64, i64)]) -> Vec<Mark> {
     pairs.iter().map(|&(first, second)| Mark { first, second }).collect()
@@ -19,10 +19,11 @@ fn marks_that_cannot_be_told_apart_are_named() {
 fn numbers_out_of_range_are_rejected() {
     let good = marks(&[(0, 0), (48_000, 48_000)]);
     let setup = Setup::with_defaults(48_000, 48_000);
+    let too_long = (1 << 40) + 1;
     for (marks, setup) in [
-        (marks(&[(0, -1), (48_000, 48_000)]), setup),
-        (marks(&[(0, 0), (i64::MAX, 48_000)]), setup),
-        (marks(&[(0, 0), (48_000, (1 << 40) + 1)]), setup),
+        (marks(&[(0, -1), (48_000, 48_000)]), setup.clone()),
+        (marks(&[(0, 0), (i64::MAX, 48_000)]), setup.clone()),
+        (marks(&[(0, 0), (48_000, (1 << 40) + 1)]), setup.clone()),
         (good.clone(), Setup { first_rate: 0, ..setup }),
         (good.clone(), Setup { first_rate: 999, ..setup }),
         (good.clone(), Setup { second_rate: 1_000_001, ..setup }),
@@ -30,6 +31,10 @@ fn numbers_out_of_range_are_rejected() {
         (good.clone(), Setup { max_drift_ppm: 100_001, ..setup }),
         (good.clone(), Setup { tolerance: Micros(0), ..setup }),
         (good.clone(), Setup { max_drift_ppm: -1, ..setup }),
+        (good.clone(), Setup { lengths: Some(Lengths { first: -1, second: 0 }), ..setup }),
+        (good.clone(), Setup { lengths: Some(Lengths { first: 0, second: -1 }), ..setup }),
+        (good.clone(), Setup { lengths: Some(Lengths { first: too_long, second: 0 }), ..setup }),
+        (good.clone(), Setup { lengths: Some(Lengths { first: 0, second: too_long }), ..setup }),
     ] {
         assert!(matches!(Alignment::new(&marks, &setup), Err(Error::Call(_))));
     }
@@ -39,9 +44,16 @@ fn numbers_out_of_range_are_rejected() {
 fn numbers_at_the_ends_of_their_ranges_are_accepted() {
     let marks = marks(&[(0, 0), (1 << 40, 1 << 40)]);
     for (rate, micros, max_drift_ppm) in [(1000, 1, 0), (1_000_000, 10_000_000, 100_000)] {
-        let setup =
-            Setup { first_rate: rate, second_rate: rate, tolerance: Micros(micros), max_drift_ppm };
-        assert_eq!(Alignment::new(&marks, &setup).unwrap().drift_ppm().unwrap(), 0.0);
+        for length in [None, Some(0), Some(1 << 40)] {
+            let setup = Setup {
+                first_rate: rate,
+                second_rate: rate,
+                tolerance: Micros(micros),
+                max_drift_ppm,
+                lengths: length.map(|frames| Lengths { first: frames, second: frames }),
+            };
+            assert_eq!(Alignment::new(&marks, &setup).unwrap().drift_ppm().unwrap(), 0.0);
+        }
     }
 }
 
