@@ -226,6 +226,27 @@ test "a slip of any size is caught or harmless" (wobbles: [Wobble; 6], which: u8
   expect alignment.error_at(30 * minute) < 177.0
 }
 
+const hour = Lengths { first: 3600 * 48_000, second: 3600 * 44_100 }
+const hour_setup = Setup { ..setup, lengths: hour }
+
+// Marks recorders that started together and don't drift. Each pair is a time in seconds, and how
+// many frames late its mark is on the second track.
+fn marks_at_seconds(times: [(Int, Int)]) -> List<Mark> {
+  times.map(((at, late)) => Mark { first: 48_000 * at, second: 44_100 * at + late })
+}
+
+test "three claps at the start don't give the drift of an hour" {
+  claps = marks_at_seconds([(10, -44), (20, 0), (30, 44)])
+  slip = marks_at_seconds([(3590, 88_200)])
+
+  // With no lengths, there's no telling that the take goes on.
+  alignment = Alignment.new(claps + slip, setup)
+  expect alignment.set_aside() == 3 and alignment.drift_ppm().to_fixed(1) == "99.8"
+
+  expect Alignment.new(claps + slip, hour_setup) fails _
+  expect Alignment.new(claps, hour_setup) fails _
+}
+
 test "a refusal says what's wrong" {
   expect "{BadMarks.ambiguous([0, 2])}"
     == "one of the marks at indexes [0, 2] is wrong, but which isn't clear"
