@@ -1,5 +1,7 @@
 // Works out from the recordist's marks how the two recorders' clocks relate.
 
+part whole_take
+
 import ./fit {
   Mark, Slack, Steps, agreed_steps, best_timeline, has_timeline, is_close, span_more_than,
 }
