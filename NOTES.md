@@ -9,11 +9,7 @@
   outvote another. With marks at 1, 20, 39 and 59 minutes, and the middle two 100 and 200 ms late,
   the last is set aside and the hour ends 310 ms out. Asking for more marks before one is set aside
   would make that rarer, and would refuse more single slips.
-- **Should marks that barely measure the drift be refused?** They're accepted, since the library
-  isn't told how long the take is, and only `drift_range_ppm` warns. Two marks 10 s apart, one of
-  them 1 ms off, leave 360 ms after an hour, and closer ones up to 3.6 s. Setting a far mark aside
-  can leave just such a pair. And marks at 1 to 4 minutes can't expose a slip of 70 ms at 59. With
-  the take's length in `Setup`, the library could refuse the close pairs.
+- **Can a cluster check a lone far mark?** Marks at 1 to 4 minutes can't expose a slip of 70 ms at 59.
 - **Is the drift steady, and within the limit?** It's taken to be: one offset and one speed for the
   whole take. Otherwise good marks look wrong, and a lone far one can be set aside. With marks at 1,
   10, 20, 30 and 59 minutes, a clock that speeds up by 20 ppm over the hour loses the last and ends
@@ -34,6 +30,10 @@
 4. The result is the same, bit for bit, however the track was cut into chunks.
 5. The result sounds clean: no dulled highs, no aliases and no added noise.
 6. No audio is lost or repeated, and a chunk that's refused changes nothing.
+7. When I give the lengths, marks are accepted only if the ones that are kept leave no more of the
+   take beyond them, at either end, than they span.
+8. Giving the lengths never changes a bit of a result that's accepted, and I'm told which mark was
+   set aside even when the rest don't cover the take.
 
 ## Other rules that a user would notice
 - Rates run from 1 kHz to 1 MHz, and a track or a mark up to 2^40 frames (265 days at 48 kHz). That
@@ -42,6 +42,8 @@
 - Marks may come in any order, and may repeat. Indexes count from 0, in the order given.
 - Exact copies of a mark don't bear each other out. They're kept or set aside together, and are
   named by the first one's index. Each copy that's kept has its own weight in the fit.
+- For the head and the tail, each track has its own earliest and latest kept mark. Two close marks
+  can be in one order on the first track and the other on the second.
 - The fit is least squares, moved if need be to come within the tolerance of every mark that's kept.
   So a slip that the other marks can't expose is kept, and pulls the fit toward itself.
 - A chunk with a sample that's NaN, infinite or beyond 1e30 is refused whole, and the handle goes on.

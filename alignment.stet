@@ -27,8 +27,12 @@ pub data Setup {
   tolerance: Tolerance = 2ms,
   // The most that the clocks could drift. Marks that would need more are taken to be wrong.
   max_drift_ppm: Ppm = 1000,
+  // With these, marks are refused unless they cover the time when both recorders ran.
   lengths: Lengths? = none,
 }
+
+// One end of the take, or both.
+pub type Ends = start | end | both
 
 // Why no alignment could be made.
 pub type BadMarks =
@@ -38,6 +42,9 @@ pub type BadMarks =
   | ambiguous(List<Size>)
   // The marks disagree whichever one is left out.
   | inconsistent
+  // The marks that are kept leave more of the take beyond them than they span, so another is needed
+  // nearer these ends. `set_aside` is the index of the mark that was set aside, if one was.
+  | uncovered(nearer: Ends, set_aside: Size?)
 
 BadMarks is Shown {
   fn text(self) -> Text {
@@ -46,8 +53,17 @@ BadMarks is Shown {
       :ambiguous(suspects) =>
         "one of the marks at indexes {suspects} is wrong, but which isn't clear"
       :inconsistent => "the marks disagree: check them, the sample rates and the tolerance"
+      :uncovered(ends, none) => "the marks don't cover the take: {advice(ends)}"
+      :uncovered(ends, some(index)) =>
+        "the mark at index {index} was set aside, and the rest don't cover the take: {advice(ends)}"
     }
   }
+}
+
+table advice(ends: Ends) -> Str {
+  :start => "add one nearer the start"
+  :end   => "add one nearer the end"
+  :both  => "add one nearer the start and one nearer the end"
 }
 
 // Where the second track lies on the first one's clock.
@@ -90,6 +106,39 @@ spec fn cover_two_moments(marks: [Mark], setup: Setup) -> Bool {
   }
 }
 
+// Whether this many frames at this rate last longer than the marks span on the first track.
+spec fn outlasts_span(frames: Int, rate: Int, marks: [Mark], setup: Setup) -> Bool {
+  every a in marks {
+    every b in marks { frames * setup.first_rate > (b.first - a.first) * rate }
+  }
+}
+
+// Whether the lengths are given, and both tracks run for longer than the span before any mark.
+spec fn has_long_head(marks: [Mark], setup: Setup) -> Bool {
+  setup.lengths is not none and every mark in marks {
+    outlasts_span(mark.first, setup.first_rate, marks, setup)
+      and outlasts_span(mark.second, setup.second_rate, marks, setup)
+  }
+}
+
+// Whether the lengths are given, and both tracks run for longer than the span after every mark.
+spec fn has_long_tail(marks: [Mark], setup: Setup) -> Bool {
+  setup.lengths is some(lengths) and every mark in marks {
+    outlasts_span(lengths.first - mark.first, setup.first_rate, marks, setup)
+      and outlasts_span(lengths.second - mark.second, setup.second_rate, marks, setup)
+  }
+}
+
+spec fn cover_the_take(marks: [Mark], setup: Setup) -> Bool {
+  not has_long_head(marks, setup) and not has_long_tail(marks, setup)
+}
+
+// Whether these are just the ends that the marks leave uncovered.
+spec fn are_the_uncovered_ends(ends: Ends, marks: [Mark], setup: Setup) -> Bool {
+  has_long_head(marks, setup) == (ends is :start | :both)
+    and has_long_tail(marks, setup) == (ends is :end | :both)
+}
+
 // The marks other than this one and its copies.
 spec fn all_but(marks: [Mark], index: Int) -> [Mark] {
   if 0 <= index < marks.size { marks.filter(mark => mark != marks[index]) } else { marks }
@@ -120,16 +169,26 @@ spec fn are_the_suspects(suspects: [Size], marks: [Mark], setup: Setup) -> Bool 
 
 // Estimates the offset and the drift from marks, which may be in any order. If the marks disagree,
 // and there's just one without which they'd agree, it's set aside. Copies of a mark are kept or set
-// aside together, and go by the first one's index.
+// aside together, and go by the first one's index. If the setup has the lengths, the marks that are
+// kept have to span at least as much of the take as they leave at either end.
 export fn Alignment.new(marks: [Mark], setup: Setup) -> Alignment fails BadMarks {
   // The tracks line up at every mark that's kept.
   claim if succeeds {
     explains(result.timeline, all_but(marks, result.slipped else -1), setup)
   }
 
+  // The marks that are kept leave no more of the take at either end than they span.
+  claim if succeeds {
+    cover_the_take(all_but(marks, result.slipped else -1), setup)
+  }
+
   // Marks that are all good are all kept.
   claim if cover_two_moments(marks, setup) and can_be_explained(marks, setup) {
-    succeeds and result.slipped is none
+    if cover_the_take(marks, setup) {
+      succeeds and result.slipped is none
+    } else {
+      fails :uncovered(_, none)
+    }
   }
 
   // A good mark is never blamed for a slip on another.
@@ -137,10 +196,18 @@ export fn Alignment.new(marks: [Mark], setup: Setup) -> Alignment fails BadMarks
     blamed < marks.size and is_only_suspect(blamed, marks, setup)
   }
 
-  // The only mark that could be the slip is set aside.
+  claim if fails :uncovered(_, some(blamed)) {
+    blamed < marks.size and is_only_suspect(blamed, marks, setup)
+  }
+
+  // The only mark that could be the slip is set aside, and is named even if the rest are refused.
   claim every slip in 0..marks.size {
     if cover_two_moments(all_but(marks, slip), setup) and is_only_suspect(slip, marks, setup) {
-      succeeds and result.slipped == slip
+      if cover_the_take(all_but(marks, slip), setup) {
+        succeeds and result.slipped == slip
+      } else {
+        fails :uncovered(_, some(named)) and named == slip
+      }
     }
   }
 
@@ -158,12 +225,17 @@ export fn Alignment.new(marks: [Mark], setup: Setup) -> Alignment fails BadMarks
     every index in 0..marks.size { not could_be_slip(index, marks, setup) }
   }
 
+  claim if fails :uncovered(ends, aside) {
+    are_the_uncovered_ends(ends, all_but(marks, aside else -1), setup)
+  }
+
   if not span_more_than(marks, setup.moment_frames()) { fail :too_few }
 
   proof agreement_singles_out_no_mark(marks, setup)
   slipped = find_slip(marks, setup)
   kept = if slipped is some(index) { without(marks, index) } else { copy marks }
   if not span_more_than(kept, setup.moment_frames()) { fail :too_few }
+  if uncovered_ends(kept, setup) is some(ends) { fail :uncovered(ends, slipped) }
 
   prove can_be_explained(kept, setup)
   proof limits_are_converted(kept, setup)
@@ -191,6 +263,7 @@ pub proof fn only_the_slip_is_blamed(marks: [Mark], setup: Setup, truth: Timelin
     marks[blamed] == wrong
   }
 
+  claim if Alignment.new(marks, setup) fails :uncovered(_, some(blamed)) { marks[blamed] == wrong }
   claim not (Alignment.new(marks, setup) fails :inconsistent)
   claim if Alignment.new(marks, setup) fails :ambiguous(suspects) {
     any suspect in suspects { marks[suspect] == wrong }
@@ -294,7 +367,7 @@ fn find_slip(marks: [Mark], setup: Setup) -> Size? fails BadMarks {
     }
   }
 
-  claim never fails :too_few
+  claim never fails :too_few | :uncovered(_, _)
   claim if fails :ambiguous(named) { named.size >= 2 and are_the_suspects(named, marks, setup) }
   claim if fails :inconsistent {
     every index in 0..marks.size { not could_be_slip(index, marks, setup) }
@@ -317,6 +390,49 @@ fn find_slip(marks: [Mark], setup: Setup) -> Size? fails BadMarks {
     [index] => index
     else => fail :ambiguous(suspects)
   }
+}
+
+// Returns the ends at which more of the take lies beyond the marks than they span, if the setup has
+// the lengths. It takes both tracks to make an echo, so at each end the shorter one counts.
+fn uncovered_ends(marks: [Mark], setup: Setup) -> Ends? {
+  require marks.size > 0
+  claim (result is none) == cover_the_take(marks, setup)
+  claim if result is some(ends) { are_the_uncovered_ends(ends, marks, setup) }
+
+  lengths = try setup.lengths
+  (first_from, first_to) = extent(marks.map(mark => mark.first))
+  (second_from, second_to) = extent(marks.map(mark => mark.second))
+
+  // These are seconds times both rates, which makes them whole numbers.
+  span = (first_to - first_from) * setup.second_rate
+  head = min(first_from * setup.second_rate, second_from * setup.first_rate)
+  tail = min(
+    (lengths.first - first_to) * setup.second_rate,
+    (lengths.second - second_to) * setup.first_rate,
+  )
+  prove every frames: Int {
+    outlasts_span(frames, setup.first_rate, marks, setup) == (frames * setup.second_rate > span)
+  }
+
+  prove every frames: Int {
+    outlasts_span(frames, setup.second_rate, marks, setup) == (frames * setup.first_rate > span)
+  }
+
+  prove has_long_head(marks, setup) == (head > span)
+  prove has_long_tail(marks, setup) == (tail > span)
+  match (head > span, tail > span) {
+    (false, false) => none
+    (true, false) => :start
+    (false, true) => :end
+    (true, true) => :both
+  }
+}
+
+// Returns the earliest and the latest of some frames.
+fn extent(frames: [Frame]) -> (Frame, Frame) {
+  require frames.size > 0
+
+  (frames.min() else panic("there are frames"), frames.max() else panic("there are frames"))
 }
 
 fn agree(marks: [Mark], setup: Setup) -> Bool {

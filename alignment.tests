@@ -243,8 +243,88 @@ test "three claps at the start don't give the drift of an hour" {
   alignment = Alignment.new(claps + slip, setup)
   expect alignment.set_aside() == 3 and alignment.drift_ppm().to_fixed(1) == "99.8"
 
-  expect Alignment.new(claps + slip, hour_setup) fails _
-  expect Alignment.new(claps, hour_setup) fails _
+  expect Alignment.new(claps + slip, hour_setup) fails :uncovered(:end, 3)
+  expect Alignment.new(claps, hour_setup) fails :uncovered(:end, none)
+}
+
+fn exact_marks(times: [Int]) -> List<Mark> { marks_at_seconds(times.map(at => (at, 0))) }
+
+fn longer_hour(first: Int, second: Int) -> Setup {
+  Setup { ..setup, lengths: Lengths { first: hour.first + first, second: hour.second + second } }
+}
+
+test "the tail may most the span, on either track" {
+  marks = exact_marks([1200, 2400])
+  (first, second) = each((0, 0), (1, 0), (0, 1))
+  expect Alignment.new(marks, longer_hour(first, second)).set_aside() is none
+  expect Alignment.new(marks, longer_hour(1, 1)) fails :uncovered(:end, none)
+}
+
+// Moves the marks as if each track had this many more frames at its start.
+fn delayed(marks: [Mark], first: Int, second: Int) -> List<Mark> {
+  marks.map(mark => Mark { first: mark.first + first, second: mark.second + second })
+}
+
+test "the head may most the span, on either track" {
+  marks = exact_marks([1200, 2400])
+  (first, second) = each((1, 0), (0, 1))
+  expect Alignment.new(delayed(marks, first, second), hour_setup).set_aside() is none
+  expect Alignment.new(delayed(marks, 1, 1), hour_setup) fails :uncovered(:start, none)
+}
+
+test "the refusal says which ends need a mark" {
+  expect Alignment.new(exact_marks([1790, 1810]), hour_setup) fails :uncovered(:both, none)
+  expect Alignment.new(exact_marks([3590, 3000]), hour_setup) fails :uncovered(:start, none)
+}
+
+test "only the time when both recorders ran has to be covered" {
+  // Each track's length and its two marks, in seconds.
+  long = (10_800, 7230, 7770)
+  short = (600, 30, 570)
+  (first, second) = each((long, short), (short, long))
+  marks = [
+    Mark { first: 48_000 * first.1, second: 44_100 * second.1 },
+    Mark { first: 48_000 * first.2, second: 44_100 * second.2 },
+  ]
+  lengths = Lengths { first: 48_000 * first.0, second: 44_100 * second.0 }
+  expect Alignment.new(marks, Setup { ..setup, lengths }).set_aside() is none
+}
+
+test "each track has its own earliest and latest mark" {
+  // Two calls were each marked twice, in one order on the first track and the other on the second.
+  marks = delayed(exact_marks([1200, 2400]), 2, 0) + delayed(exact_marks([1200, 2400]), 1, 1)
+  expect Alignment.new(delayed(marks, 9, 0), longer_hour(99, 1)).set_aside() is none
+  expect Alignment.new(delayed(marks, 9, 1), longer_hour(99, 3)) fails :uncovered(:both, none)
+}
+
+test "a mark at or past the end of either track leaves no tail" {
+  (first, second) = each((20 * 48_000, max_frames), (max_frames, 20 * 44_100), (0, 0))
+  asked = Setup { ..setup, lengths: Lengths { first, second } }
+  expect Alignment.new(exact_marks([10, 20]), asked).set_aside() is none
+  expect Alignment.new(exact_marks([11, 20]), asked) fails :uncovered(:start, none)
+}
+
+test "the times are compared to the frame in the longest take" {
+  span = max_frames / 2 - 1
+  marks = [Mark { first: 0, second: 0 }, Mark { first: span, second: span - 549_756 }]
+  rates = Setup { first_rate: 1_000_000, second_rate: 999_999 }
+  most = Lengths { first: max_frames, second: marks[1].second + span * 999_999 / 1_000_000 }
+  longer = Lengths { ..most, second: most.second + 1 }
+  expect Alignment.new(marks, Setup { ..rates, lengths: most }).set_aside() is none
+  expect Alignment.new(marks, Setup { ..rates, lengths: longer }) fails :uncovered(:end, none)
+}
+
+test "the other refusals come first" {
+  expect Alignment.new(exact_marks([10]), hour_setup) fails :too_few
+
+  one_slip = marks_at_seconds([(10, 0), (20, 44_100)])
+  expect Alignment.new(one_slip, hour_setup) fails :ambiguous([0, 1])
+
+  one_moment_left = marks_at_seconds([(10, 0), (10, 1), (20, 44_100)])
+  expect Alignment.new(one_moment_left, hour_setup) fails :too_few
+
+  two_slips = marks_at_seconds([(10, 0), (20, 44_100), (30, -44_100)])
+  expect Alignment.new(two_slips, hour_setup) fails :inconsistent
 }
 
 test "a refusal says what's wrong" {
@@ -253,4 +333,10 @@ test "a refusal says what's wrong" {
   expect "{BadMarks.too_few}" == "it takes good marks at two or more moments to measure the drift"
   expect "{BadMarks.inconsistent}"
     == "the marks disagree: check them, the sample rates and the tolerance"
+  expect "{BadMarks.uncovered(:start, none)}"
+    == "the marks don't cover the take: add one nearer the start"
+  expect "{BadMarks.uncovered(:both, none)}"
+    == "the marks don't cover the take: add one nearer the start and one nearer the end"
+  expect "{BadMarks.uncovered(:end, 3)}"
+    == "the mark at index 3 was set aside, and the rest don't cover the take: add one nearer the end"
 }
