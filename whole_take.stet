@@ -21,4 +21,108 @@ pub proof fn the_whole_take_lines_up(marks: [Mark], setup: Setup, truth: Timelin
       is_small_gap(fitted.timeline.gap(truth, frame), setup)
     }
   }
+
+  if Alignment.new(marks, setup) returns fitted and setup.lengths is some(lengths) {
+    kept = all_but(marks, fitted.slipped else -1)
+    if explains(truth, kept, setup) {
+      cover_limits_the_gap(kept, setup, lengths, fitted.timeline, truth, frame)
+    }
+  }
+}
+
+// The timelines are within twice the tolerance of each other at the outermost marks, which limits
+// how fast they can part beyond them.
+proof fn cover_limits_the_gap(
+  marks: [Mark],
+  setup: Setup,
+  lengths: Lengths,
+  fitted: Timeline,
+  truth: Timeline,
+  frame: Frame,
+) {
+  require setup.lengths == lengths, cover_two_moments(marks, setup), cover_the_take(marks, setup)
+  require explains(fitted, marks, setup), explains(truth, marks, setup)
+  require frame <= lengths.first, 0 <= truth.position(frame) <= lengths.second * one_frame
+  claim is_small_gap(fitted.gap(truth, frame), setup)
+
+  limits_are_converted(marks, setup)
+  early = marks.min_by(mark => mark.first) else return
+  late = marks.max_by(mark => mark.first) else return
+  span = late.first - early.first
+  limit = 2 * setup.slack()
+  parting = (fitted.step - truth.step).abs()
+  prove span > 0
+  prove fitted.gap(truth, early.first).abs() <= limit
+  prove fitted.gap(truth, late.first).abs() <= limit
+  prove parting * span <= 2 * limit
+
+  beyond = max(0, max(early.first - frame, frame - late.first))
+  prove fitted.gap(truth, frame).abs() <= limit + parting * beyond
+  if beyond <= span {
+    prove parting * beyond <= parting * span
+  } else if frame < early.first {
+    mark = marks.min_by(mark => mark.second) else return
+    prove mark.second * setup.first_rate <= span * setup.second_rate
+    prove beyond * truth.step <= (mark.first - frame) * truth.step
+    the_second_track_limits_the_gap(setup, truth.step, fitted.step, span, beyond, mark.second)
+  } else {
+    mark = marks.max_by(mark => mark.second) else return
+    prove (lengths.second - mark.second) * setup.first_rate <= span * setup.second_rate
+    prove beyond * truth.step <= (frame - mark.first) * truth.step
+    the_second_track_limits_the_gap(
+      setup,
+      truth.step,
+      fitted.step,
+      span,
+      beyond,
+      lengths.second - mark.second,
+    )
+  }
+}
+
+// Say that a frame is `beyond` frames past the marks, and that the second track has just `room` of
+// its own frames on that side. Those may last longer than its stated rate says, and the mark that
+// they're counted from may be off, but the drift limit allows for both.
+proof fn the_second_track_limits_the_gap(
+  setup: Setup,
+  step: Step,
+  other: Step,
+  span: Int,
+  beyond: Int,
+  room: Int,
+) {
+  require is_allowed_drift(step, setup), is_allowed_drift(other, setup), span > 0, beyond >= 0
+  require (other - step).abs() * span <= 4 * setup.slack()
+  require room * setup.first_rate <= span * setup.second_rate
+  require beyond * step <= room * one_frame + setup.slack()
+  claim is_small_gap(2 * setup.slack() + (other - step).abs() * beyond, setup)
+
+  (slack, ppm, parting) = (setup.slack(), setup.max_drift_ppm, (other - step).abs())
+  slow = million - ppm
+  gap = 2 * slack + parting * beyond
+  prove room * one_frame * slow * setup.first_rate <= span * setup.second_rate * one_frame * slow
+  prove span * setup.second_rate * one_frame * slow
+    <= span * (step + 1) * setup.first_rate * million
+  prove room * one_frame * slow <= span * (step + 1) * million
+  allowed_steps_are_close(setup, step, other)
+  allowed_steps_are_close(setup, other, step)
+  prove parting * slow <= 2 * ppm * step + 2 * million
+  prove parting * beyond * step * slow <= parting * room * one_frame * slow + parting * slack * slow
+  prove parting * room * one_frame * slow <= parting * span * (step + 1) * million
+  prove parting * span * (step + 1) * million <= 4 * slack * (step + 1) * million
+  prove parting * slack * slow <= slack * (2 * ppm * step + 2 * million)
+  prove gap * slow * step <= 6 * slack * million * (step + 1)
+  prove gap * (slow - 1) * (step + 1) <= gap * slow * step
+}
+
+// No allowed step is faster than another by more than the two ends of the drift limit are apart.
+proof fn allowed_steps_are_close(setup: Setup, a: Step, b: Step) {
+  require is_allowed_drift(a, setup), is_allowed_drift(b, setup)
+  claim (a - 1) * (million - setup.max_drift_ppm) <= (b + 1) * (million + setup.max_drift_ppm)
+
+  (slow, fast) = (million - setup.max_drift_ppm, million + setup.max_drift_ppm)
+  nominal = setup.second_rate * one_frame
+  prove (a - 1) * setup.first_rate * million * slow <= nominal * fast * slow
+  prove nominal * slow * fast <= (b + 1) * setup.first_rate * million * fast
+  prove (a - 1) * slow * setup.first_rate <= (b + 1) * fast * setup.first_rate
 }
