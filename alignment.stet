@@ -317,6 +317,28 @@ pub proof fn stays_near_the_truth(
   }
 }
 
+// The lengths only decide whether marks are refused for not covering the take. They change no
+// result, nor which mark is set aside, nor any other refusal.
+pub proof fn the_lengths_only_refuse(marks: [Mark], setup: Setup) {
+  spec plain = Setup { ..setup, lengths: none }
+  claim if Alignment.new(marks, setup) returns fitted {
+    Alignment.new(marks, plain) returns same
+      and same.slipped == fitted.slipped
+      and same.timeline == fitted.timeline
+      and same.agreed == fitted.agreed
+      and identical(same.drift_ppm(), fitted.drift_ppm())
+      and identical(same.drift_range_ppm(), fitted.drift_range_ppm())
+  }
+
+  claim if Alignment.new(marks, plain) returns same and Alignment.new(marks, setup) fails error {
+    error is :uncovered(_, aside) and aside == same.slipped
+  }
+
+  claim if Alignment.new(marks, plain) fails as_plain and Alignment.new(marks, setup) fails error {
+    error == as_plain
+  }
+}
+
 // The steps behind `drift_range_ppm` are just those that the kept marks allow. So if those marks
 // are good, the true drift is in the range.
 pub proof fn the_range_is_what_the_marks_allow(marks: [Mark], setup: Setup, step: Step) {
