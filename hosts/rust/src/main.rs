@@ -2,7 +2,7 @@
 
 use chorus::field::{clicks, mark, ClickFinder, Recorder};
 use std::error::Error;
-use stet_lockstep::{Alignment, Setup};
+use stet_lockstep::{Alignment, Lengths, Setup};
 
 fn main() -> Result<(), Box<dyn Error>> {
     let first = Recorder { rate: 48_000, fast_ppm: 0.0, started_at: 0.0 };
@@ -10,7 +10,11 @@ fn main() -> Result<(), Box<dyn Error>> {
     let mut marks = [30.0, 930.0, 1830.0, 2730.0, 3570.0].map(|time| mark(first, second, time));
     marks[3].second += 5000;
 
-    let alignment = Alignment::new(&marks, &Setup::with_defaults(first.rate, second.rate))?;
+    let end = 3600.0;
+    let lengths =
+        Lengths { first: first.frame_at(end) as i64, second: second.frame_at(end) as i64 };
+    let setup = Setup { lengths: Some(lengths), ..Setup::with_defaults(first.rate, second.rate) };
+    let alignment = Alignment::new(&marks, &setup)?;
     if let Some(index) = alignment.set_aside()? {
         println!("The mark at index {index} was set aside.");
     }
@@ -18,7 +22,7 @@ fn main() -> Result<(), Box<dyn Error>> {
     println!("The second clock runs {drift:.2} ppm fast, or {:.0} ms an hour.", drift * 3.6);
 
     let mut finder = ClickFinder::new(first);
-    chorus::convert(&alignment, second.record(clicks, 3600.0), |chunk| finder.listen(chunk))?;
+    chorus::convert(&alignment, second.record(clicks, end), |chunk| finder.listen(chunk))?;
     let lags = finder.lags();
     let worst = lags.iter().fold(0.0, |worst, lag| lag.abs().max(worst));
     println!("All {} clicks line up to within {worst:.2} frames.", lags.len());

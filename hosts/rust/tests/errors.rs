@@ -1,7 +1,7 @@
 //! What the editor sees when it passes something wrong.
 
 use stet_lockstep::stet::{Error, Micros};
-use stet_lockstep::{Alignment, BadChunk, BadMarks, Lengths, Mark, Resampler, Setup};
+use stet_lockstep::{Alignment, BadChunk, BadMarks, Ends, Lengths, Mark, Resampler, Setup};
 
 fn marks(pairs: &[(i64, i64)]) -> Vec<Mark> {
     pairs.iter().map(|&(first, second)| Mark { first, second }).collect()
@@ -13,6 +13,28 @@ fn marks_that_cannot_be_told_apart_are_named() {
     let error = Alignment::new(&marks, &Setup::with_defaults(48_000, 48_000)).unwrap_err();
     assert!(error.to_string().contains("indexes [0, 1, 2]"), "{error}");
     assert!(matches!(error, Error::Failed(BadMarks::Ambiguous(suspects)) if suspects == [0, 1, 2]));
+}
+
+#[test]
+fn marks_that_do_not_cover_the_take_say_where_to_add_one() {
+    let marks = marks(&[
+        (480_000, 440_956),
+        (960_000, 882_000),
+        (1_440_000, 1_323_044),
+        (172_320_000, 158_407_200),
+    ]);
+    let lengths = Some(Lengths { first: 3600 * 48_000, second: 3600 * 44_100 });
+    let setup = Setup { lengths, ..Setup::with_defaults(48_000, 44_100) };
+    let error = Alignment::new(&marks, &setup).unwrap_err();
+    assert_eq!(
+        error.to_string(),
+        "the mark at index 3 was set aside, and the rest don't cover the take: \
+         add one nearer the end"
+    );
+    assert!(matches!(
+        error,
+        Error::Failed(BadMarks::Uncovered { nearer: Ends::End, set_aside: Some(3) })
+    ));
 }
 
 #[test]
