@@ -11,7 +11,7 @@ Build the crate, and add `stet_lockstep = { path = "dist/rust" }` to your depend
     stet release lockstep.stet --lib rust -o dist/rust
 
 ```rust
-use stet_lockstep::{Alignment, Mark, Resampler, Setup};
+use stet_lockstep::{Alignment, Lengths, Mark, Resampler, Setup};
 
 fn main() -> Result<(), Box<dyn std::error::Error>> {
     // Each mark is one moment, in frames from the start of each track.
@@ -21,13 +21,16 @@ fn main() -> Result<(), Box<dyn std::error::Error>> {
         Mark { first: 115_200_000, second: 105_942_000 }, // A slip of the hand.
         Mark { first: 172_800_000, second: 158_856_138 },
     ];
-    let alignment = Alignment::new(&marks, &Setup::with_defaults(48_000, 44_100))?;
+    // With the tracks' lengths, marks are refused if they leave too much of the take unchecked.
+    let lengths = Lengths { first: 173_280_000, second: 159_300_000 };
+    let setup = Setup { lengths: Some(lengths), ..Setup::with_defaults(48_000, 44_100) };
+    let alignment = Alignment::new(&marks, &setup)?;
     if let Some(index) = alignment.set_aside()? {
         println!("set aside the mark at index {index}"); // 2
     }
     println!("drift: {:.1} ppm", alignment.drift_ppm()?); // 50.0
 
-    let second_track = vec![0.0; 10 * 44_100];
+    let second_track = vec![0.0; 10 * 44_100]; // Just its first 10 s, to keep this quick.
     let mut resampler = Resampler::new(&alignment)?;
     let mut buffer = [0.0; 4096];
     let mut aligned = Vec::new();
@@ -72,15 +75,35 @@ microphones that are far apart, since sound takes 3 ms to go a meter.
 | Agree without any one of several | Fails with `Ambiguous` and their indexes. Check those, or add a mark |
 | Disagree whichever one is left out | Fails with `Inconsistent`. Check the rates too |
 | Leave fewer than two moments | Fails with `TooFew`. Marks within twice the tolerance of each other are one moment |
+| Pass those tests, but the ones that are kept don't cover the take | Fails with `Uncovered`, if you gave the lengths. Add a mark `nearer` the `Start`, the `End` or `Both`. `set_aside` is the index of the mark that was set aside, if one was |
 
 **Make four or more marks, spread from one end of the take to the other.** Two can't show a slip,
 and three can seldom show which slipped, unless it's so large that no clock could explain it. Nor
 can a cluster of marks check a lone one far away. `drift_range_ppm()` says how well the marks pin
-the drift down, so check it: marks a few seconds apart are accepted, and can leave the end of an
-hour seconds out. `second_position(frame)` lets you show how far each is from the fit.
+the drift down, and `second_position(frame)` lets you show how far each is from the fit.
 
 Show the recordist which mark was set aside. It can be a good one if two others slipped, or if a
 clock wandered or drifted beyond the limit.
+
+## The ends of the take
+
+**Give `Setup` the `lengths` of both tracks,** each in its own frames. The marks that are kept then
+have to cover the time when both recorders ran, so neither the head nor the tail may be longer than
+the span. The three are compared exactly, in seconds at each track's stated rate.
+
+- The *span* runs from the earliest kept mark to the latest, on the first track.
+- The *head* runs from a track's start to its earliest kept mark, on whichever track that's shorter.
+- The *tail* runs from a track's latest kept mark to its end, on whichever track that's shorter. A
+  mark at or past the end leaves none.
+
+Once marks are accepted, **the ends of the take are at most about six times the tolerance out:
+12.02 ms at the defaults,** and under seven times the tolerance at any drift limit. Between the marks
+it's twice the tolerance. That takes the kept marks to be good, and the drift to be steady and within
+the limit. It doesn't cover time when only one recorder ran, or audio past the lengths that you gave.
+
+The lengths have no say in which mark is set aside, in the fit or in the stream, which takes a track
+of any length. Without them, marks a few seconds apart are accepted, and can leave the end of an hour
+seconds out. Only `drift_range_ppm()` warns of that.
 
 ## Sound and speed
 
@@ -107,7 +130,12 @@ About the marks, for any rates, tolerance and drift limit:
 - Marks that agree, and cover two moments, are all kept. If just one mark keeps the others from
   agreeing, and they cover two moments, it's set aside with any copies of it, and no mark is set
   aside otherwise.
-- The other marks are then accepted alone, and give exactly the same timeline.
+- The marks that are kept are then accepted, unless you gave the lengths and the head or the tail is
+  longer than the span. `Uncovered` names just those ends, and the mark that was set aside.
+- A mark that's set aside has no effect: the others are accepted alone, and give exactly the same
+  timeline.
+- Marks that are accepted with the lengths are accepted without them, with the same timeline, drift,
+  range and mark set aside. The lengths change none of the other refusals.
 - If the true drift is steady and within the limit, a good mark is never blamed for one slip on
   another, however often the slip is repeated.
 - A refusal gives the error in the table above, and `Ambiguous` names every suspect once and no
@@ -115,6 +143,8 @@ About the marks, for any rates, tolerance and drift limit:
 - If the true drift is steady and within the limit, and the kept marks are good, then every frame
   between them is within twice the tolerance of its true place. Beyond them, that grows by at most
   four times the tolerance for each further span of the marks.
+- If you also gave the lengths, every frame at which both recorders ran is within six times the
+  tolerance, divided by 1 - (`max_drift_ppm` + 1) / 1,000,000.
 - The speeds behind `drift_range_ppm` are just those that the kept marks allow.
 
 These proofs count speeds in whole 2^-48ths of a frame. So the drift limit is rounded outward,
