@@ -327,6 +327,14 @@ test "the other refusals come first" {
   expect Alignment.new(two_slips, hour_setup) fails :inconsistent
 }
 
+test "marks that come after many close ones still count in the fit" {
+  early = List.filled_by(8, i => (10 + 10 * i, -44))
+  late = List.filled_by(8, i => (90 + 10 * i, 44))
+  marks = marks_at_seconds(early + late) + exact_marks([900, 1800, 2700, 3590])
+  alignment = Alignment.new(marks, hour_setup)
+  expect alignment.set_aside() is none and alignment.drift_ppm().to_fixed(3) == "0.034"
+}
+
 test "a refusal says what's wrong" {
   expect "{BadMarks.ambiguous([0, 2])}"
     == "one of the marks at indexes [0, 2] is wrong, but which isn't clear"
