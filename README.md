@@ -172,7 +172,8 @@ About the stream:
   each way. Quiet and loud tracks sound alike, and no level is much slower than another.
 - That a tone stays clean and on time by the true clocks, through every second of an hour and at the
   end of the longest take, and that clicks line up to within a frame through three hours.
-- That the fit is least squares, which makes it much closer than the proved bound.
+- That the fit is least squares over every mark that's kept, which makes it much closer than the
+  proved bounds. It's compared with the exact formula on lists of up to 2,102 marks.
 - Turning the timeline into the floats that `drift_ppm`, `drift_range_ppm` and `second_position`
   report.
 - The Rust side: its errors, and converting several channels at once. test/hosts.sh runs those.

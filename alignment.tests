@@ -1,3 +1,4 @@
+import random
 import ./timeline { max_frames }
 
 const setup = Setup { first_rate: 48_000, second_rate: 44_100 }
@@ -333,6 +334,60 @@ test "marks that come after many close ones still count in the fit" {
   marks = marks_at_seconds(early + late) + exact_marks([900, 1800, 2700, 3590])
   alignment = Alignment.new(marks, hour_setup)
   expect alignment.set_aside() is none and alignment.drift_ppm().to_fixed(3) == "0.034"
+}
+
+// This is wide enough that the fit to `rough_marks` never has to be moved.
+const rough_setup = Setup { ..hour_setup, tolerance: 1s }
+
+// Returns a mark at each end of the hour and this many more, in no order. Each is spread over the
+// hour, or close to another, or a copy of one.
+fn rough_marks(edit rng: random.Rng, more: Size) -> List<Mark> {
+  var marks = exact_marks([1, 3599])
+  for _ in 0..more {
+    other = rng.choice(marks) else panic("there are marks")
+    kind = rng.below(3)
+    first = if kind == 0 { rng.between(48_000, hour.first) } else { other.first + rng.below(100) }
+    second = first * 44_100 / 48_000 + rng.between(-1000, 1000)
+    marks.push(if kind == 2 { other } else { Mark { first, second } })
+  }
+
+  rng.shuffle(edit marks)
+  marks
+}
+
+fn expect_least_squares(timeline: Timeline, marks: [Mark]) {
+  // The textbook formula, in whole numbers. The library's floats round a little for each mark.
+  count = i128(marks.size)
+  x = marks.sum(mark => i128(mark.first))
+  y = marks.sum(mark => i128(mark.second))
+  xx = marks.sum(mark => i128(mark.first) * mark.first)
+  xy = marks.sum(mark => i128(mark.first) * mark.second)
+  step = (count * xy - x * y) * one_frame / (count * xx - x * x)
+  expect (timeline.step - step).abs() <= 1 + count / 4
+
+  errors = marks.sum(mark => timeline.position(mark.first) - i128(mark.second) * one_frame)
+  expect errors.abs() < count
+}
+
+type Several = Int where 0 <= it <= 100
+
+test "the fit is least squares over every mark that's kept" (more: Several, seed: u64) {
+  var rng = random.new(seed)
+  kept = rough_marks(edit rng, more)
+  expect_least_squares(Alignment.new(kept, rough_setup).timeline, kept)
+
+  var marks = copy kept
+  index = rng.below(kept.size + 1)
+  marks.insert(index, Mark { first: hour.first / 2, second: 2 * hour.second })
+  alignment = Alignment.new(marks, rough_setup)
+  expect alignment.set_aside() == index
+  expect_least_squares(alignment.timeline, kept)
+}
+
+test "the fit is least squares over thousands of marks" {
+  var rng = random.new(1)
+  marks = rough_marks(edit rng, 2100)
+  expect_least_squares(Alignment.new(marks, rough_setup).timeline, marks)
 }
 
 test "a refusal says what's wrong" {
