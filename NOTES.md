@@ -1,26 +1,7 @@
 # Notes
 
 ## Open questions about the spec
-- **How far off is "plainly"?** The spec gives no number, and it depends on how the marks are made.
-  So the editor gives a tolerance, which is how far off a good mark may be. The default is 2 ms.
-- **What if the wrong mark can't be told from a good one?** The library refuses the marks, and names
-  the suspects. A guess could warp the recording.
-- **What if several are wrong?** They're usually refused, but two slips that line up with a good mark
-  outvote another. With marks at 1, 20, 39 and 59 minutes, and the middle two 100 and 200 ms late,
-  the last is set aside and the hour ends 310 ms out. Asking for more marks before one is set aside
-  would make that rarer, and would refuse more single slips.
-- **Can a cluster check a lone far mark?** Marks at 1 to 4 minutes can't expose a slip of 70 ms at 59.
-- **Is the drift steady, and within the limit?** It's taken to be: one offset and one speed for the
-  whole take. Otherwise good marks look wrong, and a lone far one can be set aside. With marks at 1,
-  10, 20, 30 and 59 minutes, a clock that speeds up by 20 ppm over the hour loses the last and ends
-  19 ms out. At 1,020 ppm, marks at 0, 1, 2 and 59 minutes lose the last too, and end 70 ms out.
-  Following a clock that wanders would take a timeline that bends at each mark.
-- **Could there be thousands of marks?** The spec says a few, so there's no limit and no fast search.
-  Finding a slip can take time that grows with the cube of their number: 0.2 s for 300 marks, and
-  about a minute for 2,000. An editor that finds marks by itself would need a better one.
-- **Is a delay part of "clean"?** It's taken not to be. README.md's -115 dB is measured from the
-  fitted timeline, and rule 1 covers where that lies. Holding -115 dB against exact marks in a take
-  of any length would need a finer speed than 2^-48, and real marks are off by far more than that.
+None.
 
 ## Rules that must always hold
 1. The tracks line up at every mark that was kept, and still do at the end of a long take.

@@ -82,8 +82,20 @@ and three can seldom show which slipped, unless it's so large that no clock coul
 can a cluster of marks check a lone one far away. `drift_range_ppm()` says how well the marks pin
 the drift down, and `second_position(frame)` lets you show how far each is from the fit.
 
-Show the recordist which mark was set aside. It can be a good one if two others slipped, or if a
-clock wandered or drifted beyond the limit.
+Show the recordist which mark was set aside, since it can be a good one. These are the limits:
+
+- **Two slips can outvote a good mark,** though they're usually refused. With marks at 1, 20, 39 and
+  59 minutes, and the middle two 100 and 200 ms late, the last is set aside and the hour ends 310 ms
+  out. The lengths don't catch that.
+- **A cluster can miss a slip on a lone far mark.** Marks at 1 to 4 minutes can't expose a slip of
+  70 ms at 59, and the end is then that far out, with or without the lengths.
+- **The drift is taken to be steady, and within the limit.** Otherwise good marks look wrong, and a
+  lone far one can be set aside. With marks at 1, 10, 20, 30 and 59 minutes, a clock that speeds up
+  by 20 ppm over the hour loses the last and ends 19 ms out. At 1,020 ppm, marks at 0, 1, 2 and 59
+  minutes lose the last too, and end 70 ms out. Given the lengths, both of these are refused as
+  `Uncovered`, but the rest of the marks can cover the take in other such cases.
+- **The search for a slip is meant for a few marks.** Its time can grow with the cube of their
+  number: 0.2 s for 300, and about a minute for 2,000.
 
 ## The ends of the take
 
@@ -115,7 +127,8 @@ Those errors are measured from where the fitted timeline puts the tone. How well
 to the marks, and rounding one to a whole frame can move it by half a frame. Exact marks leave just
 the rounding of the speed to 2^-48, which is about a millionth of a frame in an hour at 192 kHz and
 1/100 in the longest take. That's a delay and not a noise, but it shows if you subtract an ideal
-tone that's timed by the marks, and in a long take it can leave more than -115 dB.
+tone that's timed by the marks, and in a long take it can leave more than -115 dB. A delay that far
+below a frame doesn't count against "clean".
 
 An hour at 44.1 kHz becomes 48 kHz in about 5 s on one core of a recent Xeon. At such rates a handle
 holds about 1 MB, and room for the most input that has ever waited to be pulled. It keeps that room
@@ -176,6 +189,7 @@ About the stream:
   proved bounds. It's compared with the exact formula on lists of up to 2,102 marks.
 - Turning the timeline into the floats that `drift_ppm`, `drift_range_ppm` and `second_position`
   report.
+- The errors' wording.
 - The Rust side: its errors, and converting several channels at once. test/hosts.sh runs those.
 
 The ranges of the arguments are checked on every call. The speed, and the memory in bytes, were
