@@ -59,16 +59,15 @@ proof fn cover_limits_the_gap(
   beyond = max(0, max(early.first - frame, frame - late.first))
   prove fitted.gap(truth, frame).abs() <= limit + parting * beyond
   if beyond <= span {
+    // This is always so at an end where the first track is the shorter.
     prove parting * beyond <= parting * span
   } else if frame < early.first {
     mark = marks.min_by(mark => mark.second) else return
     prove mark.second * setup.first_rate <= span * setup.second_rate
-    prove beyond * truth.step <= (mark.first - frame) * truth.step
     the_second_track_limits_the_gap(setup, truth.step, fitted.step, span, beyond, mark.second)
   } else {
     mark = marks.max_by(mark => mark.second) else return
     prove (lengths.second - mark.second) * setup.first_rate <= span * setup.second_rate
-    prove beyond * truth.step <= (frame - mark.first) * truth.step
     the_second_track_limits_the_gap(
       setup,
       truth.step,
@@ -100,19 +99,13 @@ proof fn the_second_track_limits_the_gap(
   (slack, ppm, parting) = (setup.slack(), setup.max_drift_ppm, (other - step).abs())
   slow = million - ppm
   gap = 2 * slack + parting * beyond
-  prove room * one_frame * slow * setup.first_rate <= span * setup.second_rate * one_frame * slow
-  prove span * setup.second_rate * one_frame * slow
-    <= span * (step + 1) * setup.first_rate * million
-  prove room * one_frame * slow <= span * (step + 1) * million
   allowed_steps_are_close(setup, step, other)
   allowed_steps_are_close(setup, other, step)
   prove parting * slow <= 2 * ppm * step + 2 * million
   prove parting * beyond * step * slow <= parting * room * one_frame * slow + parting * slack * slow
   prove parting * room * one_frame * slow <= parting * span * (step + 1) * million
   prove parting * span * (step + 1) * million <= 4 * slack * (step + 1) * million
-  prove parting * slack * slow <= slack * (2 * ppm * step + 2 * million)
   prove gap * slow * step <= 6 * slack * million * (step + 1)
-  prove gap * (slow - 1) * (step + 1) <= gap * slow * step
 }
 
 // No allowed step is faster than another by more than the two ends of the drift limit are apart.
