@@ -2,10 +2,8 @@
 
 part whole_take
 
-import ./fit {
-  Mark, Slack, Steps, agreed_steps, best_timeline, has_timeline, is_close, span_more_than,
-}
-import ./timeline { Frame, Step, Timeline, gap_is_linear, one_frame }
+import ./fit { Mark, Slack, agreed_steps, best_line, has_line, is_close, span_more_than }
+import ./timeline { Frame, Line, Step, Steps, gap_is_linear, one_frame }
 
 // A sample rate, in frames per second.
 pub type Rate = Int where 1000 <= it <= 1_000_000
@@ -67,7 +65,7 @@ table advice(ends: Ends) -> Str {
 }
 
 // Where the second track lies on the first one's clock.
-pub type Alignment { setup: Setup, pub readonly timeline: Timeline, agreed: Steps, slipped: Size? }
+pub type Alignment { setup: Setup, pub readonly timeline: Line, agreed: Steps, slipped: Size? }
 
 // The claims take their limits from the Setup's own fields, and not from the code that converts
 // them, so that a mistake in that code can't move the limits too.
@@ -87,14 +85,14 @@ spec fn is_tolerated(distance: Int, setup: Setup) -> Bool {
 }
 
 // Whether the timeline drifts no more than is allowed, and is within the tolerance of every mark.
-spec fn explains(timeline: Timeline, marks: [Mark], setup: Setup) -> Bool {
+spec fn explains(timeline: Line, marks: [Mark], setup: Setup) -> Bool {
   is_allowed_drift(timeline.step, setup) and every mark in marks {
     is_tolerated(timeline.start + mark.first * timeline.step - mark.second * one_frame, setup)
   }
 }
 
 spec fn can_be_explained(marks: [Mark], setup: Setup) -> Bool {
-  any timeline: Timeline { explains(timeline, marks, setup) }
+  any timeline: Line { explains(timeline, marks, setup) }
 }
 
 // Whether two of the marks are too far apart to be good marks of the same moment.
@@ -241,7 +239,7 @@ export fn Alignment.new(marks: [Mark], setup: Setup) -> Alignment fails BadMarks
   proof limits_are_converted(kept, setup)
   agreed = agreed_steps(kept, setup.plausible_steps(), setup.slack())
     else panic("the marks that are kept agree")
-  Alignment { setup, timeline: best_timeline(kept, agreed, setup.slack()), agreed, slipped }
+  Alignment { setup, timeline: best_line(kept, agreed, setup.slack()), agreed, slipped }
 }
 
 // The mark that's set aside has no effect: the timeline is the one that the others give alone.
@@ -257,7 +255,7 @@ pub proof fn a_slip_has_no_effect(marks: [Mark], setup: Setup) {
 // Say that `truth` is how the clocks really ran, and that every mark is good except `wrong`, which
 // may be in the list any number of times. Then nothing else is set aside, and a refusal doesn't
 // point away from it.
-pub proof fn only_the_slip_is_blamed(marks: [Mark], setup: Setup, truth: Timeline, wrong: Mark) {
+pub proof fn only_the_slip_is_blamed(marks: [Mark], setup: Setup, truth: Line, wrong: Mark) {
   require explains(truth, marks.filter(mark => mark != wrong), setup)
   claim if Alignment.new(marks, setup) returns fitted and fitted.slipped is some(blamed) {
     marks[blamed] == wrong
@@ -292,7 +290,7 @@ pub proof fn one_moment_gives_no_drift(marks: [Mark], setup: Setup, moment: Fram
 pub proof fn stays_near_the_truth(
   marks: [Mark],
   setup: Setup,
-  truth: Timeline,
+  truth: Line,
   early: Mark,
   late: Mark,
   frame: Frame,
@@ -343,7 +341,7 @@ pub proof fn the_lengths_only_refuse(marks: [Mark], setup: Setup) {
 // are good, the true drift is in the range.
 pub proof fn the_range_is_what_the_marks_allow(marks: [Mark], setup: Setup, step: Step) {
   claim if Alignment.new(marks, setup) returns fitted {
-    fitted.agreed.has(step) == any timeline: Timeline {
+    fitted.agreed.has(step) == any timeline: Line {
       timeline.step == step and explains(timeline, all_but(marks, fitted.slipped else -1), setup)
     }
   }
@@ -351,7 +349,7 @@ pub proof fn the_range_is_what_the_marks_allow(marks: [Mark], setup: Setup, step
   if Alignment.new(marks, setup) returns fitted {
     kept = all_but(marks, fitted.slipped else -1)
     limits_are_converted(kept, setup)
-    if fitted.agreed.has(step) { has_timeline(kept, step, setup.slack()) }
+    if fitted.agreed.has(step) { has_line(kept, step, setup.slack()) }
   }
 }
 
@@ -462,7 +460,7 @@ fn agree(marks: [Mark], setup: Setup) -> Bool {
 
   proof limits_are_converted(marks, setup)
   agreed = agreed_steps(marks, setup.plausible_steps(), setup.slack()) else return false
-  proof has_timeline(marks, agreed.low, setup.slack())
+  proof has_line(marks, agreed.low, setup.slack())
   true
 }
 
@@ -481,7 +479,7 @@ proof fn agreement_singles_out_no_mark(marks: [Mark], setup: Setup) {
 
 // The limits that the fit is given mean just what the Setup's do.
 proof fn limits_are_converted(marks: [Mark], setup: Setup) {
-  claim every timeline: Timeline {
+  claim every timeline: Line {
     explains(timeline, marks, setup)
       == (setup.plausible_steps().has(timeline.step)
         and every mark in marks { is_close(timeline, mark, setup.slack()) })

@@ -355,7 +355,7 @@ fn rough_marks(edit rng: random.Rng, more: Size) -> List<Mark> {
   marks
 }
 
-fn expect_least_squares(timeline: Timeline, marks: [Mark]) {
+fn expect_least_squares(timeline: Line, marks: [Mark]) {
   // The textbook formula, in whole numbers. The library's floats round a little for each mark.
   count = i128(marks.size)
   x = marks.sum(mark => i128(mark.first))

@@ -1,28 +1,23 @@
-// Decides whether some marks agree with each other, and fits a timeline to those that do.
+// Decides whether some marks agree with each other, and fits a line to those that do.
 //
-// Marks agree if one timeline of a plausible speed passes close enough to them all. Asking that,
+// Marks agree if one line of a plausible speed passes close enough to them all. Asking that,
 // and not how far each is from a trend, means that a lone mark at the far end of a take isn't
 // doubted just because the marks near the start predict it badly.
 
-import ./timeline { Frame, Start, Step, Timeline, max_slack, one_frame }
+import ./timeline { Frame, Line, Start, Step, Steps, max_slack, one_frame }
 
 // One moment that was heard on both tracks, as a count of frames from the start of each.
 pub data Mark { first: Frame, second: Frame }
 
-// The steps from `low` to `high`, including both.
-pub data Steps { low: Step, high: Step } where low <= high
-
-// How far a good mark may be from the timeline, in the timeline's units.
+// How far a good mark may be from the line, in the timeline's units.
 pub type Slack = i128 where 0 <= it <= max_slack
 
-pub spec fn Steps.has(self, step: Int) -> Bool { @low <= step <= @high }
-
-// Whether the timeline passes within `slack` of the mark.
-pub spec fn is_close(timeline: Timeline, mark: Mark, slack: Slack) -> Bool {
-  -slack <= timeline.start + mark.first * timeline.step - mark.second * one_frame <= slack
+// Whether the line passes within `slack` of the mark.
+pub spec fn is_close(line: Line, mark: Mark, slack: Slack) -> Bool {
+  -slack <= line.start + mark.first * line.step - mark.second * one_frame <= slack
 }
 
-// Whether a timeline with this step could pass within `slack` of both marks.
+// Whether a line with this step could pass within `slack` of both marks.
 pub spec fn suits(step: Int, a: Mark, b: Mark, slack: Slack) -> Bool {
   -2 * slack <= (b.second - a.second) * one_frame - (b.first - a.first) * step <= 2 * slack
 }
@@ -39,7 +34,7 @@ spec fn suits_after(step: Int, a: Mark, marks: [Mark], slack: Slack) -> Bool {
 
 spec fn allows(steps: Steps?, step: Int) -> Bool { steps is some(range) and range.has(step) }
 
-// Returns the plausible steps at which one timeline can pass within `slack` of every mark, or none
+// Returns the plausible steps at which one line can pass within `slack` of every mark, or none
 // if the marks disagree.
 pub fn agreed_steps(marks: [Mark], plausible: Steps, slack: Slack) -> Steps? {
   claim every step: Step {
@@ -95,9 +90,9 @@ pub fn span_more_than(marks: [Mark], frames: Size) -> Bool {
   marks.any(mark => mark.first - earliest.first > frames)
 }
 
-// Returns the least-squares timeline, moved just as far as it takes to pass within `slack` of every
+// Returns the least-squares line, moved just as far as it takes to pass within `slack` of every
 // mark. `agreed` is what `agreed_steps` returned for these marks.
-pub fn best_timeline(marks: [Mark], agreed: Steps, slack: Slack) -> Timeline {
+pub fn best_line(marks: [Mark], agreed: Steps, slack: Slack) -> Line {
   require span_more_than(marks, 0)
   proved require every step: Step {
     if agreed.has(step) { suits_all(step, marks, slack) }
@@ -113,7 +108,7 @@ pub fn best_timeline(marks: [Mark], agreed: Steps, slack: Slack) -> Timeline {
   lowest = starts.min() else panic("there are marks")
   highest = starts.max() else panic("there are marks")
   mean = mean_above(lowest, starts)
-  Timeline { start: mean.clamp(highest - slack, lowest + slack), step }
+  Line { start: mean.clamp(highest - slack, lowest + slack), step }
 }
 
 // Returns the mean of starts that are close together, without adding up their whole size.
@@ -130,21 +125,21 @@ fn mean_above(lowest: Start, starts: [i128]) -> i128 {
   lowest + excess / starts.size
 }
 
-// Returns the start of the timeline that has this step and passes exactly through the mark.
+// Returns the start of the line that has this step and passes exactly through the mark.
 fn start_through(mark: Mark, step: Step) -> i128 {
   i128(mark.second) * one_frame - i128(mark.first) * step
 }
 
-// If a step suits every pair of marks, then one timeline with that step is close to them all.
-pub proof fn has_timeline(marks: [Mark], step: Step, slack: Slack) {
+// If a step suits every pair of marks, then one line with that step is close to them all.
+pub proof fn has_line(marks: [Mark], step: Step, slack: Slack) {
   require suits_all(step, marks, slack)
-  claim any timeline: Timeline {
-    timeline.step == step and every mark in marks { is_close(timeline, mark, slack) }
+  claim any line: Line {
+    line.step == step and every mark in marks { is_close(line, mark, slack) }
   }
 
   highest = marks.map(mark => start_through(mark, step)).max() else 0
-  lowest_timeline = Timeline { start: highest - slack, step }
-  prove every mark in marks { is_close(lowest_timeline, mark, slack) }
+  lowest_line = Line { start: highest - slack, step }
+  prove every mark in marks { is_close(lowest_line, mark, slack) }
 }
 
 fn least_squares_slope(marks: [Mark]) -> F64 {

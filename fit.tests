@@ -1,6 +1,7 @@
 import ./timeline { max_frames }
 
 const near_one = Steps { low: one_frame - one_frame / 1000, high: one_frame + one_frame / 1000 }
+
 const ten_frames = 10 * one_frame
 
 fn marks_at(pairs: [(Frame, Frame)]) -> List<Mark> {
@@ -11,10 +12,10 @@ fn agree(pairs: [(Frame, Frame)]) -> Bool {
   agreed_steps(marks_at(pairs), near_one, ten_frames) is not none
 }
 
-fn fitted(pairs: [(Frame, Frame)]) -> Timeline {
+fn fitted(pairs: [(Frame, Frame)]) -> Line {
   marks = marks_at(pairs)
   agreed = agreed_steps(marks, near_one, ten_frames) else panic("the marks should agree")
-  best_timeline(marks, agreed, ten_frames)
+  best_line(marks, agreed, ten_frames)
 }
 
 test "a middle mark may be twice the slack from the line through its neighbors" {
@@ -32,21 +33,20 @@ test "two marks of one moment have to be close" {
   expect not agree([(500, 700), (500, 721)])
 }
 
-test "exact marks give the exact timeline, in any order" {
-  expected = Timeline { start: -100 * one_frame, step: one_frame + one_frame / 4096 }
+test "exact marks give the exact line, in any order" {
+  expected = Line { start: -100 * one_frame, step: one_frame + one_frame / 4096 }
   expect fitted([(4096, 3997), (8192, 8094), (40_960, 40_870)]) == expected
   expect fitted([(40_960, 40_870), (4096, 3997), (8192, 8094)]) == expected
 }
 
 test "errors in the marks are averaged" {
-  timeline = fitted([(0, 103), (10_000, 10_097), (20_000, 20_097), (30_000, 30_103)])
-  expect timeline == Timeline { start: 100 * one_frame, step: one_frame }
+  line = fitted([(0, 103), (10_000, 10_097), (20_000, 20_097), (30_000, 30_103)])
+  expect line == Line { start: 100 * one_frame, step: one_frame }
 }
 
-test "the timeline is moved to reach a mark that least squares would miss" {
-  timeline =
-    fitted([(0, 0), (10_000, 10_000), (20_000, 20_018), (30_000, 30_000), (40_000, 40_000)])
-  expect timeline == Timeline { start: 8 * one_frame, step: one_frame }
+test "the line is moved to reach a mark that least squares would miss" {
+  line = fitted([(0, 0), (10_000, 10_000), (20_000, 20_018), (30_000, 30_000), (40_000, 40_000)])
+  expect line == Line { start: 8 * one_frame, step: one_frame }
 }
 
 type Wobble = Int where -50 <= it <= 50
@@ -68,10 +68,10 @@ test "the fit is least squares, wherever the marks are" (rough: [(u16, Wobble); 
   // This is wide enough that the fit never has to be moved.
   slack = 1000 * one_frame
   agreed = agreed_steps(marks, near_one, slack) else panic("the marks should agree")
-  timeline = best_timeline(marks, agreed, slack)
-  expect (timeline.step - step).abs() <= 1
+  line = best_line(marks, agreed, slack)
+  expect (line.step - step).abs() <= 1
 
   // The errors cancel, apart from rounding.
-  errors = marks.sum(mark => timeline.position(mark.first) - i128(mark.second) * one_frame)
+  errors = marks.sum(mark => line.position(mark.first) - i128(mark.second) * one_frame)
   expect errors.abs() < count
 }

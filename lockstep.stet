@@ -8,7 +8,7 @@ must not panic
 
 import ./alignment { Alignment }
 import ./filter_bank { FilterBank }
-import ./timeline { Frame, Timeline, max_frames, one_frame }
+import ./timeline { Frame, Line, max_frames, one_frame }
 
 // Why a chunk was refused. None of it was taken.
 pub type BadChunk =
@@ -39,7 +39,7 @@ const min_sample: F32 = 1e-24
 // track, so it begins with silence if the second recorder was started later, and leaves out what
 // was recorded before the first one started.
 pub type Resampler {
-  timeline: Timeline,
+  timeline: Line,
   bank: FilterBank,
   // The second track from frame `held_from` on, with silence for the filter to read at each end.
   held: List<F32>,
@@ -76,7 +76,7 @@ spec fn frames_around(track: [F32], center: Int, reach: Int) -> [F32] {
 }
 
 // What one frame of the output should be, given the whole of the second track at once.
-spec fn converted(track: [F32], timeline: Timeline, bank: FilterBank, frame: Size) -> F32 {
+spec fn converted(track: [F32], timeline: Line, bank: FilterBank, frame: Size) -> F32 {
   position = timeline.start + frame * timeline.step
   center = position.floor_div(one_frame)
   if center + bank.reach < 0 { return 0.0 }

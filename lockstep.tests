@@ -147,7 +147,7 @@ test "a track can't grow beyond the longest that's supported" {
   fresh = Resampler.new(aligned(8000, 8000, 0, 0))
   var resampler = Resampler {
     ..fresh,
-    timeline: Timeline { start: i128(max_frames - 1) * one_frame, step: one_frame },
+    timeline: Line { start: i128(max_frames - 1) * one_frame, step: one_frame },
     held_from: fresh.held_from + max_frames - 1,
     frames_in: max_frames - 1,
   }

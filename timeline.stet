@@ -15,6 +15,11 @@ pub const one_frame = 1 << 48
 // How far the second track moves during one frame of the first.
 pub type Step = Int where one_frame / 2048 <= it <= one_frame * 2048
 
+// The steps from `low` to `high`, including both.
+pub data Steps { low: Step, high: Step } where low <= high
+
+pub spec fn Steps.has(self, step: Int) -> Bool { @low <= step <= @high }
+
 // Where the first track's frame 0 falls. It's negative if the second recorder was started later.
 pub type Start = i128 where -(1 << 100) <= it <= 1 << 100
 
@@ -23,13 +28,13 @@ pub const max_slack: i128 = 1 << 72
 
 // The second track starts no later than a mark could put it, so the first one's frames can be
 // counted.
-pub data Timeline { start: Start, step: Step } where start >= -(i128(max_frames) * step + max_slack)
+pub data Line { start: Start, step: Step } where start >= -(i128(max_frames) * step + max_slack)
 
 // Returns the position on the second track of one of the first track's frames.
-pub fn Timeline.position(self, frame: Size) -> i128 { @start + i128(frame) * @step }
+pub fn Line.position(self, frame: Size) -> i128 { @start + i128(frame) * @step }
 
 // Returns how many of the first track's frames fall before one of the second track's.
-pub fn Timeline.frames_before(self, second: Int) -> Size {
+pub fn Line.frames_before(self, second: Int) -> Size {
   require second <= max_frames
   claim every frame: Size { (frame < result) == (@position(frame) < second * one_frame) }
 
@@ -38,19 +43,12 @@ pub fn Timeline.frames_before(self, second: Int) -> Size {
 }
 
 // How far this timeline puts one of the first track's frames after where the other does.
-pub spec fn Timeline.gap(self, other: Timeline, frame: Int) -> Int {
+pub spec fn Line.gap(self, other: Line, frame: Int) -> Int {
   @start + frame * @step - (other.start + frame * other.step)
 }
 
 // Timelines are straight, so a limit on their gap at two frames gives one at every frame.
-pub proof fn gap_is_linear(
-  a: Timeline,
-  b: Timeline,
-  early: Int,
-  late: Int,
-  frame: Int,
-  limit: Int,
-) {
+pub proof fn gap_is_linear(a: Line, b: Line, early: Int, late: Int, frame: Int, limit: Int) {
   require early < late, a.gap(b, early).abs() <= limit, a.gap(b, late).abs() <= limit
   claim a.gap(b, frame).abs() * (late - early)
     <= limit * ((frame - early).abs() + (frame - late).abs())

@@ -12,7 +12,7 @@ spec fn is_small_gap(gap: Int, setup: Setup) -> Bool {
 // There's no echo anywhere in the take. Say that the lengths are given, that `truth` is how the
 // clocks really ran, and that the kept marks are good. Then every frame at which both recorders ran
 // is near its true place.
-pub proof fn the_whole_take_lines_up(marks: [Mark], setup: Setup, truth: Timeline, frame: Frame) {
+pub proof fn the_whole_take_lines_up(marks: [Mark], setup: Setup, truth: Line, frame: Frame) {
   require setup.lengths is some(lengths)
     and frame <= lengths.first
     and 0 <= truth.position(frame) <= lengths.second * one_frame
@@ -36,8 +36,8 @@ proof fn cover_limits_the_gap(
   marks: [Mark],
   setup: Setup,
   lengths: Lengths,
-  fitted: Timeline,
-  truth: Timeline,
+  fitted: Line,
+  truth: Line,
   frame: Frame,
 ) {
   require setup.lengths == lengths, cover_two_moments(marks, setup), cover_the_take(marks, setup)
