@@ -26,8 +26,8 @@ pub type Start = i128 where -(1 << 100) <= it <= 1 << 100
 // How far a good mark may be from a timeline.
 pub const max_slack: i128 = 1 << 72
 
-// The second track starts no later than a mark could put it, so the first one's frames can be
-// counted.
+// A steady drift. The second track starts no later than a mark could put it, so the first one's
+// frames can be counted.
 pub data Line { start: Start, step: Step } where start >= -(i128(max_frames) * step + max_slack)
 
 // Returns the position on the second track of one of the first track's frames.
@@ -40,6 +40,106 @@ pub fn Line.frames_before(self, second: Int) -> Size {
 
   distance = i128(second) * one_frame - @start
   if distance <= 0 { 0 } else { Int((distance - 1) / @step + 1) }
+}
+
+// From this frame until the next bend, a timeline follows this line.
+data Bend { frame: Frame, line: Line }
+
+// Lines that are joined end to end, with no jump. All their steps are among `steps`.
+pub type Timeline { first: Line, bends: List<Bend>, pub readonly steps: Steps }
+  claim are_joined(@first, @bends, @steps)
+
+spec fn line_after(count: Int, first: Line, bends: [Bend]) -> Line {
+  if 0 < count <= bends.size { bends[count - 1].line } else { first }
+}
+
+spec fn are_joined(first: Line, bends: [Bend], steps: Steps) -> Bool {
+  steps.has(first.step) and every index, bend in bends {
+    steps.has(bend.line.step)
+      and bend.line.position(bend.frame) == line_after(index, first, bends).position(bend.frame)
+      and every earlier in 0..index { bends[earlier].frame < bend.frame }
+  }
+}
+
+spec fn place_on(first: Line, bends: [Bend], frame: Int) -> Int {
+  last = bends.last() else return first.start + frame * first.step
+  if frame < last.frame { return place_on(first, bends[..bends.size - 1], frame) }
+  last.line.start + frame * last.line.step
+}
+
+// Where a frame falls on the second track: on the line of the latest bend that it has reached.
+pub spec fn Timeline.place(self, frame: Int) -> Int { place_on(@first, @bends, frame) }
+
+// How far the second track moves from this frame to the next.
+pub spec fn Timeline.pace(self, frame: Int) -> Int { @place(frame + 1) - @place(frame) }
+
+// Whether all the bends come before this frame.
+pub spec fn Timeline.is_straight_from(self, frame: Int) -> Bool {
+  every bend in @bends { bend.frame < frame }
+}
+
+// Starts a timeline that follows this line, and can be bent to any of these steps.
+pub fn Timeline.new(line: Line, steps: Steps) -> Timeline {
+  proved require steps.has(line.step)
+  claim result.steps == steps and result.is_straight_from(0)
+  claim every frame: Size { result.place(frame) == line.start + frame * line.step }
+
+  Timeline { first: line, bends: [], steps }
+}
+
+// Returns a timeline whose drift is steady.
+pub fn Timeline.straight(line: Line) -> Timeline {
+  Timeline.new(line, Steps { low: line.step, high: line.step })
+}
+
+// Has the timeline go on from a frame with another step.
+pub fn Timeline.bend(edit self, frame: Frame, step: Step) {
+  proved require @is_straight_from(frame), @steps.has(step)
+  proved require -max_slack <= @place(frame) <= 1 << 100
+  claim @steps == old @steps and @is_straight_from(frame + 1)
+  claim every other: Size {
+    @place(other) == (old self).place(min(other, frame)) + max(other - frame, 0) * step
+  }
+
+  start = @position(frame) - i128(frame) * step
+  @bends.push(Bend { frame, line: Line { start, step } })
+}
+
+// A timeline follows this line as far as the frame `until`.
+pub data Stretch { line: Line, until: Size }
+
+// Returns the straight stretch that leads on from a frame.
+pub fn Timeline.stretch_from(self, frame: Size) -> Stretch {
+  claim frame <= result.until
+  claim every later in frame..=result.until {
+    @place(later) == result.line.start + later * result.line.step
+  }
+
+  passed = @bends.partition_point(bend => bend.frame <= frame)
+  Stretch { line: @line(passed), until: @bends.get(passed)?.frame else (1 << 56) }
+}
+
+// Returns the position on the second track of one of the first track's frames.
+pub fn Timeline.position(self, frame: Size) -> i128 {
+  claim result == @place(frame)
+
+  @stretch_from(frame).line.position(frame)
+}
+
+// Returns how many of the first track's frames fall before one of the second track's.
+pub fn Timeline.frames_before(self, second: Int) -> Size {
+  require second <= max_frames
+  claim every frame: Size { (frame < result) == (@place(frame) < second * one_frame) }
+
+  passed = @bends.partition_point(bend => bend.line.position(bend.frame) < i128(second) * one_frame)
+  @line(passed).frames_before(second)
+}
+
+// Returns the line that the timeline follows once it has passed this many bends.
+fn Timeline.line(self, passed: Size) -> Line {
+  require passed <= @bends.size
+
+  if passed == 0 { @first } else { @bends[passed - 1].line }
 }
 
 // How far this timeline puts one of the first track's frames after where the other does.
