@@ -5,7 +5,7 @@
 // that Nyquist frequency.
 
 import math { pi }
-import ./timeline { Step, one_frame }
+import ./timeline { Steps, one_frame }
 
 // A part of a frame, in the timeline's units.
 pub type Fraction = Int where 0 <= it < one_frame
@@ -39,20 +39,24 @@ pub type FilterBank {
   weights: List<F32>,
 } where weights.size == (phases + 1) * 2 * reach
 
-// Designs the filters for a timeline with this step.
-pub fn FilterBank.new(step: Step) -> FilterBank {
+// Designs the filters for a timeline with these steps.
+pub fn FilterBank.new(steps: Steps) -> FilterBank {
   // At any ratio, a filter reads 92 frames of the lower rate on each side, and less than a vector
   // more in all. There are at least 1,024 phases to such a frame.
-  spec lower_frame = max(step, one_frame)
+  spec lower_frame = max(steps.high, one_frame)
   claim (result.reach - 8) * one_frame < 92 * lower_frame <= result.reach * one_frame
   claim result.phases * lower_frame >= 1024 * one_frame
 
   // To lower the rate, the filter is stretched. It's then smoother, and needs fewer phases.
-  stretch = max(step, one_frame)
+  stretch = max(steps.high, one_frame)
   least_reach = (i128(filter_frames / 2) * stretch + one_frame - 1) / one_frame
   reach = Int(least_reach).round_up(lanes / 2)
   phases = (max_phases * one_frame).ceil_div(stretch)
-  bandwidth = cutoff * F64(one_frame) / F64(stretch)
+
+  // One bank serves every step, so the sound doesn't change at a bend. The edge is placed for the
+  // middle step, since there's room on each side of it for half of the widest wander, but not all.
+  middle = (steps.low + steps.high) / 2
+  bandwidth = cutoff * F64(one_frame) / F64(max(middle, one_frame))
   window_peak = bessel_i0(kaiser_beta)
 
   weights = List.filled_by((phases + 1) * 2 * reach, index => {

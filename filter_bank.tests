@@ -1,4 +1,5 @@
 import math { tau }
+import ./timeline { Step }
 
 // What README.md promises, as shares of a tone's level: -115 dB and -120 dB.
 const max_error = 0.000_001_778
@@ -6,6 +7,8 @@ const max_alias = 0.000_001
 
 // Steps that raise the rate, barely change it, take 48 kHz to 44.1, and lower it a long way.
 const steps = [one_frame / 6, one_frame + one_frame / 20_000, one_frame / 147 * 160, one_frame * 12]
+
+fn steady_bank(step: Step) -> FilterBank { FilterBank.new(Steps { low: step, high: step }) }
 
 // Returns how far, at worst, the bank is from `gain` times a tone, whose frequency is a share of
 // the lower Nyquist frequency. A sine and a cosine together stand for the tone at any phase.
@@ -34,7 +37,7 @@ const above_the_edge = List.filled_by(24, i => 1.0 + 0.0007 * F64(i))
 
 test "a tone in the passband keeps its level and its timing" {
   step = each(steps)
-  bank = FilterBank.new(step)
+  bank = steady_bank(step)
   for frequency in below_the_edge + [0.0, 0.01, 0.1, 0.3, 0.5, 0.7, 0.85, 0.9] {
     expect worst_error(bank, step, frequency, 1.0) < max_error
   }
@@ -42,7 +45,7 @@ test "a tone in the passband keeps its level and its timing" {
 
 test "a tone that the lower rate can't hold is removed" {
   step = each(steps[2..])
-  bank = FilterBank.new(step)
+  bank = steady_bank(step)
   for frequency in above_the_edge + [1.001, 1.003, 1.005, 1.01, 1.03, 1.08] {
     expect worst_error(bank, step, frequency, 0.0) < max_alias
   }
@@ -50,13 +53,13 @@ test "a tone that the lower rate can't hold is removed" {
 
 test "a tone is removed even if only the drift puts it out of reach" {
   step = one_frame + one_frame / 10_000
-  expect worst_error(FilterBank.new(step), step, each(1.0, 1.0001), 0.0) < max_alias
+  expect worst_error(steady_bank(step), step, each(1.0, 1.0001), 0.0) < max_alias
 }
 
 // Checks a tone in the passband, one that's `beyond` of the way from the edge to the second track's
 // Nyquist frequency, and the ones on each edge.
 fn expect_clean(step: Step, within: F64, beyond: F64) {
-  bank = FilterBank.new(step)
+  bank = steady_bank(step)
   for frequency in [0.907 * within, 0.907] {
     expect worst_error(bank, step, frequency, 1.0) < max_error
   }
@@ -78,10 +81,27 @@ test "the sound is clean at each quarter of an octave that the rate can be lower
 test "the sound is clean where rounding adds nothing to the filter's length" {
   reach = each(96, 104, 112, 184, 368)
   step = reach * one_frame / 92
-  bank = FilterBank.new(step)
+  bank = steady_bank(step)
   expect bank.reach == reach
   expect below_the_edge.all(frequency => worst_error(bank, step, frequency, 1.0) < max_error)
   expect above_the_edge.all(frequency => worst_error(bank, step, frequency, 0.0) < max_alias)
+}
+
+test "the sound is clean at both ends of the widest wander" {
+  // The first two have equal rates within their range, and the rest have no length to spare.
+  tight = [96, 104, 112, 184, 368].map(reach => reach * one_frame / 92)
+  high = each([one_frame + one_frame / 1800, one_frame + one_frame / 900] + tight)
+
+  // This is 1,000 ppm on a clock that's 10% slow.
+  low = high - high / 901
+  bank = FilterBank.new(Steps { low, high })
+  for step in [low, high] {
+    expect below_the_edge.all(frequency => worst_error(bank, step, frequency, 1.0) < max_error)
+
+    // A tone above the second track's own Nyquist frequency can't be on it.
+    recorded = above_the_edge.filter(frequency => frequency < F64(step) / F64(one_frame))
+    expect recorded.all(frequency => worst_error(bank, step, frequency, 0.0) < max_alias)
+  }
 }
 
 type Octave = Int where -11 <= it <= 10
@@ -95,7 +115,7 @@ test "any tone is clean at any ratio" (octave: Octave, part: u16, within: u16, b
 test "a sample of 1e-24 is loud enough to keep the filters out of subnormal floats" {
   // A weight that's almost on one of the sinc's zeros can be as small as it likes, but those are
   // few.
-  bank = FilterBank.new(step_at_octave(F64(each(0..=21)) / 2.0))
+  bank = steady_bank(step_at_octave(F64(each(0..=21)) / 2.0))
   subnormal = bank.weights.count(weight => weight.abs() * 1e-24 < F32.smallest_normal())
   expect subnormal < bank.weights.size / 10_000
 }

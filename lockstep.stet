@@ -8,7 +8,7 @@ must not panic
 
 import ./alignment { Alignment }
 import ./filter_bank { FilterBank }
-import ./timeline { Frame, Line, max_frames, one_frame }
+import ./timeline { Frame, Timeline, max_frames, one_frame }
 
 // Why a chunk was refused. None of it was taken.
 pub type BadChunk =
@@ -39,7 +39,7 @@ const min_sample: F32 = 1e-24
 // track, so it begins with silence if the second recorder was started later, and leaves out what
 // was recorded before the first one started.
 pub type Resampler {
-  timeline: Line,
+  timeline: Timeline,
   bank: FilterBank,
   // The second track from frame `held_from` on, with silence for the filter to read at each end.
   held: List<F32>,
@@ -50,7 +50,7 @@ pub type Resampler {
   // All that has been pushed, with no trace of where the chunks were cut.
   track: ProofOnly<List<F32>> = proof_only([]),
 }
-  claim identical(@bank, FilterBank.new(@timeline.step))
+  claim identical(@bank, FilterBank.new(@timeline.steps))
   claim @track.size == @frames_in
   claim @held_from + @held.size == @frames_in + if @is_finished { @bank.reach } else { 0 }
   claim every index in 0..@held.size {
@@ -61,7 +61,7 @@ pub type Resampler {
   // Nothing is forgotten that a later frame needs, and no frame is given before it's settled.
   claim @held_from >= -2 * @bank.reach
   claim @held_from == -2 * @bank.reach
-    or (@held_from + @bank.reach - 1) * one_frame <= @timeline.position(@frames_out)
+    or (@held_from + @bank.reach - 1) * one_frame <= @timeline.place(@frames_out)
   claim @frames_out
     <= @timeline.frames_before(@frames_in - if @is_finished { 0 } else { @bank.reach })
   claim every method { identical(@bank, old @bank) and @timeline == old @timeline }
@@ -76,8 +76,8 @@ spec fn frames_around(track: [F32], center: Int, reach: Int) -> [F32] {
 }
 
 // What one frame of the output should be, given the whole of the second track at once.
-spec fn converted(track: [F32], timeline: Line, bank: FilterBank, frame: Size) -> F32 {
-  position = timeline.start + frame * timeline.step
+spec fn converted(track: [F32], timeline: Timeline, bank: FilterBank, frame: Size) -> F32 {
+  position = timeline.place(frame)
   center = position.floor_div(one_frame)
   if center + bank.reach < 0 { return 0.0 }
   bank.interpolate(frames_around(track, center, bank.reach), position.floor_mod(one_frame))
@@ -94,13 +94,14 @@ spec fn Resampler.may_become(self, whole: [F32]) -> Bool {
 
 // Designs the filters, and gets ready for the second track's frame 0.
 export fn Resampler.new(alignment: Alignment) -> Resampler {
-  claim result.timeline == alignment.timeline
+  claim result.timeline == Timeline.straight(alignment.timeline)
   claim result.track.size == 0 and result.frames_out == 0 and not result.is_finished
 
-  bank = FilterBank.new(alignment.timeline.step)
+  timeline = Timeline.straight(alignment.timeline)
+  bank = FilterBank.new(timeline.steps)
   lead_in = 2 * bank.reach
   held = List.filled(lead_in, F32(0))
-  Resampler { timeline: alignment.timeline, bank, held, held_from: -lead_in }
+  Resampler { timeline, bank, held, held_from: -lead_in }
 }
 
 // Takes the next frames of the second track, in a chunk of any size. They're kept until `pull` has
@@ -153,7 +154,7 @@ export fn Resampler.ready(self) -> Size {
   // In the end, the output covers just the time up to the second track's end.
   claim if @is_finished {
     every frame: Size {
-      (frame < @frames_out + result) == (@timeline.position(frame) < @track.size * one_frame)
+      (frame < @frames_out + result) == (@timeline.place(frame) < @track.size * one_frame)
     }
   }
 
@@ -161,7 +162,7 @@ export fn Resampler.ready(self) -> Size {
   claim if not @is_finished {
     every frame: Size {
       (frame < @frames_out + result)
-        == (@timeline.position(frame) < (@track.size - @bank.reach) * one_frame)
+        == (@timeline.place(frame) < (@track.size - @bank.reach) * one_frame)
     }
   }
 
@@ -186,18 +187,29 @@ export fn Resampler.pull(edit self, edit out: [F32]) -> Size {
   }
 
   count = min(@ready(), out.size)
-  for index in 0..count { out[index] = @output_frame(@frames_out + index) }
+
+  // The bends are searched once for each stretch, so that many of them don't slow every frame.
+  var stretch = @timeline.stretch_from(@frames_out)
+  for index in 0..count {
+    invariant every later in @frames_out + index..=stretch.until {
+      @timeline.place(later) == stretch.line.start + later * stretch.line.step
+    }
+
+    frame = @frames_out + index
+    if frame > stretch.until { stretch = @timeline.stretch_from(frame) }
+    out[index] = @output_frame(frame, stretch.line.position(frame))
+  }
+
   @frames_out += count
   count
 }
 
-fn Resampler.output_frame(self, frame: Size) -> F32 {
-  proved require @frames_out <= frame < @frames_out + @ready()
+fn Resampler.output_frame(self, frame: Size, position: i128) -> F32 {
+  proved require @frames_out <= frame < @frames_out + @ready(), position == @timeline.place(frame)
   claim every whole: List<F32> {
     if @may_become(whole) { identical(result, converted(whole, @timeline, @bank, frame)) }
   }
 
-  position = @timeline.position(frame)
   center = Int(position.floor_div(one_frame))
   if center + @bank.reach < 0 { return 0.0 }  // The second recorder hadn't started.
 

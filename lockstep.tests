@@ -2,6 +2,7 @@ import math { tau }
 import random
 import ./alignment { Lengths, Rate, Setup }
 import ./fit { Mark }
+import ./timeline { Line, Steps }
 
 // Aligns two recorders whose clocks don't drift, and which were at these frames at one moment.
 fn aligned(first_rate: Rate, second_rate: Rate, first: Frame, second: Frame) -> Alignment {
@@ -147,7 +148,7 @@ test "a track can't grow beyond the longest that's supported" {
   fresh = Resampler.new(aligned(8000, 8000, 0, 0))
   var resampler = Resampler {
     ..fresh,
-    timeline: Line { start: i128(max_frames - 1) * one_frame, step: one_frame },
+    timeline: Timeline.straight(Line { start: i128(max_frames - 1) * one_frame, step: one_frame }),
     held_from: fresh.held_from + max_frames - 1,
     frames_in: max_frames - 1,
   }
@@ -186,6 +187,23 @@ test "a tone is clean and on time however late in the take it comes" {
   for index in 220..out.size {
     position = F64((skipped + index) * second_frames - from * first_frames) / F64(first_frames)
     expect F64(out[index]).is_near((tau * 29.0 * position / 64.0).sin(), 0.000_001_778)
+  }
+}
+
+test "a tone follows the timeline through its bends, without a click" {
+  steps = Steps { low: one_frame - one_frame / 2000, high: one_frame + one_frame / 2000 }
+  var timeline = Timeline.new(Line { start: 0, step: steps.low }, steps)
+  for index, frame in [300, 301, 302, 700, 1100] {
+    timeline.bend(frame, if index % 2 == 0 { steps.high } else { steps.low })
+  }
+
+  fresh = Resampler.new(aligned(8000, 8000, 0, 0))
+  var resampler = Resampler { ..fresh, timeline, bank: FilterBank.new(steps) }
+  resampler.push(List.filled_by(1500, i => F32((tau * 0.45 * F64(i)).sin())))
+  out = resampler.pull_up_to(1400)
+  for frame in 100..1400 {
+    position = F64(timeline.position(frame)) / F64(one_frame)
+    expect F64(out[frame]).is_near((tau * 0.45 * position).sin(), 0.000_001_778)
   }
 }
 
