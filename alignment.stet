@@ -237,7 +237,7 @@ export fn Alignment.new(marks: [Mark], setup: Setup) -> Alignment fails BadMarks
 
   prove can_be_explained(kept, setup)
   proof limits_are_converted(kept, setup)
-  agreed = agreed_steps(kept, setup.plausible_steps(), setup.slack())
+  agreed = agreed_steps(kept, setup.plausible_steps(), 0, setup.slack())
     else panic("the marks that are kept agree")
   Alignment { setup, timeline: best_line(kept, agreed, setup.slack()), agreed, slipped }
 }
@@ -459,7 +459,7 @@ fn agree(marks: [Mark], setup: Setup) -> Bool {
   claim result == can_be_explained(marks, setup)
 
   proof limits_are_converted(marks, setup)
-  agreed = agreed_steps(marks, setup.plausible_steps(), setup.slack()) else return false
+  agreed = agreed_steps(marks, setup.plausible_steps(), 0, setup.slack()) else return false
   proof has_line(marks, agreed.low, setup.slack())
   true
 }

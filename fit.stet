@@ -1,6 +1,6 @@
 // Decides whether some marks agree with each other, and fits a line to those that do.
 //
-// Marks agree if one line of a plausible speed passes close enough to them all. Asking that,
+// Marks agree if one timeline of a plausible speed passes close enough to them all. Asking that,
 // and not how far each is from a trend, means that a lone mark at the far end of a take isn't
 // doubted just because the marks near the start predict it badly.
 
@@ -12,50 +12,57 @@ pub data Mark { first: Frame, second: Frame }
 // How far a good mark may be from the line, in the timeline's units.
 pub type Slack = i128 where 0 <= it <= max_slack
 
+// How much faster one of a timeline's steps may be than another.
+pub type Wander = Int where 0 <= it <= one_frame
+
 // Whether the line passes within `slack` of the mark.
 pub spec fn is_close(line: Line, mark: Mark, slack: Slack) -> Bool {
   -slack <= line.start + mark.first * line.step - mark.second * one_frame <= slack
 }
 
-// Whether a line with this step could pass within `slack` of both marks.
-pub spec fn suits(step: Int, a: Mark, b: Mark, slack: Slack) -> Bool {
-  -2 * slack <= (b.second - a.second) * one_frame - (b.first - a.first) * step <= 2 * slack
+// Whether a timeline whose steps are from `step` to `step + wander` could pass within `slack` of
+// both marks.
+pub spec fn suits(step: Int, wander: Int, a: Mark, b: Mark, slack: Slack) -> Bool {
+  frames = b.first - a.first
+  excess = (b.second - a.second) * one_frame - frames * step
+  min(frames, 0) * wander - 2 * slack <= excess <= max(frames, 0) * wander + 2 * slack
 }
 
-pub spec fn suits_all(step: Int, marks: [Mark], slack: Slack) -> Bool {
+pub spec fn suits_all(step: Int, wander: Int, marks: [Mark], slack: Slack) -> Bool {
   every a in marks {
-    every b in marks { suits(step, a, b, slack) }
+    every b in marks { suits(step, wander, a, b, slack) }
   }
 }
 
-spec fn suits_after(step: Int, a: Mark, marks: [Mark], slack: Slack) -> Bool {
-  every b in marks { a.first > b.first or suits(step, a, b, slack) }
+spec fn suits_after(step: Int, wander: Int, a: Mark, marks: [Mark], slack: Slack) -> Bool {
+  every b in marks { a.first > b.first or suits(step, wander, a, b, slack) }
 }
 
 spec fn allows(steps: Steps?, step: Int) -> Bool { steps is some(range) and range.has(step) }
 
-// Returns the plausible steps at which one line can pass within `slack` of every mark, or none
-// if the marks disagree.
-pub fn agreed_steps(marks: [Mark], plausible: Steps, slack: Slack) -> Steps? {
+// Returns each of the candidates for which a timeline can pass within `slack` of every mark, if
+// it's never slower than that step, nor faster by more than `wander`. Returns none if the marks
+// disagree.
+pub fn agreed_steps(marks: [Mark], candidates: Steps, wander: Wander, slack: Slack) -> Steps? {
   claim every step: Step {
-    allows(result, step) == (plausible.has(step) and suits_all(step, marks, slack))
+    allows(result, step) == (candidates.has(step) and suits_all(step, wander, marks, slack))
   }
 
-  var steps = plausible
+  var steps = candidates
   for i, a in marks {
     invariant every step: Step {
       steps.has(step)
-        == (plausible.has(step)
-          and every done in marks[..i] { suits_after(step, done, marks, slack) })
+        == (candidates.has(step)
+          and every done in marks[..i] { suits_after(step, wander, done, marks, slack) })
     }
 
     spec before = steps
     for j, b in marks {
       invariant every step: Step {
-        steps.has(step) == (before.has(step) and suits_after(step, a, marks[..j], slack))
+        steps.has(step) == (before.has(step) and suits_after(step, wander, a, marks[..j], slack))
       }
 
-      if a.first <= b.first { steps = try narrow(steps, a, b, slack) }
+      if a.first <= b.first { steps = try narrow(steps, wander, a, b, slack) }
     }
   }
 
@@ -63,10 +70,10 @@ pub fn agreed_steps(marks: [Mark], plausible: Steps, slack: Slack) -> Steps? {
 }
 
 // Keeps the steps that suit a pair of marks, each of which may be off by `slack`.
-fn narrow(steps: Steps, earlier: Mark, later: Mark, slack: Slack) -> Steps? {
+fn narrow(steps: Steps, wander: Wander, earlier: Mark, later: Mark, slack: Slack) -> Steps? {
   require earlier.first <= later.first
   claim every step: Step {
-    allows(result, step) == (steps.has(step) and suits(step, earlier, later, slack))
+    allows(result, step) == (steps.has(step) and suits(step, wander, earlier, later, slack))
   }
 
   frames = i128(later.first - earlier.first)
@@ -75,7 +82,7 @@ fn narrow(steps: Steps, earlier: Mark, later: Mark, slack: Slack) -> Steps? {
     return if distance.abs() <= 2 * slack { steps } else { none }
   }
 
-  low = max(i128(steps.low), -(2 * slack - distance).floor_div(frames))
+  low = max(i128(steps.low), -(2 * slack - distance).floor_div(frames) - wander)
   high = min(i128(steps.high), (distance + 2 * slack).floor_div(frames))
   if low <= high { Steps { low: Int(low), high: Int(high) } } else { none }
 }
@@ -91,11 +98,11 @@ pub fn span_more_than(marks: [Mark], frames: Size) -> Bool {
 }
 
 // Returns the least-squares line, moved just as far as it takes to pass within `slack` of every
-// mark. `agreed` is what `agreed_steps` returned for these marks.
+// mark. `agreed` is what `agreed_steps` returned for these marks, with no wander.
 pub fn best_line(marks: [Mark], agreed: Steps, slack: Slack) -> Line {
   require span_more_than(marks, 0)
   proved require every step: Step {
-    if agreed.has(step) { suits_all(step, marks, slack) }
+    if agreed.has(step) { suits_all(step, 0, marks, slack) }
   }
 
   claim agreed.has(result.step)
@@ -132,7 +139,7 @@ fn start_through(mark: Mark, step: Step) -> i128 {
 
 // If a step suits every pair of marks, then one line with that step is close to them all.
 pub proof fn has_line(marks: [Mark], step: Step, slack: Slack) {
-  require suits_all(step, marks, slack)
+  require suits_all(step, 0, marks, slack)
   claim any line: Line {
     line.step == step and every mark in marks { is_close(line, mark, slack) }
   }

@@ -8,13 +8,13 @@ fn marks_at(pairs: [(Frame, Frame)]) -> List<Mark> {
   pairs.map(((first, second)) => Mark { first, second })
 }
 
-fn agree(pairs: [(Frame, Frame)]) -> Bool {
-  agreed_steps(marks_at(pairs), near_one, ten_frames) is not none
+fn agree(pairs: [(Frame, Frame)], wander: Wander = 0) -> Bool {
+  agreed_steps(marks_at(pairs), near_one, wander, ten_frames) is not none
 }
 
 fn fitted(pairs: [(Frame, Frame)]) -> Line {
   marks = marks_at(pairs)
-  agreed = agreed_steps(marks, near_one, ten_frames) else panic("the marks should agree")
+  agreed = agreed_steps(marks, near_one, 0, ten_frames) else panic("the marks should agree")
   best_line(marks, agreed, ten_frames)
 }
 
@@ -31,6 +31,29 @@ test "marks that need an implausible speed disagree" {
 test "two marks of one moment have to be close" {
   expect agree([(500, 700), (500, 720)])
   expect not agree([(500, 700), (500, 721)])
+}
+
+test "a wander lets a middle mark be further from the line through its neighbors" {
+  // Half of this wander makes 8 frames in 65,536.
+  sign = each(-1, 1)
+  expect agree([(0, 0), (65_536, 65_536 + sign * 28), (131_072, 131_072)], one_frame / 4096)
+  expect not agree([(0, 0), (65_536, 65_536 + sign * 29), (131_072, 131_072)], one_frame / 4096)
+}
+
+test "the wander limits the whole take, and not each bend" {
+  // Each gap is 256 frames longer than the one before, which takes the whole wander.
+  pairs: List<(Frame, Frame)> = [
+    (0, 0),
+    (1 << 20, 1 << 20),
+    (2 << 20, (2 << 20) + 256),
+    (3 << 20, (3 << 20) + 768),
+  ]
+  expect agree(pairs[..3], one_frame / 4096) and agree(pairs[1..], one_frame / 4096)
+  expect not agree(pairs, one_frame / 4096)
+}
+
+test "no wander lets a timeline jump" {
+  expect not agree([(500, 700), (500, 721)], one_frame / 1000)
 }
 
 test "exact marks give the exact line, in any order" {
@@ -67,7 +90,7 @@ test "the fit is least squares, wherever the marks are" (rough: [(u16, Wobble); 
 
   // This is wide enough that the fit never has to be moved.
   slack = 1000 * one_frame
-  agreed = agreed_steps(marks, near_one, slack) else panic("the marks should agree")
+  agreed = agreed_steps(marks, near_one, 0, slack) else panic("the marks should agree")
   line = best_line(marks, agreed, slack)
   expect (line.step - step).abs() <= 1
 
