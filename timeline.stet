@@ -20,6 +20,8 @@ pub data Steps { low: Step, high: Step } where low <= high
 
 pub spec fn Steps.has(self, step: Int) -> Bool { @low <= step <= @high }
 
+pub fn Steps.nearest(self, step: Int) -> Step { step.clamp(@low, @high) }
+
 // Where the first track's frame 0 falls. It's negative if the second recorder was started later.
 pub type Start = i128 where -(1 << 100) <= it <= 1 << 100
 
@@ -103,6 +105,22 @@ pub fn Timeline.bend(edit self, frame: Frame, step: Step) {
 
   start = @position(frame) - i128(frame) * step
   @bends.push(Bend { frame, line: Line { start, step } })
+}
+
+// Bends the timeline at `from`, so that it arrives at exactly this position at `to`.
+pub fn Timeline.steer(edit self, from: Frame, to: Frame, position: i128) {
+  require from < to
+  proved require @is_straight_from(from), -max_slack <= @place(from), position <= 1 << 100
+  proved require (to - from) * @steps.low <= position - @place(from) <= (to - from) * @steps.high
+  claim @steps == old @steps and @is_straight_from(to) and @place(to) == position
+  claim every frame in 0..=from { @place(frame) == (old self).place(frame) }
+
+  // Steps are whole numbers, so the first frames each take one unit of what's left over.
+  distance = position - @position(from)
+  step = Int(distance / (to - from))
+  left_over = Int(distance % (to - from))
+  if left_over > 0 { @bend(from, step + 1) }
+  @bend(from + left_over, step)
 }
 
 // A timeline follows this line as far as the frame `until`.

@@ -1,0 +1,79 @@
+// Turns a proposed route into a timeline that keeps to its steps, and is close to every mark.
+//
+// The route comes from floats, and nothing is taken for granted about it. Where it breaks a limit,
+// the timeline leaves it by just as much as it has to.
+
+import ./fit { Mark, Slack, suits_all }
+import ./timeline { Frame, Line, Steps, Timeline, one_frame }
+
+// A position for each mark, and the steps to take before the first of them and after the last.
+pub data Route { head: Int, positions: List<i128>, tail: Int }
+
+pub spec fn are_in_order(marks: [Mark]) -> Bool {
+  every later, mark in marks {
+    every earlier in 0..later { marks[earlier].first <= mark.first }
+  }
+}
+
+// Whether the timeline passes within `slack` of every mark.
+pub spec fn passes(timeline: Timeline, marks: [Mark], slack: Slack) -> Bool {
+  every mark in marks {
+    (timeline.place(mark.first) - mark.second * one_frame).abs() <= slack
+  }
+}
+
+// Whether a timeline with these steps could have a frame at this position, and be close to the
+// mark.
+spec fn is_in_reach(position: Int, frame: Int, mark: Mark, steps: Steps, slack: Slack) -> Bool {
+  (frames, distance) = (frame - mark.first, position - mark.second * one_frame)
+  if frames >= 0 {
+    frames * steps.low - slack <= distance <= frames * steps.high + slack
+  } else {
+    frames * steps.high - slack <= distance <= frames * steps.low + slack
+  }
+}
+
+// Returns a timeline that runs straight from each mark to the next, as near the route as it may.
+pub fn Route.follow(self, marks: [Mark], steps: Steps, slack: Slack) -> Timeline {
+  require marks.size > 0, @positions.size == marks.size
+  proved require are_in_order(marks), suits_all(steps.low, steps.high - steps.low, marks, slack)
+  claim result.steps == steps and passes(result, marks, slack)
+
+  // The drift is steady before the earliest mark, and after the latest.
+  claim every frame in 0..marks[0].first { result.pace(frame) == steps.nearest(@head) }
+  claim every frame: Frame {
+    frame < marks[marks.size - 1].first or result.pace(frame) == steps.nearest(@tail)
+  }
+
+  var frame = marks[0].first
+  var position = nearest_in_reach(@positions[0], frame, marks, steps, slack)
+  head = steps.nearest(@head)
+  var timeline = Timeline.new(Line { start: position - i128(frame) * head, step: head }, steps)
+  for index, mark in marks {
+    if mark.first == frame { continue }
+    frames = i128(mark.first - frame)
+    position = nearest_in_reach(@positions[index], mark.first, marks, steps, slack)
+      .clamp(position + frames * steps.low, position + frames * steps.high)
+    timeline.steer(frame, mark.first, position)
+    frame = mark.first
+  }
+
+  timeline.bend(frame, steps.nearest(@tail))
+  timeline
+}
+
+// Moves a frame's position until every mark is in reach of it. The marks agree, so the move for one
+// never puts another out of reach.
+fn nearest_in_reach(wanted: i128, frame: Frame, marks: [Mark], steps: Steps, slack: Slack) -> i128 {
+  proved require suits_all(steps.low, steps.high - steps.low, marks, slack)
+  claim every mark in marks { is_in_reach(result, frame, mark, steps, slack) }
+
+  var position = wanted
+  for mark in marks {
+    slowest = i128(mark.second) * one_frame + i128(frame - mark.first) * steps.low
+    fastest = i128(mark.second) * one_frame + i128(frame - mark.first) * steps.high
+    position = position.clamp(min(slowest, fastest) - slack, max(slowest, fastest) + slack)
+  }
+
+  position
+}
