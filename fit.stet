@@ -133,7 +133,7 @@ fn mean_above(lowest: Start, starts: [i128]) -> i128 {
 }
 
 // Returns the start of the line that has this step and passes exactly through the mark.
-fn start_through(mark: Mark, step: Step) -> i128 {
+pub fn start_through(mark: Mark, step: Step) -> i128 {
   i128(mark.second) * one_frame - i128(mark.first) * step
 }
 
@@ -149,7 +149,7 @@ pub proof fn has_line(marks: [Mark], step: Step, slack: Slack) {
   prove every mark in marks { is_close(lowest_line, mark, slack) }
 }
 
-fn least_squares_slope(marks: [Mark]) -> F64 {
+pub fn least_squares_slope(marks: [Mark]) -> F64 {
   mean_first = marks.sum(mark => F64(mark.first)) / F64(marks.size)
   mean_second = marks.sum(mark => F64(mark.second)) / F64(marks.size)
   covariance = marks.sum(mark => (F64(mark.first) - mean_first) * (F64(mark.second) - mean_second))
