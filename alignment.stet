@@ -2,8 +2,9 @@
 
 part whole_take
 
-import ./fit { Mark, Slack, agreed_steps, best_line, has_line, is_close, span_more_than }
-import ./timeline { Frame, Line, Step, Steps, gap_is_linear, one_frame }
+import ./bent_fit { best_bent }
+import ./fit { Mark, Slack, Wander, agreed_steps, best_line, span_more_than }
+import ./timeline { Frame, Step, Steps, Timeline, bow, gap_is_nearly_linear, one_frame }
 
 // A sample rate, in frames per second.
 pub type Rate = Int where 1000 <= it <= 1_000_000
@@ -12,6 +13,9 @@ pub type Tolerance = Duration where 0s < it <= 10s
 
 // A difference in speed, in parts per million.
 pub type Ppm = Int where 0 <= it <= 100_000
+
+// How much the drift may change during a take, in parts per million.
+pub type WanderPpm = Int where 0 <= it <= 1000
 
 // How long each track is, in its own frames.
 pub data Lengths { first: Frame, second: Frame }
@@ -27,6 +31,9 @@ pub data Setup {
   max_drift_ppm: Ppm = 1000,
   // With these, marks are refused unless they cover the time when both recorders ran.
   lengths: Lengths? = none,
+  // The most by which the drift at one moment may differ from the drift at any other, as when one
+  // recorder warms. The more that's allowed, the larger the slip that can pass for it.
+  wander_ppm: WanderPpm = 0,
 }
 
 // One end of the take, or both.
@@ -50,7 +57,8 @@ BadMarks is Shown {
       :too_few => "it takes good marks at two or more moments to measure the drift"
       :ambiguous(suspects) =>
         "one of the marks at indexes {suspects} is wrong, but which isn't clear"
-      :inconsistent => "the marks disagree: check them, the sample rates and the tolerance"
+      :inconsistent =>
+        "the marks disagree: check them, the sample rates, the tolerance and the wander"
       :uncovered(ends, none) => "the marks don't cover the take: {advice(ends)}"
       :uncovered(ends, some(index)) =>
         "the mark at index {index} was set aside, and the rest don't cover the take: {advice(ends)}"
@@ -65,7 +73,13 @@ table advice(ends: Ends) -> Str {
 }
 
 // Where the second track lies on the first one's clock.
-pub type Alignment { setup: Setup, pub readonly timeline: Line, agreed: Steps, slipped: Size? }
+pub type Alignment {
+  setup: Setup,
+  pub readonly timeline: Timeline,
+  mean_step: Int,
+  agreed: Steps,
+  slipped: Size?,
+}
 
 // The claims take their limits from the Setup's own fields, and not from the code that converts
 // them, so that a mistake in that code can't move the limits too.
@@ -84,15 +98,34 @@ spec fn is_tolerated(distance: Int, setup: Setup) -> Bool {
   distance.abs() * 1_000_000 <= setup.tolerance.micros() * setup.second_rate * one_frame
 }
 
-// Whether the timeline drifts no more than is allowed, and is within the tolerance of every mark.
-spec fn explains(timeline: Line, marks: [Mark], setup: Setup) -> Bool {
-  is_allowed_drift(timeline.step, setup) and every mark in marks {
-    is_tolerated(timeline.start + mark.first * timeline.step - mark.second * one_frame, setup)
+// Whether two steps that are this far apart differ in drift by at most `wander_ppm`.
+spec fn is_allowed_wander(difference: Int, setup: Setup) -> Bool {
+  difference * setup.first_rate * 1_000_000 <= setup.wander_ppm * setup.second_rate * one_frame
+}
+
+spec fn are_allowed(steps: Steps, setup: Setup) -> Bool {
+  is_allowed_drift(steps.low, setup)
+    and is_allowed_drift(steps.high, setup)
+    and is_allowed_wander(steps.high - steps.low, setup)
+}
+
+// Whether the timeline drifts and wanders no more than is allowed, and is within the tolerance of
+// every mark.
+spec fn explains(timeline: Timeline, marks: [Mark], setup: Setup) -> Bool {
+  are_allowed(timeline.steps, setup) and every mark in marks {
+    is_tolerated(timeline.place(mark.first) - mark.second * one_frame, setup)
   }
 }
 
 spec fn can_be_explained(marks: [Mark], setup: Setup) -> Bool {
-  any timeline: Line { explains(timeline, marks, setup) }
+  any timeline: Timeline { explains(timeline, marks, setup) }
+}
+
+// Whether a timeline that explains the marks takes this step at some frame.
+spec fn allow_step(marks: [Mark], setup: Setup, step: Int) -> Bool {
+  any timeline: Timeline {
+    explains(timeline, marks, setup) and any frame: Frame { timeline.pace(frame) == step }
+  }
 }
 
 // Whether two of the marks are too far apart to be good marks of the same moment.
@@ -235,11 +268,20 @@ export fn Alignment.new(marks: [Mark], setup: Setup) -> Alignment fails BadMarks
   if not span_more_than(kept, setup.moment_frames()) { fail :too_few }
   if uncovered_ends(kept, setup) is some(ends) { fail :uncovered(ends, slipped) }
 
-  prove can_be_explained(kept, setup)
-  proof limits_are_converted(kept, setup)
-  agreed = agreed_steps(kept, setup.plausible_steps(), 0, setup.slack())
-    else panic("the marks that are kept agree")
-  Alignment { setup, timeline: best_line(kept, agreed, setup.slack()), agreed, slipped }
+  proof agreement_is_exact(kept, setup)
+  slowest = slowest_steps(kept, setup) else panic("the marks that are kept agree")
+  timeline = best_timeline(kept, slowest, setup.wander(), setup.slack())
+  agreed = Steps { low: slowest.low, high: slowest.high + setup.wander() }
+  Alignment { setup, timeline, mean_step: mean_step(timeline, kept), agreed, slipped }
+}
+
+// However rough the marks, the timeline never jumps. From any frame to the next its drift is within
+// the limit, and within the wander of the drift at any other frame.
+pub proof fn the_drift_keeps_its_limits(marks: [Mark], setup: Setup, frame: Size, other: Size) {
+  claim if Alignment.new(marks, setup) returns fitted {
+    is_allowed_drift(fitted.timeline.pace(frame), setup)
+      and is_allowed_wander(fitted.timeline.pace(frame) - fitted.timeline.pace(other), setup)
+  }
 }
 
 // The mark that's set aside has no effect: the timeline is the one that the others give alone.
@@ -248,6 +290,7 @@ pub proof fn a_slip_has_no_effect(marks: [Mark], setup: Setup) {
     Alignment.new(without(marks, slip), setup) returns alone
       and alone.slipped is none
       and alone.timeline == with_slip.timeline
+      and alone.mean_step == with_slip.mean_step
       and alone.agreed == with_slip.agreed
   }
 }
@@ -255,7 +298,7 @@ pub proof fn a_slip_has_no_effect(marks: [Mark], setup: Setup) {
 // Say that `truth` is how the clocks really ran, and that every mark is good except `wrong`, which
 // may be in the list any number of times. Then nothing else is set aside, and a refusal doesn't
 // point away from it.
-pub proof fn only_the_slip_is_blamed(marks: [Mark], setup: Setup, truth: Line, wrong: Mark) {
+pub proof fn only_the_slip_is_blamed(marks: [Mark], setup: Setup, truth: Timeline, wrong: Mark) {
   require explains(truth, marks.filter(mark => mark != wrong), setup)
   claim if Alignment.new(marks, setup) returns fitted and fitted.slipped is some(blamed) {
     marks[blamed] == wrong
@@ -286,11 +329,12 @@ pub proof fn one_moment_gives_no_drift(marks: [Mark], setup: Setup, moment: Fram
 
 // No echo builds up. Say that `truth` is how the clocks really ran, and that the kept marks are
 // good. Then a frame between any two of them is within twice the tolerance of its true place.
-// Beyond them, that grows by four times the tolerance for each further span of the two.
+// Beyond them, that grows by four times the tolerance for each further span of the two. A wander
+// adds what two timelines can bow apart by.
 pub proof fn stays_near_the_truth(
   marks: [Mark],
   setup: Setup,
-  truth: Line,
+  truth: Timeline,
   early: Mark,
   late: Mark,
   frame: Frame,
@@ -301,6 +345,7 @@ pub proof fn stays_near_the_truth(
     if explains(truth, kept, setup) and kept.has(early) and kept.has(late) {
       fitted.timeline.gap(truth, frame).abs() * (late.first - early.first)
         <= 2 * setup.slack() * ((frame - early.first).abs() + (frame - late.first).abs())
+          + 2 * setup.wander() * bow(early.first, late.first, frame)
     }
   }
 
@@ -310,7 +355,15 @@ pub proof fn stays_near_the_truth(
       limit = 2 * setup.slack()
       prove fitted.timeline.gap(truth, early.first).abs() <= limit
       prove fitted.timeline.gap(truth, late.first).abs() <= limit
-      gap_is_linear(fitted.timeline, truth, early.first, late.first, frame, limit)
+      gap_is_nearly_linear(
+        fitted.timeline,
+        truth,
+        early.first,
+        late.first,
+        frame,
+        limit,
+        setup.wander(),
+      )
     }
   }
 }
@@ -337,19 +390,11 @@ pub proof fn the_lengths_only_refuse(marks: [Mark], setup: Setup) {
   }
 }
 
-// The steps behind `drift_range_ppm` are just those that the kept marks allow. So if those marks
-// are good, the true drift is in the range.
+// The steps behind `drift_range_ppm` are just those that the kept marks allow, at any frame. So if
+// those marks are good, the true drift is always in the range.
 pub proof fn the_range_is_what_the_marks_allow(marks: [Mark], setup: Setup, step: Step) {
   claim if Alignment.new(marks, setup) returns fitted {
-    fitted.agreed.has(step) == any timeline: Line {
-      timeline.step == step and explains(timeline, all_but(marks, fitted.slipped else -1), setup)
-    }
-  }
-
-  if Alignment.new(marks, setup) returns fitted {
-    kept = all_but(marks, fitted.slipped else -1)
-    limits_are_converted(kept, setup)
-    if fitted.agreed.has(step) { has_line(kept, step, setup.slack()) }
+    fitted.agreed.has(step) == allow_step(all_but(marks, fitted.slipped else -1), setup, step)
   }
 }
 
@@ -361,10 +406,17 @@ export fn Alignment.set_aside(self) -> Size? {
 }
 
 // Returns how much faster the second recorder's clock ran than the first's, in parts per million.
-export fn Alignment.drift_ppm(self) -> F64 { @setup.drift_ppm(@timeline.step) }
+// With a wander, that's the mean from the earliest kept mark to the latest.
+export fn Alignment.drift_ppm(self) -> F64 { @setup.drift_ppm(@mean_step) }
 
-// Returns the least and the most drift that the marks allow. If they're far apart, the tracks may
-// part beyond the outermost marks, and the recordist should add one nearer to each end.
+// Returns the drift from one of the first track's frames to the next, in parts per million.
+export fn Alignment.drift_ppm_at(self, first: Frame) -> F64 {
+  @setup.drift_ppm(Int(@timeline.position(first + 1) - @timeline.position(first)))
+}
+
+// Returns the least and the most drift that the marks allow at any moment. If they're far apart,
+// the tracks may part beyond the outermost marks, and the recordist should add one nearer to each
+// end.
 export fn Alignment.drift_range_ppm(self) -> (F64, F64) {
   (@setup.drift_ppm(@agreed.low), @setup.drift_ppm(@agreed.high))
 }
@@ -458,10 +510,29 @@ fn extent(frames: [Frame]) -> (Frame, Frame) {
 fn agree(marks: [Mark], setup: Setup) -> Bool {
   claim result == can_be_explained(marks, setup)
 
-  proof limits_are_converted(marks, setup)
-  agreed = agreed_steps(marks, setup.plausible_steps(), 0, setup.slack()) else return false
-  proof has_line(marks, agreed.low, setup.slack())
-  true
+  proof agreement_is_exact(marks, setup)
+  slowest_steps(marks, setup) is not none
+}
+
+// Returns the steps that could be the slowest on a timeline that explains the marks, and that uses
+// all of the wander.
+fn slowest_steps(marks: [Mark], setup: Setup) -> Steps? {
+  plausible = setup.plausible_steps()
+  candidates = Steps { low: plausible.low, high: plausible.high - setup.wander() }
+  agreed_steps(marks, candidates, setup.wander(), setup.slack())
+}
+
+fn best_timeline(marks: [Mark], slowest: Steps, wander: Wander, slack: Slack) -> Timeline {
+  if wander == 0 { return Timeline.straight(best_line(marks, slowest, slack)) }
+  best_bent(marks, slowest, wander, slack)
+}
+
+// Returns the timeline's mean step from the earliest mark to the latest.
+fn mean_step(timeline: Timeline, marks: [Mark]) -> Int {
+  require span_more_than(marks, 0)
+
+  (from, to) = extent(marks.map(mark => mark.first))
+  Int((timeline.position(to) - timeline.position(from)) / (to - from))
 }
 
 // If the marks agree, then they do without any one of them, and so none is the only suspect.
@@ -477,13 +548,9 @@ proof fn agreement_singles_out_no_mark(marks: [Mark], setup: Setup) {
   }
 }
 
-// The limits that the fit is given mean just what the Setup's do.
-proof fn limits_are_converted(marks: [Mark], setup: Setup) {
-  claim every timeline: Line {
-    explains(timeline, marks, setup)
-      == (setup.plausible_steps().has(timeline.step)
-        and every mark in marks { is_close(timeline, mark, setup.slack()) })
-  }
+// Comparing the marks two at a time is enough to tell whether one timeline explains them all.
+proof fn agreement_is_exact(marks: [Mark], setup: Setup) {
+  claim can_be_explained(marks, setup) == (slowest_steps(marks, setup) is not none)
 }
 
 // A mark's copies go with it, or a slip that was given twice would vouch for itself.
@@ -503,6 +570,17 @@ fn Setup.plausible_steps(self) -> Steps {
   fastest = i128(@second_rate) * one_frame * (million + @max_drift_ppm)
   scale = million * @first_rate
   Steps { low: Int(slowest / scale), high: Int((fastest + scale - 1) / scale) }
+}
+
+// Returns the most by which two steps may differ, which the drift limit bounds too.
+fn Setup.wander(self) -> Wander {
+  spec room = @plausible_steps().high - @plausible_steps().low
+  claim result <= room and is_allowed_wander(result, self)
+  claim result == room or not is_allowed_wander(result + 1, self)
+
+  plausible = @plausible_steps()
+  asked = i128(@wander_ppm) * @second_rate * one_frame / (million * @first_rate)
+  min(Int(asked), plausible.high - plausible.low)
 }
 
 fn Setup.slack(self) -> Slack {

@@ -41,6 +41,7 @@ test "any rates give the true numbers" (first_rate: Rate, second_rate: Rate, ppm
   alignment =
     Alignment.new(marks, Setup { first_rate, second_rate, tolerance: 1s, max_drift_ppm: 100_000 })
   expect alignment.drift_ppm().is_near(F64(ppm), 1e-5)
+  expect alignment.drift_ppm_at(at) == alignment.drift_ppm()
 
   (low, high) = alignment.drift_range_ppm()
   expect low.is_near(F64(ppm - 2), 1e-5) and high.is_near(F64(ppm + 2), 1e-5)
@@ -197,6 +198,7 @@ test "the drift limit is the one that was asked for" {
 }
 
 expect setup.tolerance == 2ms and setup.max_drift_ppm == 1000 and setup.lengths is none
+expect setup.wander_ppm == 0
 
 // The tolerance is 88 frames, of which rounding may use half of one.
 type Wobble = Int where -87 <= it <= 87
@@ -355,7 +357,7 @@ fn rough_marks(edit rng: random.Rng, more: Size) -> List<Mark> {
   marks
 }
 
-fn expect_least_squares(timeline: Line, marks: [Mark]) {
+fn expect_least_squares(timeline: Timeline, marks: [Mark]) {
   // The textbook formula, in whole numbers. The library's floats round a little for each mark.
   count = i128(marks.size)
   x = marks.sum(mark => i128(mark.first))
@@ -363,7 +365,8 @@ fn expect_least_squares(timeline: Line, marks: [Mark]) {
   xx = marks.sum(mark => i128(mark.first) * mark.first)
   xy = marks.sum(mark => i128(mark.first) * mark.second)
   step = (count * xy - x * y) * one_frame / (count * xx - x * x)
-  expect (timeline.step - step).abs() <= 1 + count / 4
+  expect timeline.steps.low == timeline.steps.high
+  expect (timeline.steps.low - step).abs() <= 1 + count / 4
 
   errors = marks.sum(mark => timeline.position(mark.first) - i128(mark.second) * one_frame)
   expect errors.abs() < count
@@ -395,7 +398,7 @@ test "a refusal says what's wrong" {
     == "one of the marks at indexes [0, 2] is wrong, but which isn't clear"
   expect "{BadMarks.too_few}" == "it takes good marks at two or more moments to measure the drift"
   expect "{BadMarks.inconsistent}"
-    == "the marks disagree: check them, the sample rates and the tolerance"
+    == "the marks disagree: check them, the sample rates, the tolerance and the wander"
   expect "{BadMarks.uncovered(:start, none)}"
     == "the marks don't cover the take: add one nearer the start"
   expect "{BadMarks.uncovered(:both, none)}"

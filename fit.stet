@@ -137,18 +137,6 @@ pub fn start_through(mark: Mark, step: Step) -> i128 {
   i128(mark.second) * one_frame - i128(mark.first) * step
 }
 
-// If a step suits every pair of marks, then one line with that step is close to them all.
-pub proof fn has_line(marks: [Mark], step: Step, slack: Slack) {
-  require suits_all(step, 0, marks, slack)
-  claim any line: Line {
-    line.step == step and every mark in marks { is_close(line, mark, slack) }
-  }
-
-  highest = marks.map(mark => start_through(mark, step)).max() else 0
-  lowest_line = Line { start: highest - slack, step }
-  prove every mark in marks { is_close(lowest_line, mark, slack) }
-}
-
 pub fn least_squares_slope(marks: [Mark]) -> F64 {
   mean_first = marks.sum(mark => F64(mark.first)) / F64(marks.size)
   mean_second = marks.sum(mark => F64(mark.second)) / F64(marks.size)

@@ -94,14 +94,13 @@ spec fn Resampler.may_become(self, whole: [F32]) -> Bool {
 
 // Designs the filters, and gets ready for the second track's frame 0.
 export fn Resampler.new(alignment: Alignment) -> Resampler {
-  claim result.timeline == Timeline.straight(alignment.timeline)
+  claim result.timeline == alignment.timeline
   claim result.track.size == 0 and result.frames_out == 0 and not result.is_finished
 
-  timeline = Timeline.straight(alignment.timeline)
-  bank = FilterBank.new(timeline.steps)
+  bank = FilterBank.new(alignment.timeline.steps)
   lead_in = 2 * bank.reach
   held = List.filled(lead_in, F32(0))
-  Resampler { timeline, bank, held, held_from: -lead_in }
+  Resampler { timeline: alignment.timeline, bank, held, held_from: -lead_in }
 }
 
 // Takes the next frames of the second track, in a chunk of any size. They're kept until `pull` has

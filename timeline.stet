@@ -161,19 +161,30 @@ fn Timeline.line(self, passed: Size) -> Line {
 }
 
 // How far this timeline puts one of the first track's frames after where the other does.
-pub spec fn Line.gap(self, other: Line, frame: Int) -> Int {
-  @start + frame * @step - (other.start + frame * other.step)
+pub spec fn Timeline.gap(self, other: Timeline, frame: Int) -> Int {
+  @place(frame) - other.place(frame)
 }
 
-// Timelines are straight, so a limit on their gap at two frames gives one at every frame.
-pub proof fn gap_is_linear(a: Line, b: Line, early: Int, late: Int, frame: Int, limit: Int) {
-  require early < late, a.gap(b, early).abs() <= limit, a.gap(b, late).abs() <= limit
-  claim a.gap(b, frame).abs() * (late - early)
-    <= limit * ((frame - early).abs() + (frame - late).abs())
+// How far a timeline can be at a frame from the line through two of its points, for each unit of
+// wander, times the frames between those two.
+pub spec fn bow(early: Int, late: Int, frame: Int) -> Int {
+  if frame < early { return (early - frame) * (late - early) }
+  if frame > late { return (frame - late) * (late - early) }
+  (frame - early) * (late - frame)
+}
 
-  // The gap at any frame is a weighted sum of those two.
-  prove a.gap(b, frame) * (late - early)
-    == a.gap(b, early) * (late - frame) + a.gap(b, late) * (frame - early)
-  prove (a.gap(b, early) * (late - frame)).abs() <= limit * (frame - late).abs()
-  prove (a.gap(b, late) * (frame - early)).abs() <= limit * (frame - early).abs()
+// Timelines bend only so far, so a limit on their gap at two frames gives one at every frame.
+pub proof fn gap_is_nearly_linear(
+  a: Timeline,
+  b: Timeline,
+  early: Int,
+  late: Int,
+  frame: Int,
+  limit: Int,
+  wander: Int,
+) {
+  require early < late, a.gap(b, early).abs() <= limit, a.gap(b, late).abs() <= limit
+  require a.steps.high - a.steps.low <= wander, b.steps.high - b.steps.low <= wander
+  claim a.gap(b, frame).abs() * (late - early)
+    <= limit * ((frame - early).abs() + (frame - late).abs()) + 2 * wander * bow(early, late, frame)
 }

@@ -9,16 +9,25 @@ spec fn is_small_gap(gap: Int, setup: Setup) -> Bool {
   gap.abs() * (999_999 - setup.max_drift_ppm) <= 6 * setup.slack() * 1_000_000
 }
 
+// Whether the gap at a frame is small, apart from twice the wander over the time to the nearest
+// mark.
+spec fn lines_up(gap: Int, frame: Int, marks: [Mark], setup: Setup) -> Bool {
+  every mark in marks {
+    is_small_gap(max(0, gap.abs() - 2 * setup.wander() * (frame - mark.first).abs()), setup)
+  }
+}
+
 // There's no echo anywhere in the take. Say that the lengths are given, that `truth` is how the
 // clocks really ran, and that the kept marks are good. Then every frame at which both recorders ran
 // is near its true place.
-pub proof fn the_whole_take_lines_up(marks: [Mark], setup: Setup, truth: Line, frame: Frame) {
+pub proof fn the_whole_take_lines_up(marks: [Mark], setup: Setup, truth: Timeline, frame: Frame) {
   require setup.lengths is some(lengths)
     and frame <= lengths.first
     and 0 <= truth.position(frame) <= lengths.second * one_frame
   claim if Alignment.new(marks, setup) returns fitted {
-    if explains(truth, all_but(marks, fitted.slipped else -1), setup) {
-      is_small_gap(fitted.timeline.gap(truth, frame), setup)
+    kept = all_but(marks, fitted.slipped else -1)
+    if explains(truth, kept, setup) {
+      lines_up(fitted.timeline.gap(truth, frame), frame, kept, setup)
     }
   }
 
@@ -36,46 +45,42 @@ proof fn cover_limits_the_gap(
   marks: [Mark],
   setup: Setup,
   lengths: Lengths,
-  fitted: Line,
-  truth: Line,
+  fitted: Timeline,
+  truth: Timeline,
   frame: Frame,
 ) {
   require setup.lengths == lengths, cover_two_moments(marks, setup), cover_the_take(marks, setup)
   require explains(fitted, marks, setup), explains(truth, marks, setup)
   require frame <= lengths.first, 0 <= truth.position(frame) <= lengths.second * one_frame
-  claim is_small_gap(fitted.gap(truth, frame), setup)
+  claim lines_up(fitted.gap(truth, frame), frame, marks, setup)
 
-  limits_are_converted(marks, setup)
   early = marks.min_by(mark => mark.first) else return
   late = marks.max_by(mark => mark.first) else return
   span = late.first - early.first
   limit = 2 * setup.slack()
-  parting = (fitted.step - truth.step).abs()
+
+  // These two are as far apart as the nearest steps of the two timelines.
+  step = truth.steps.low
+  other = Step(min(fitted.steps.high, step + max(0, fitted.steps.low - truth.steps.high)))
+  parting = (other - step).abs()
   prove span > 0
   prove fitted.gap(truth, early.first).abs() <= limit
   prove fitted.gap(truth, late.first).abs() <= limit
   prove parting * span <= 2 * limit
 
   beyond = max(0, max(early.first - frame, frame - late.first))
-  prove fitted.gap(truth, frame).abs() <= limit + parting * beyond
+  prove fitted.gap(truth, frame).abs() <= limit + parting * beyond + 2 * setup.wander() * beyond
   if beyond <= span {
     // This is always so at an end where the first track is the shorter.
     prove parting * beyond <= parting * span
   } else if frame < early.first {
     mark = marks.min_by(mark => mark.second) else return
     prove mark.second * setup.first_rate <= span * setup.second_rate
-    the_second_track_limits_the_gap(setup, truth.step, fitted.step, span, beyond, mark.second)
+    the_second_track_limits_the_gap(setup, step, other, span, beyond, mark.second)
   } else {
     mark = marks.max_by(mark => mark.second) else return
     prove (lengths.second - mark.second) * setup.first_rate <= span * setup.second_rate
-    the_second_track_limits_the_gap(
-      setup,
-      truth.step,
-      fitted.step,
-      span,
-      beyond,
-      lengths.second - mark.second,
-    )
+    the_second_track_limits_the_gap(setup, step, other, span, beyond, lengths.second - mark.second)
   }
 }
 

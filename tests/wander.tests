@@ -1,0 +1,119 @@
+// Lines up clocks whose drift changes during the take.
+
+import ../alignment { Alignment, Lengths, Setup, WanderPpm }
+import ../fit { Mark }
+import ../timeline { Frame, max_frames }
+
+const setup = Setup { first_rate: 48_000, second_rate: 44_100, wander_ppm: 10 }
+
+// Where a time falls on a track whose drift moves from 50 to 55 ppm over three hours.
+fn warm_position(seconds: Int) -> F64 {
+  time = F64(seconds)
+  44_100.0 * (time + (50.0 * time + time * time / 4320.0) / 1e6)
+}
+
+fn nearest_frame(position: F64) -> Frame { position.round().to_int() else panic("it's in range") }
+
+fn warm_mark(seconds: Int, late: Int = 0) -> Mark {
+  Mark { first: 48_000 * seconds, second: nearest_frame(warm_position(seconds)) + late }
+}
+
+const nine_marks = List.filled_by(9, i => warm_mark(1350 * i))
+
+// Returns how many milliseconds the fit is from the warm clock at worst, between two times.
+fn worst_ms(alignment: Alignment, from: Int, to: Int) -> F64 {
+  var worst = 0.0
+  for at in from..=to {
+    worst = max(worst, (alignment.second_position(48_000 * at) - warm_position(at)).abs() / 44.1)
+  }
+
+  worst
+}
+
+fn is_within(frames: F64, alignment: Alignment, marks: [Mark]) -> Bool {
+  marks.all(mark => (alignment.second_position(mark.first) - F64(mark.second)).abs() <= frames)
+}
+
+fn range_text(alignment: Alignment) -> Text {
+  (least, most) = alignment.drift_range_ppm()
+  "{least.to_fixed(2)} to {most.to_fixed(2)}"
+}
+
+fn lasting(seconds: Int) -> Lengths {
+  Lengths { first: 48_000 * seconds, second: 44_100 * seconds }
+}
+
+test "a warm clock's marks agree once there's enough wander" {
+  expect Alignment.new(nine_marks, Setup { ..setup, wander_ppm: 0 }) fails :inconsistent
+  expect Alignment.new(nine_marks, Setup { ..setup, wander_ppm: 1 }) fails :ambiguous([0, 8])
+  expect Alignment.new(nine_marks, Setup { ..setup, wander_ppm: 2 }).set_aside() is none
+}
+
+expect WanderPpm.of(-1) is none and WanderPpm.of(1001) is none
+
+test "the fit follows a warm clock" {
+  alignment = Alignment.new(nine_marks, setup)
+  expect alignment.set_aside() is none and is_within(1.0, alignment, nine_marks)
+  expect worst_ms(alignment, 0, 10_800) < 0.2
+  expect alignment.drift_ppm().to_fixed(2) == "52.50" and range_text(alignment) == "43.08 to 61.93"
+  expect alignment.drift_ppm_at(48_000 * 675).is_near(50.3, 0.1)
+  expect alignment.drift_ppm_at(48_000 * 10_125).is_near(54.7, 0.1)
+}
+
+test "the drift limit holds at every moment, and not just for the mean" {
+  alignment = Alignment.new(nine_marks, Setup { ..setup, max_drift_ppm: 54 })
+  expect alignment.set_aside() is none and range_text(alignment) == "43.08 to 54.00"
+  expect nine_marks.all(mark => alignment.drift_ppm_at(mark.first) < 54.000_001)
+  expect Alignment.new(nine_marks, Setup { ..setup, max_drift_ppm: 52 }) fails :inconsistent
+}
+
+test "a slip on a warm clock is set aside, and has no effect" {
+  alignment = Alignment.new(nine_marks[..4] + [warm_mark(5400, 882)] + nine_marks[5..], setup)
+  alone = Alignment.new(nine_marks[..4] + nine_marks[5..], setup)
+  expect alignment.set_aside() == 4 and alignment.timeline == alone.timeline
+  expect alignment.drift_ppm() == alone.drift_ppm()
+  expect alignment.drift_range_ppm() == alone.drift_range_ppm()
+}
+
+test "with a wander, the kept marks still have to cover the take" {
+  marks = nine_marks[..4] + [warm_mark(10_800, 22_050)]
+  expect Alignment.new(marks, Setup { ..setup, lengths: lasting(10_800) }) fails :uncovered(:end, 4)
+}
+
+test "the wander is the one that was asked for, to the frame" {
+  var marks = [(0, 0), (48_000_000, 44_100_396), (96_000_000, 88_200_000)].map(
+    ((first, second)) => Mark { first, second }
+  )
+  expect Alignment.new(marks, setup).set_aside() is none
+  marks[1].second += 1
+  expect Alignment.new(marks, setup) fails :ambiguous([0, 1, 2])
+}
+
+test "three rough claps at the start don't spoil the rest of the take" {
+  claps = [warm_mark(10, -44), warm_mark(20), warm_mark(30, 44)]
+  alignment = Alignment.new(nine_marks + claps, setup)
+  expect alignment.set_aside() is none and worst_ms(alignment, 1350, 10_800) < 0.3
+
+  drifts = List.filled_by(10_802, at => alignment.drift_ppm_at(48_000 * at)).sorted()
+  expect drifts[10_801] - drifts[0] < 10.0005
+}
+
+test "a wander keeps the lone far mark of a clock that speeds up" {
+  marks = [60, 600, 1200, 1800, 3540].map(at => Mark {
+    first: 48_000 * at,
+    second: nearest_frame(44_100.0 * (F64(at) + F64(at * at) / 360e6)),
+  })
+
+  hour = Setup { ..setup, lengths: lasting(3600) }
+  expect Alignment.new(marks, Setup { ..hour, wander_ppm: 0 }) fails :uncovered(:end, 4)
+  expect Alignment.new(marks, Setup { ..hour, wander_ppm: 20 }).set_aside() is none
+}
+
+test "the drift is steady beyond the marks, and the mean leaves that out" {
+  marks = nine_marks[1..4] + [nine_marks[7]]
+  alignment = Alignment.new(marks, setup)
+  (head, tail) = (alignment.drift_ppm_at(0), alignment.drift_ppm_at(max_frames))
+  expect head.is_near(51.25, 0.02) and alignment.drift_ppm_at(marks[0].first - 1) == head
+  expect tail.is_near(53.125, 0.02) and alignment.drift_ppm_at(marks[3].first) == tail
+  expect alignment.drift_ppm().to_fixed(2) == "52.50"
+}
