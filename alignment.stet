@@ -3,8 +3,11 @@
 part whole_take
 
 import ./bent_fit { best_bent }
-import ./fit { Mark, Slack, Wander, agreed_steps, best_line, span_more_than }
-import ./timeline { Frame, Step, Steps, Timeline, bow, gap_is_nearly_linear, one_frame }
+import ./fit { Mark, Slack, Wander, agreed_steps, best_line, span_more_than, suits_all }
+import ./route { has_timeline, passes, passing_suits_all }
+import ./timeline {
+  Frame, Step, Steps, Timeline, bow, gap_is_nearly_linear, keeps_to_its_steps, one_frame,
+}
 
 // A sample rate, in frames per second.
 pub type Rate = Int where 1000 <= it <= 1_000_000
@@ -271,6 +274,7 @@ export fn Alignment.new(marks: [Mark], setup: Setup) -> Alignment fails BadMarks
   proof agreement_is_exact(kept, setup)
   slowest = slowest_steps(kept, setup) else panic("the marks that are kept agree")
   timeline = best_timeline(kept, slowest, setup.wander(), setup.slack())
+  proof limits_are_converted(timeline, kept, setup)
   agreed = Steps { low: slowest.low, high: slowest.high + setup.wander() }
   Alignment { setup, timeline, mean_step: mean_step(timeline, kept), agreed, slipped }
 }
@@ -281,6 +285,12 @@ pub proof fn the_drift_keeps_its_limits(marks: [Mark], setup: Setup, frame: Size
   claim if Alignment.new(marks, setup) returns fitted {
     is_allowed_drift(fitted.timeline.pace(frame), setup)
       and is_allowed_wander(fitted.timeline.pace(frame) - fitted.timeline.pace(other), setup)
+  }
+
+  if Alignment.new(marks, setup) returns fitted {
+    keeps_to_its_steps(fitted.timeline, frame, frame + 1)
+    keeps_to_its_steps(fitted.timeline, other, other + 1)
+    prove are_allowed(fitted.timeline.steps, setup)
   }
 }
 
@@ -352,6 +362,8 @@ pub proof fn stays_near_the_truth(
   if Alignment.new(marks, setup) returns fitted {
     kept = all_but(marks, fitted.slipped else -1)
     if explains(truth, kept, setup) and kept.has(early) and kept.has(late) {
+      limits_are_converted(fitted.timeline, kept, setup)
+      limits_are_converted(truth, kept, setup)
       limit = 2 * setup.slack()
       prove fitted.timeline.gap(truth, early.first).abs() <= limit
       prove fitted.timeline.gap(truth, late.first).abs() <= limit
@@ -396,6 +408,13 @@ pub proof fn the_range_is_what_the_marks_allow(marks: [Mark], setup: Setup, step
   claim if Alignment.new(marks, setup) returns fitted {
     fitted.agreed.has(step) == allow_step(all_but(marks, fitted.slipped else -1), setup, step)
   }
+
+  if Alignment.new(marks, setup) returns fitted {
+    kept = all_but(marks, fitted.slipped else -1)
+    if slowest_steps(kept, setup) is some(slowest) {
+      the_wander_widens_the_range(kept, setup, slowest, step)
+    }
+  }
 }
 
 // Returns the index of the mark that was set aside, if one was.
@@ -411,6 +430,7 @@ export fn Alignment.drift_ppm(self) -> F64 { @setup.drift_ppm(@mean_step) }
 
 // Returns the drift from one of the first track's frames to the next, in parts per million.
 export fn Alignment.drift_ppm_at(self, first: Frame) -> F64 {
+  proof keeps_to_its_steps(@timeline, first, first + 1)
   @setup.drift_ppm(Int(@timeline.position(first + 1) - @timeline.position(first)))
 }
 
@@ -514,15 +534,35 @@ fn agree(marks: [Mark], setup: Setup) -> Bool {
   slowest_steps(marks, setup) is not none
 }
 
-// Returns the steps that could be the slowest on a timeline that explains the marks, and that uses
-// all of the wander.
+// Whether the steps from this one to a whole wander faster are plausible, and suit the marks.
+spec fn could_be_slowest(step: Int, marks: [Mark], setup: Setup) -> Bool {
+  setup.plausible_steps().low <= step <= setup.plausible_steps().high - setup.wander()
+    and suits_all(step, setup.wander(), marks, setup.slack())
+}
+
 fn slowest_steps(marks: [Mark], setup: Setup) -> Steps? {
+  claim every step: Step {
+    (result is some(steps) and steps.has(step)) == could_be_slowest(step, marks, setup)
+  }
+
+  claim if result is some(steps) {
+    could_be_slowest(steps.low, marks, setup) and could_be_slowest(steps.high, marks, setup)
+  }
+
   plausible = setup.plausible_steps()
   candidates = Steps { low: plausible.low, high: plausible.high - setup.wander() }
   agreed_steps(marks, candidates, setup.wander(), setup.slack())
 }
 
 fn best_timeline(marks: [Mark], slowest: Steps, wander: Wander, slack: Slack) -> Timeline {
+  require span_more_than(marks, 0), Step.of(slowest.high + wander) is not none
+  proved require every step: Step {
+    if slowest.has(step) { suits_all(step, wander, marks, slack) }
+  }
+
+  claim slowest.has(result.steps.low) and result.steps.high == result.steps.low + wander
+  claim passes(result, marks, slack)
+
   if wander == 0 { return Timeline.straight(best_line(marks, slowest, slack)) }
   best_bent(marks, slowest, wander, slack)
 }
@@ -532,6 +572,7 @@ fn mean_step(timeline: Timeline, marks: [Mark]) -> Int {
   require span_more_than(marks, 0)
 
   (from, to) = extent(marks.map(mark => mark.first))
+  proof keeps_to_its_steps(timeline, from, to)
   Int((timeline.position(to) - timeline.position(from)) / (to - from))
 }
 
@@ -550,7 +591,73 @@ proof fn agreement_singles_out_no_mark(marks: [Mark], setup: Setup) {
 
 // Comparing the marks two at a time is enough to tell whether one timeline explains them all.
 proof fn agreement_is_exact(marks: [Mark], setup: Setup) {
+  require marks.size <= 1 << 48
   claim can_be_explained(marks, setup) == (slowest_steps(marks, setup) is not none)
+
+  if slowest_steps(marks, setup) is some(slowest) {
+    suited_steps_are_allowed(marks, setup, slowest.low, slowest.low)
+  } else {
+    prove every timeline: Timeline { not explains(timeline, marks, setup) } by {
+      has_a_slowest_step(timeline, marks, setup)
+    }
+  }
+}
+
+proof fn the_wander_widens_the_range(marks: [Mark], setup: Setup, slowest: Steps, step: Step) {
+  require marks.size <= 1 << 48
+  require every low: Step { slowest.has(low) == could_be_slowest(low, marks, setup) }
+  claim allow_step(marks, setup, step) == (slowest.low <= step <= slowest.high + setup.wander())
+
+  if slowest.low <= step <= slowest.high + setup.wander() {
+    suited_steps_are_allowed(marks, setup, min(step, slowest.high), step)
+  } else {
+    prove every timeline: Timeline {
+      every frame: Frame {
+        if explains(timeline, marks, setup) { timeline.pace(frame) != step }
+      }
+    } by {
+      has_a_slowest_step(timeline, marks, setup)
+      keeps_to_its_steps(timeline, frame, frame + 1)
+    }
+  }
+}
+
+proof fn suited_steps_are_allowed(marks: [Mark], setup: Setup, low: Step, step: Step) {
+  require marks.size <= 1 << 48
+  require could_be_slowest(low, marks, setup), low <= step <= low + setup.wander()
+  claim allow_step(marks, setup, step)
+
+  steps = Steps { low, high: low + setup.wander() }
+  has_timeline(marks, steps, setup.slack(), step)
+  prove every timeline: Timeline {
+    if timeline.steps == steps and passes(timeline, marks, setup.slack()) {
+      explains(timeline, marks, setup)
+    }
+  } by {
+    limits_are_converted(timeline, marks, setup)
+  }
+}
+
+proof fn has_a_slowest_step(timeline: Timeline, marks: [Mark], setup: Setup) {
+  spec low = min(timeline.steps.low, setup.plausible_steps().high - setup.wander())
+  claim if explains(timeline, marks, setup) {
+    could_be_slowest(low, marks, setup) and timeline.steps.high <= low + setup.wander()
+  }
+
+  limits_are_converted(timeline, marks, setup)
+  if explains(timeline, marks, setup) {
+    passing_suits_all(timeline, low, setup.wander(), marks, setup.slack())
+  }
+}
+
+// The limits that the fit is given mean just what the Setup's do.
+proof fn limits_are_converted(timeline: Timeline, marks: [Mark], setup: Setup) {
+  spec steps = timeline.steps
+  claim explains(timeline, marks, setup)
+    == (setup.plausible_steps().has(steps.low)
+      and setup.plausible_steps().has(steps.high)
+      and steps.high - steps.low <= setup.wander()
+      and passes(timeline, marks, setup.slack()))
 }
 
 // A mark's copies go with it, or a slip that was given twice would vouch for itself.

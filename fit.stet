@@ -82,8 +82,20 @@ fn narrow(steps: Steps, wander: Wander, earlier: Mark, later: Mark, slack: Slack
     return if distance.abs() <= 2 * slack { steps } else { none }
   }
 
-  low = max(i128(steps.low), -(2 * slack - distance).floor_div(frames) - wander)
-  high = min(i128(steps.high), (distance + 2 * slack).floor_div(frames))
+  // These limit the mean step between the two.
+  least = -(2 * slack - distance).floor_div(frames)
+  most = (distance + 2 * slack).floor_div(frames)
+  prove every step: Step {
+    (least <= step + wander) == (distance - 2 * slack <= frames * (step + wander))
+  }
+
+  prove every step: Step { (step <= most) == (frames * step <= distance + 2 * slack) }
+  prove every step: Step {
+    suits(step, wander, earlier, later, slack) == (least - wander <= step <= most)
+  }
+
+  low = max(i128(steps.low), least - wander)
+  high = min(i128(steps.high), most)
   if low <= high { Steps { low: Int(low), high: Int(high) } } else { none }
 }
 

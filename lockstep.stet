@@ -8,7 +8,7 @@ must not panic
 
 import ./alignment { Alignment }
 import ./filter_bank { FilterBank }
-import ./timeline { Frame, Timeline, max_frames, one_frame }
+import ./timeline { Frame, Timeline, keeps_to_its_steps, max_frames, one_frame }
 
 // Why a chunk was refused. None of it was taken.
 pub type BadChunk =
@@ -209,6 +209,10 @@ fn Resampler.output_frame(self, frame: Size, position: i128) -> F32 {
     if @may_become(whole) { identical(result, converted(whole, @timeline, @bank, frame)) }
   }
 
+  proof keeps_to_its_steps(@timeline, @frames_out, frame)
+  prove position == @timeline.position(frame)
+  prove @timeline.place(@frames_out) <= position
+  prove position < (@frames_in - if @is_finished { 0 } else { @bank.reach }) * one_frame
   center = Int(position.floor_div(one_frame))
   if center + @bank.reach < 0 { return 0.0 }  // The second recorder hadn't started.
 

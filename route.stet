@@ -3,8 +3,8 @@
 // The route comes from floats, and nothing is taken for granted about it. Where it breaks a limit,
 // the timeline leaves it by just as much as it has to.
 
-import ./fit { Mark, Slack, suits_all }
-import ./timeline { Frame, Line, Steps, Timeline, one_frame }
+import ./fit { Mark, Slack, suits, suits_all }
+import ./timeline { Frame, Line, Step, Steps, Timeline, keeps_to_its_steps, max_frames, one_frame }
 
 // A position for each mark, and the steps to take before the first of them and after the last.
 pub data Route { head: Int, positions: List<i128>, tail: Int }
@@ -50,10 +50,26 @@ pub fn Route.follow(self, marks: [Mark], steps: Steps, slack: Slack) -> Timeline
   head = steps.nearest(@head)
   var timeline = Timeline.new(Line { start: position - i128(frame) * head, step: head }, steps)
   for index, mark in marks {
+    invariant frame == marks[max(index - 1, 0)].first
+    invariant timeline.steps == steps and timeline.is_straight_from(frame)
+    invariant timeline.place(frame) == position
+    invariant every other in marks { is_in_reach(position, frame, other, steps, slack) }
+    invariant every done in 0..index {
+      marks[done].first <= frame
+        and (timeline.place(marks[done].first) - marks[done].second * one_frame).abs() <= slack
+    }
+
+    invariant every early in 0..marks[0].first { timeline.pace(early) == head }
+
     if mark.first == frame { continue }
     frames = i128(mark.first - frame)
-    position = nearest_in_reach(@positions[index], mark.first, marks, steps, slack)
-      .clamp(position + frames * steps.low, position + frames * steps.high)
+    wanted = nearest_in_reach(@positions[index], mark.first, marks, steps, slack)
+    spec before = position
+    position = wanted.clamp(position + frames * steps.low, position + frames * steps.high)
+    prove every other in marks { is_in_reach(position, mark.first, other, steps, slack) } by {
+      stays_in_reach(before, frame, wanted, mark.first, other, steps, slack)
+    }
+
     timeline.steer(frame, mark.first, position)
     frame = mark.first
   }
@@ -76,4 +92,66 @@ fn nearest_in_reach(wanted: i128, frame: Frame, marks: [Mark], steps: Steps, sla
   }
 
   position
+}
+
+// If a mark is in reach of two points, it's in reach of wherever steering from one to the other
+// ends.
+proof fn stays_in_reach(
+  position: Int,
+  from: Int,
+  wanted: Int,
+  to: Int,
+  mark: Mark,
+  steps: Steps,
+  slack: Slack,
+) {
+  require from < to
+  require is_in_reach(position, from, mark, steps, slack),
+    is_in_reach(wanted, to, mark, steps, slack)
+
+  spec reached =
+    min(max(wanted, position + (to - from) * steps.low), position + (to - from) * steps.high)
+  claim is_in_reach(reached, to, mark, steps, slack)
+}
+
+// If some steps suit every pair of marks, then one timeline with those steps is close to them all,
+// and it can end with any of them.
+pub proof fn has_timeline(marks: [Mark], steps: Steps, slack: Slack, tail: Step) {
+  require suits_all(steps.low, steps.high - steps.low, marks, slack), steps.has(tail)
+  require marks.size <= 1 << 48
+  claim any timeline: Timeline {
+    timeline.steps == steps and passes(timeline, marks, slack) and timeline.pace(max_frames) == tail
+  }
+
+  if marks.size == 0 {
+    prove Timeline.new(Line { start: 0, step: tail }, steps).pace(max_frames) == tail
+  } else {
+    route = Route { head: tail, positions: marks.map(_ => i128(0)), tail }
+    timeline = route.follow(marks.sorted_by(mark => mark.first), steps, slack)
+    prove passes(timeline, marks, slack) and timeline.pace(max_frames) == tail
+  }
+}
+
+// If a timeline is close to all the marks, then any steps that include its own suit every pair.
+pub proof fn passing_suits_all(
+  timeline: Timeline,
+  step: Int,
+  wander: Int,
+  marks: [Mark],
+  slack: Slack,
+) {
+  require passes(timeline, marks, slack),
+    step <= timeline.steps.low,
+    timeline.steps.high <= step + wander
+  claim suits_all(step, wander, marks, slack)
+
+  prove every a in marks {
+    every b in marks { suits(step, wander, a, b, slack) }
+  } by {
+    (from, to) = (min(a.first, b.first), max(a.first, b.first))
+    keeps_to_its_steps(timeline, from, to)
+    prove (to - from) * step
+      <= timeline.place(to) - timeline.place(from)
+      <= (to - from) * (step + wander)
+  }
 }

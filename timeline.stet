@@ -50,6 +50,8 @@ data Bend { frame: Frame, line: Line }
 // Lines that are joined end to end, with no jump. All their steps are among `steps`.
 pub type Timeline { first: Line, bends: List<Bend>, pub readonly steps: Steps }
   claim are_joined(@first, @bends, @steps)
+  // There's at most one bend to a frame, so the list always has room for another.
+  claim every index, bend in @bends { index <= bend.frame }
 
 spec fn line_after(count: Int, first: Line, bends: [Bend]) -> Line {
   if 0 < count <= bends.size { bends[count - 1].line } else { first }
@@ -70,7 +72,11 @@ spec fn place_on(first: Line, bends: [Bend], frame: Int) -> Int {
 }
 
 // Where a frame falls on the second track: on the line of the latest bend that it has reached.
-pub spec fn Timeline.place(self, frame: Int) -> Int { place_on(@first, @bends, frame) }
+pub spec fn Timeline.place(self, frame: Int) -> Int {
+  opaque
+
+  place_on(@first, @bends, frame)
+}
 
 // How far the second track moves from this frame to the next.
 pub spec fn Timeline.pace(self, frame: Int) -> Int { @place(frame + 1) - @place(frame) }
@@ -103,6 +109,7 @@ pub fn Timeline.bend(edit self, frame: Frame, step: Step) {
     @place(other) == (old self).place(min(other, frame)) + max(other - frame, 0) * step
   }
 
+  prove @bends.size == 0 or @bends.size - 1 <= @bends[@bends.size - 1].frame < frame
   start = @position(frame) - i128(frame) * step
   @bends.push(Bend { frame, line: Line { start, step } })
 }
@@ -134,12 +141,20 @@ pub fn Timeline.stretch_from(self, frame: Size) -> Stretch {
   }
 
   passed = @bends.partition_point(bend => bend.frame <= frame)
-  Stretch { line: @line(passed), until: @bends.get(passed)?.frame else (1 << 56) }
+  stretch = Stretch { line: @line(passed), until: @bends.get(passed)?.frame else (1 << 56) }
+  prove every later in frame..=stretch.until {
+    @place(later) == stretch.line.start + later * stretch.line.step
+  } by {
+    follows_its_line(@first, @bends, @steps, passed, later)
+  }
+
+  stretch
 }
 
 // Returns the position on the second track of one of the first track's frames.
 pub fn Timeline.position(self, frame: Size) -> i128 {
   claim result == @place(frame)
+  claim result >= -(1 << 100)
 
   @stretch_from(frame).line.position(frame)
 }
@@ -150,7 +165,19 @@ pub fn Timeline.frames_before(self, second: Int) -> Size {
   claim every frame: Size { (frame < result) == (@place(frame) < second * one_frame) }
 
   passed = @bends.partition_point(bend => bend.line.position(bend.frame) < i128(second) * one_frame)
-  @line(passed).frames_before(second)
+  count = @line(passed).frames_before(second)
+  prove passed == 0 or @bends[passed - 1].frame < count
+  prove passed == @bends.size or count <= @bends[passed].frame
+  prove @place(count) >= second * one_frame by {
+    follows_its_line(@first, @bends, @steps, passed, count)
+  }
+
+  prove if count > 0 { @place(count - 1) < second * one_frame } by {
+    follows_its_line(@first, @bends, @steps, passed, count - 1)
+  }
+
+  proof never_goes_back(self)
+  count
 }
 
 // Returns the line that the timeline follows once it has passed this many bends.
@@ -173,6 +200,92 @@ pub spec fn bow(early: Int, late: Int, frame: Int) -> Int {
   (frame - early) * (late - frame)
 }
 
+// Between two bends, and at both of them, a timeline is on the line that joins them.
+proof fn follows_its_line(first: Line, bends: [Bend], steps: Steps, passed: Int, frame: Int) {
+  require are_joined(first, bends, steps), 0 <= passed <= bends.size
+  require passed == 0 or bends[passed - 1].frame <= frame
+  require passed == bends.size or frame <= bends[passed].frame
+
+  spec line = line_after(passed, first, bends)
+  claim place_on(first, bends, frame) == line.start + frame * line.step
+
+  if passed < bends.size {
+    follows_its_line(first, bends[..bends.size - 1], steps, passed, frame)
+  }
+}
+
+// A timeline has no jump, so its steps limit how far it moves from one frame to a later one.
+pub proof fn keeps_to_its_steps(timeline: Timeline, from: Int, to: Int) {
+  require from <= to
+  claim (to - from) * timeline.steps.low
+    <= timeline.place(to) - timeline.place(from)
+    <= (to - from) * timeline.steps.high
+
+  joined_lines_keep_to(timeline.steps, timeline.first, timeline.bends, from, to)
+}
+
+proof fn joined_lines_keep_to(steps: Steps, first: Line, bends: [Bend], from: Int, to: Int) {
+  require are_joined(first, bends, steps), from <= to
+  claim (to - from) * steps.low
+    <= place_on(first, bends, to) - place_on(first, bends, from)
+    <= (to - from) * steps.high
+
+  last = bends.last() else return
+  corner = min(max(last.frame, from), to)
+  joined_lines_keep_to(steps, first, bends[..bends.size - 1], from, corner)
+  follows_its_line(first, bends[..bends.size - 1], steps, bends.size - 1, last.frame)
+  prove (to - corner) * steps.low <= (to - corner) * last.line.step <= (to - corner) * steps.high
+}
+
+pub proof fn never_goes_back(timeline: Timeline) {
+  claim every from: Size {
+    every to: Size {
+      if from <= to { timeline.place(from) <= timeline.place(to) }
+    }
+  } by {
+    keeps_to_its_steps(timeline, from, to)
+  }
+}
+
+// The mean steps on the two sides of a frame differ by at most the wander.
+proof fn bends_within(wander: Int, timeline: Timeline, from: Int, at: Int, to: Int) {
+  require from <= at <= to, timeline.steps.high - timeline.steps.low <= wander
+
+  spec before = timeline.place(at) - timeline.place(from)
+  spec after = timeline.place(to) - timeline.place(at)
+  claim (after * (at - from) - before * (to - at)).abs() <= wander * (at - from) * (to - at)
+
+  keeps_to_its_steps(timeline, from, at)
+  keeps_to_its_steps(timeline, at, to)
+  means_are_close(
+    timeline.steps.low,
+    timeline.steps.high,
+    wander,
+    before,
+    at - from,
+    after,
+    to - at,
+  )
+}
+
+proof fn means_are_close(
+  low: Int,
+  high: Int,
+  wander: Int,
+  a: Int,
+  a_frames: Int,
+  b: Int,
+  b_frames: Int,
+) {
+  require a_frames >= 0, a_frames * low <= a <= a_frames * high
+  require b_frames >= 0, b_frames * low <= b <= b_frames * high, high - low <= wander
+  claim (b * a_frames - a * b_frames).abs() <= wander * a_frames * b_frames
+
+  prove a_frames * low * b_frames <= a * b_frames <= a_frames * high * b_frames
+  prove b_frames * low * a_frames <= b * a_frames <= b_frames * high * a_frames
+  prove (high - low) * (a_frames * b_frames) <= wander * (a_frames * b_frames)
+}
+
 // Timelines bend only so far, so a limit on their gap at two frames gives one at every frame.
 pub proof fn gap_is_nearly_linear(
   a: Timeline,
@@ -187,4 +300,23 @@ pub proof fn gap_is_nearly_linear(
   require a.steps.high - a.steps.low <= wander, b.steps.high - b.steps.low <= wander
   claim a.gap(b, frame).abs() * (late - early)
     <= limit * ((frame - early).abs() + (frame - late).abs()) + 2 * wander * bow(early, late, frame)
+
+  // Apart from the bends, the gap at any frame is a weighted sum of those two.
+  weighted = a.gap(b, early) * (late - frame) + a.gap(b, late) * (frame - early)
+  prove (a.gap(b, frame) * (late - early) - weighted).abs()
+      <= 2 * wander * bow(early, late, frame) by {
+    if frame < early {
+      bends_within(wander, a, frame, early, late)
+      bends_within(wander, b, frame, early, late)
+    } else if frame > late {
+      bends_within(wander, a, early, late, frame)
+      bends_within(wander, b, early, late, frame)
+    } else {
+      bends_within(wander, a, early, frame, late)
+      bends_within(wander, b, early, frame, late)
+    }
+  }
+
+  prove (a.gap(b, early) * (late - frame)).abs() <= limit * (frame - late).abs()
+  prove (a.gap(b, late) * (frame - early)).abs() <= limit * (frame - early).abs()
 }

@@ -54,34 +54,74 @@ proof fn cover_limits_the_gap(
   require frame <= lengths.first, 0 <= truth.position(frame) <= lengths.second * one_frame
   claim lines_up(fitted.gap(truth, frame), frame, marks, setup)
 
+  limits_are_converted(fitted, marks, setup)
+  limits_are_converted(truth, marks, setup)
   early = marks.min_by(mark => mark.first) else return
   late = marks.max_by(mark => mark.first) else return
   span = late.first - early.first
   limit = 2 * setup.slack()
+  prove span > 0
+  prove every mark in marks { fitted.gap(truth, mark.first).abs() <= limit }
 
   // These two are as far apart as the nearest steps of the two timelines.
   step = truth.steps.low
   other = Step(min(fitted.steps.high, step + max(0, fitted.steps.low - truth.steps.high)))
   parting = (other - step).abs()
-  prove span > 0
-  prove fitted.gap(truth, early.first).abs() <= limit
-  prove fitted.gap(truth, late.first).abs() <= limit
-  prove parting * span <= 2 * limit
+  prove parting == least_parting(fitted, truth)
+  prove parting * span <= 2 * limit by {
+    they_part(fitted, truth, setup.wander(), early.first, late.first)
+  }
 
-  beyond = max(0, max(early.first - frame, frame - late.first))
-  prove fitted.gap(truth, frame).abs() <= limit + parting * beyond + 2 * setup.wander() * beyond
+  beyond = max(span, max(early.first - frame, frame - late.first))
+  prove every mark in marks {
+    fitted.gap(truth, frame).abs() - 2 * setup.wander() * (frame - mark.first).abs()
+      <= limit + parting * beyond
+  } by {
+    near = if frame < early.first { early } else if frame > late.first { late } else { mark }
+    away = (frame - near.first).abs()
+    they_part(fitted, truth, setup.wander(), near.first, frame)
+    prove parting * away <= parting * beyond
+    prove setup.wander() * away <= setup.wander() * (frame - mark.first).abs()
+  }
+
   if beyond <= span {
     // This is always so at an end where the first track is the shorter.
     prove parting * beyond <= parting * span
   } else if frame < early.first {
     mark = marks.min_by(mark => mark.second) else return
+    keeps_to_its_steps(truth, frame, mark.first)
+    prove beyond * step <= (mark.first - frame) * step
     prove mark.second * setup.first_rate <= span * setup.second_rate
     the_second_track_limits_the_gap(setup, step, other, span, beyond, mark.second)
   } else {
     mark = marks.max_by(mark => mark.second) else return
+    keeps_to_its_steps(truth, mark.first, frame)
+    prove beyond * step <= (frame - mark.first) * step
     prove (lengths.second - mark.second) * setup.first_rate <= span * setup.second_rate
     the_second_track_limits_the_gap(setup, step, other, span, beyond, lengths.second - mark.second)
   }
+
+  prove is_small_gap(limit + parting * beyond, setup)
+}
+
+// How far apart the nearest steps of two timelines are.
+spec fn least_parting(a: Timeline, b: Timeline) -> Int {
+  max(0, max(a.steps.low - b.steps.high, b.steps.low - a.steps.high))
+}
+
+// Two timelines part at least that fast, and at most twice the wander faster.
+proof fn they_part(a: Timeline, b: Timeline, wander: Int, from: Int, to: Int) {
+  require a.steps.high - a.steps.low <= wander, b.steps.high - b.steps.low <= wander
+
+  spec frames = (to - from).abs()
+  claim least_parting(a, b) * frames
+    <= (a.gap(b, to) - a.gap(b, from)).abs()
+    <= least_parting(a, b) * frames + 2 * wander * frames
+
+  keeps_to_its_steps(a, min(from, to), max(from, to))
+  keeps_to_its_steps(b, min(from, to), max(from, to))
+  prove (a.steps.high - b.steps.low) * frames <= (least_parting(a, b) + 2 * wander) * frames
+  prove (b.steps.high - a.steps.low) * frames <= (least_parting(a, b) + 2 * wander) * frames
 }
 
 // Say that a frame is `beyond` frames past the marks, and that the second track has just `room` of
