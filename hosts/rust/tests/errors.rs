@@ -53,6 +53,8 @@ fn numbers_out_of_range_are_rejected() {
         (good.clone(), Setup { max_drift_ppm: 100_001, ..setup }),
         (good.clone(), Setup { tolerance: Micros(0), ..setup }),
         (good.clone(), Setup { max_drift_ppm: -1, ..setup }),
+        (good.clone(), Setup { wander_ppm: -1, ..setup }),
+        (good.clone(), Setup { wander_ppm: 1001, ..setup }),
         (good.clone(), Setup { lengths: Some(Lengths { first: -1, second: 0 }), ..setup }),
         (good.clone(), Setup { lengths: Some(Lengths { first: 0, second: -1 }), ..setup }),
         (good.clone(), Setup { lengths: Some(Lengths { first: too_long, second: 0 }), ..setup }),
@@ -67,14 +69,17 @@ fn numbers_at_the_ends_of_their_ranges_are_accepted() {
     let marks = marks(&[(0, 0), (1 << 40, 1 << 40)]);
     for (rate, micros, max_drift_ppm) in [(1000, 1, 0), (1_000_000, 10_000_000, 100_000)] {
         for length in [None, Some(0), Some(1 << 40)] {
-            let setup = Setup {
-                first_rate: rate,
-                second_rate: rate,
-                tolerance: Micros(micros),
-                max_drift_ppm,
-                lengths: length.map(|frames| Lengths { first: frames, second: frames }),
-            };
-            assert_eq!(Alignment::new(&marks, &setup).unwrap().drift_ppm().unwrap(), 0.0);
+            for wander_ppm in [0, 1000] {
+                let setup = Setup {
+                    first_rate: rate,
+                    second_rate: rate,
+                    tolerance: Micros(micros),
+                    max_drift_ppm,
+                    lengths: length.map(|frames| Lengths { first: frames, second: frames }),
+                    wander_ppm,
+                };
+                assert_eq!(Alignment::new(&marks, &setup).unwrap().drift_ppm().unwrap(), 0.0);
+            }
         }
     }
 }

@@ -1,4 +1,4 @@
-//! How long a track takes shouldn't depend on what's in it.
+//! How long a track takes shouldn't depend on what's in it, or on how many marks it has.
 
 use std::time::{Duration, Instant};
 use stet_lockstep::{Alignment, Mark, Setup};
@@ -9,22 +9,25 @@ fn tone(level: f32) -> Vec<f32> {
     (0..FRAMES).map(|frame| level * (0.3 * frame as f32).sin()).collect()
 }
 
-/// Checks that a track takes under 4 times as long as a loud tone. The two take turns, and the best
-/// time of each counts, so that a busy machine doesn't matter.
-fn assert_usual_speed(track: &[f32], name: &str) {
+fn steady() -> Alignment {
     let marks = [Mark { first: 0, second: 0 }, Mark { first: 48_000_000, second: 44_102_205 }];
-    let alignment = Alignment::new(&marks, &Setup::with_defaults(48_000, 44_100)).unwrap();
-    let time = |track: &[f32]| {
+    Alignment::new(&marks, &Setup::with_defaults(48_000, 44_100)).unwrap()
+}
+
+/// Checks that a track takes under 4 times as long as a loud tone on a steady clock. The two take
+/// turns, and the best time of each counts, so that a busy machine doesn't matter.
+fn assert_usual_speed(alignment: &Alignment, track: &[f32], name: &str) {
+    let time = |alignment: &Alignment, track: &[f32]| {
         let start = Instant::now();
-        chorus::convert(&alignment, track.chunks(4096), |_| {}).unwrap();
+        chorus::convert(alignment, track.chunks(4096), |_| {}).unwrap();
         start.elapsed()
     };
 
-    let loud = tone(1.0);
+    let (steady, loud) = (steady(), tone(1.0));
     let (mut usual, mut taken) = (Duration::MAX, Duration::MAX);
     for _ in 0..9 {
-        usual = usual.min(time(&loud));
-        taken = taken.min(time(track));
+        usual = usual.min(time(&steady, &loud));
+        taken = taken.min(time(alignment, track));
     }
     assert!(taken < 4 * usual, "{name} took {taken:?}, and a loud tone {usual:?}");
 }
@@ -35,12 +38,24 @@ fn silence_that_has_been_through_a_high_pass_filter_is_no_slower() {
     let tail = std::iter::successors(Some(0.5_f32), |sample| Some(0.995 * sample));
     let track: Vec<_> = tail.skip(FRAMES).take(FRAMES).collect();
     assert!(track.iter().all(|sample| sample.is_subnormal()));
-    assert_usual_speed(&track, "the silence");
+    assert_usual_speed(&steady(), &track, "the silence");
 }
 
 #[test]
 fn a_tone_is_no_slower_at_any_level() {
     for power in (-44..=30).step_by(2) {
-        assert_usual_speed(&tone(10_f64.powi(power) as f32), &format!("a tone at 1e{power}"));
+        let track = tone(10_f64.powi(power) as f32);
+        assert_usual_speed(&steady(), &track, &format!("a tone at 1e{power}"));
     }
+}
+
+#[test]
+fn a_timeline_that_bends_at_many_marks_is_no_slower() {
+    // These are all within the track, and every other one is a frame late.
+    let marks: Vec<_> =
+        (0..300).map(|i| Mark { first: 320 * i, second: 294 * i + i % 2 }).collect();
+    let setup = Setup { wander_ppm: 1000, ..Setup::with_defaults(48_000, 44_100) };
+    let alignment = Alignment::new(&marks, &setup).unwrap();
+    assert!(alignment.drift_ppm_at(160).unwrap() - alignment.drift_ppm_at(480).unwrap() > 999.0);
+    assert_usual_speed(&alignment, &tone(1.0), "a tone with 300 marks");
 }
