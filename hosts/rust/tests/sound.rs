@@ -21,10 +21,7 @@ const USUAL_RATES: [i64; 12] = [
 ];
 
 fn recorders(first_rate: i64, second_rate: i64) -> (Recorder, Recorder) {
-    (
-        Recorder { rate: first_rate, fast_ppm: -20.0, started_at: 0.0 },
-        Recorder { rate: second_rate, fast_ppm: 61.3, started_at: -0.0123 },
-    )
+    (Recorder::steady(first_rate, -20.0, 0.0), Recorder::steady(second_rate, 61.3, -0.0123))
 }
 
 fn align(first: Recorder, second: Recorder, times: &[f64]) -> Alignment {
@@ -136,8 +133,9 @@ fn every_click_of_a_three_hour_take_lines_up() {
     let (first, second) = recorders(16_000, 22_050);
     let end = 3.0 * 3600.0;
     let alignment = align(first, second, &[30.0, 3630.0, 7230.0, end - 30.0]);
-    let mut finder = ClickFinder::new(first);
-    chorus::convert(&alignment, second.record(clicks, end), |chunk| finder.listen(chunk)).unwrap();
+    let mut finder = ClickFinder::new(first, 60.0);
+    let track = second.record(clicks(60.0), end);
+    chorus::convert(&alignment, track, |chunk| finder.listen(chunk)).unwrap();
 
     let lags = finder.lags();
     assert_eq!(lags.len(), 180);
@@ -146,11 +144,31 @@ fn every_click_of_a_three_hour_take_lines_up() {
 }
 
 #[test]
+fn every_click_of_a_clock_that_warms_for_three_hours_lines_up() {
+    let first = Recorder::steady(48_000, 0.0, 0.0);
+    let second = Recorder { warming_ppm: 5.0 / 3.0, ..Recorder::steady(44_100, 50.0, 0.0) };
+    let marks: Vec<_> = (0..9).map(|i| mark(first, second, 1350.0 * f64::from(i))).collect();
+    assert_eq!(marks[8].second, 476_305_005);
+    let setup = Setup { wander_ppm: 10, ..Setup::with_defaults(first.rate, second.rate) };
+    let alignment = Alignment::new(&marks, &setup).unwrap();
+
+    // Each click is midway between two marks, where the fit is furthest out.
+    let mut finder = ClickFinder::new(first, 1350.0);
+    let track = second.record(clicks(1350.0), 10_800.0);
+    chorus::convert(&alignment, track, |chunk| finder.listen(chunk)).unwrap();
+
+    let lags = finder.lags();
+    assert_eq!(lags.len(), 8);
+    assert!(lags.iter().all(|lag| lag.abs() < 0.0002 * 48_000.0), "{lags:?}");
+    assert!(finder.frames.abs_diff(10_800 * 48_000) < 2);
+}
+
+#[test]
 fn a_tone_is_clean_and_on_time_in_every_second_of_an_hour() {
     // Both clocks are at a whole frame every 200 s, so the marks are exact, and the ideal is what
     // the first recorder itself would have heard.
-    let first = Recorder { rate: 48_000, fast_ppm: 0.0, started_at: 0.0 };
-    let second = Recorder { rate: 44_100, fast_ppm: 50.0, started_at: -200.0 };
+    let first = Recorder::steady(48_000, 0.0, 0.0);
+    let second = Recorder::steady(44_100, 50.0, -200.0);
     let alignment = align(first, second, &[200.0, 1400.0, 2200.0, 3400.0]);
     let tone = |time: f64| (TAU * (19_937.0 * time).fract()).sin();
 

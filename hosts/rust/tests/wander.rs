@@ -3,17 +3,14 @@
 use std::f64::consts::TAU;
 use stet_lockstep::{Alignment, Mark, Setup};
 
-fn align(marks: &[Mark], wander_ppm: i64) -> Alignment {
-    let setup = Setup { wander_ppm, ..Setup::with_defaults(48_000, 44_100) };
-    let alignment = Alignment::new(marks, &setup).unwrap();
-    assert_eq!(alignment.set_aside().unwrap(), None);
-    alignment
-}
-
 /// The drift turns by 907 ppm at 10 s, and again at 20 s.
 fn zigzag() -> Alignment {
-    let pairs = [(0, 0), (480_000, 441_200), (960_000, 882_000), (1_440_000, 1_323_200)];
-    align(&pairs.map(|(first, second)| Mark { first, second }), 1000)
+    let marks = [(0, 0), (480_000, 441_200), (960_000, 882_000), (1_440_000, 1_323_200)]
+        .map(|(first, second)| Mark { first, second });
+    let setup = Setup { wander_ppm: 1000, ..Setup::with_defaults(48_000, 44_100) };
+    let alignment = Alignment::new(&marks, &setup).unwrap();
+    assert_eq!(alignment.set_aside().unwrap(), None);
+    alignment
 }
 
 fn tone(position: f64) -> f64 {
