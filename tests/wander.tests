@@ -1,6 +1,7 @@
 // Lines up clocks whose drift changes during the take.
 
-import ../alignment { Alignment, Lengths, Setup, WanderPpm }
+import random
+import ../alignment { Alignment, Lengths, Rate, Setup, WanderPpm }
 import ../fit { Mark }
 import ../timeline { Frame, max_frames }
 
@@ -116,4 +117,78 @@ test "the drift is steady beyond the marks, and the mean leaves that out" {
   expect head.is_near(51.25, 0.02) and alignment.drift_ppm_at(marks[0].first - 1) == head
   expect tail.is_near(53.125, 0.02) and alignment.drift_ppm_at(marks[3].first) == tail
   expect alignment.drift_ppm().to_fixed(2) == "52.50"
+}
+
+// Marks an hour every ten minutes, on clocks that don't drift, with one mark this many frames late.
+fn hour_with_slip(index: Int, late: Int) -> List<Mark> {
+  List.filled_by(7, i => Mark {
+    first: 48_000 * 600 * i,
+    second: 44_100 * 600 * i + if i == index { late } else { 0 },
+  })
+}
+
+test "the more wander is allowed, the larger the slip that passes for it" {
+  // These are README.md's figures, to the nearest millisecond.
+  (wander_ppm, middle_ms, last_ms) = each((0, 4, 5), (10, 7, 11), (100, 34, 65))
+  (index, ms) = each((3, middle_ms), (6, last_ms))
+  asked = Setup { ..setup, wander_ppm }
+  frames = 441 * ms / 10
+  expect Alignment.new(hour_with_slip(index, frames - 22), asked).set_aside() is none
+
+  alignment = Alignment.new(hour_with_slip(index, frames + 22), asked) catch e {
+    expect e is :ambiguous(suspects) and suspects.has(index)
+    return
+  }
+
+  expect alignment.set_aside() == index
+}
+
+// Returns exact marks, in no order, of a clock that swings between the ends of its wander. The gaps
+// run from a second to more than a day.
+fn swinging_marks(edit rng: random.Rng, asked: Setup) -> List<Mark> {
+  slowest_ppm = rng.between(-1000, 1000 - asked.wander_ppm)
+  var marks: List<Mark> = [
+    Mark { first: rng.below(1 << 30), second: (1 << 30) + rng.below(1 << 30) },
+  ]
+  while marks.size < 8 {
+    seconds = 1 + rng.below(1 << rng.below(18))
+    nominal = seconds * asked.second_rate
+    least = (nominal * (1_000_000 + slowest_ppm)).ceil_div(1_000_000)
+    most = nominal * (1_000_000 + slowest_ppm + asked.wander_ppm) / 1_000_000
+    if least > most { continue }
+    marks.insert(0, Mark {
+      first: marks[0].first + seconds * asked.first_rate,
+      second: marks[0].second + if rng.below(2) == 0 { least } else { most },
+    })
+  }
+
+  rng.shuffle(edit marks)
+  marks
+}
+
+type SomeWander = Int where 1 <= it <= 1000
+
+test "a clock that keeps within the wander is followed, however it swings" (
+  first_rate: Rate,
+  second_rate: Rate,
+  wander_ppm: SomeWander,
+  seed: u64,
+) {
+  var rng = random.new(seed)
+  asked = Setup { first_rate, second_rate, wander_ppm }
+  exact = swinging_marks(edit rng, asked)
+  expect is_within(1.0, Alignment.new(exact, asked), exact)
+
+  // These use nearly all of the tolerance, one way or the other.
+  off = (second_rate - 1) / 500
+  rough = exact.map(mark => Mark { ..mark, second: mark.second + off * (2 * rng.below(2) - 1) })
+  alignment = Alignment.new(rough, asked)
+  expect alignment.set_aside() is none
+    and is_within(F64(second_rate) / 500.0 + 0.001, alignment, rough)
+
+  frames = [0, max_frames] + rough.map(mark => Int(mark.first))
+  drifts = frames.map(frame => alignment.drift_ppm_at(frame)).sorted()
+  (least, most) = alignment.drift_range_ppm()
+  expect -1000.001 < least <= drifts[0] and drifts[9] <= most < 1000.001
+  expect drifts[9] - drifts[0] < F64(wander_ppm) + 0.001
 }
