@@ -25,23 +25,18 @@ All of these hold at any wander. Rule 3 takes the clocks to keep within it, and 
 - Rates run from 1 kHz to 1 MHz, and a track or a mark up to 2^40 frames (265 days at 48 kHz). That
   keeps positions exact and the filters' size bounded.
 - The tolerance is above 0 and at most 10 s, and the drift limit is at most 10%.
-- The wander is a whole number of ppm from 0 to 1,000, and is 0 unless given. Marks agree if a
-  timeline with no jump, whose drifts are within the limit and differ by at most the wander, passes
-  within the tolerance of them all.
 - Marks may come in any order, and may repeat. Indexes count from 0, in the order given.
 - Exact copies of a mark don't bear each other out. They're kept or set aside together, and are
   named by the first one's index. Each copy that's kept has its own weight in the fit.
 - For the head and the tail, each track has its own earliest and latest kept mark. Two close marks
   can be in one order on the first track and the other on the second.
-- The fit is least squares, moved if need be to come within the tolerance of every mark that's kept.
-  So a slip that the other marks can't expose is kept, and pulls the fit toward itself.
-- With a wander, the fit runs straight from one kept mark to the next. If it could pass exactly
-  through them all, it comes within a frame of each. Rough marks close together don't spoil it far
-  from them.
+- With no wander, the fit is least squares, moved if need be to come within the tolerance of every
+  mark that's kept. So a slip that the other marks can't expose is kept, and pulls the fit toward
+  itself.
+- With a wander, the fit is least squares among the allowed timelines that come within the tolerance
+  of every kept mark. So it follows a rough mark as far as the wander lets it, and doesn't smooth.
 - With a wander, the drift is steady before the earliest kept mark, and after the latest. It's the
   trend of the marks at that end, as far as the first that's a quarter of the span or more from it.
-- With a wander, the drift that's reported is the mean from the earliest kept mark to the latest.
-  Its range covers every drift, at any moment, that the kept marks allow.
 - A chunk with a sample that's NaN, infinite or beyond 1e30 is refused whole, and the handle goes on.
 - A sample below 1e-24 (-480 dB) is read as silence, since it would slow the filters many times over.
 - Samples aren't clipped, so the output can pass 1.0 where the input peaks between its frames.

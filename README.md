@@ -2,7 +2,8 @@
 
 Keeps two recorders in step. It's a library, written in Stet, for an audio editor in Rust. Give it a
 few moments that were heard on both tracks, and both sample rates. It estimates the offset and the
-drift, sets aside a mark that slipped, and streams the second track onto the first one's clock.
+drift, sets aside a mark that slipped, and streams the second track onto the first one's clock. It
+can also follow a drift that changes as a recorder warms.
 
 ## Using it
 
@@ -58,22 +59,25 @@ the second recorder was started later, the output begins with silence. If it was
 that part is left out. The output ends where the second track does. A `Resampler` takes one channel
 of `f32`, so for stereo make two from one `Alignment`.
 
-hosts/rust is a small caller. Its demo lines up an hour of generated clicks:
+hosts/rust is a small caller. Its demo lines up an hour of generated clicks, and then another on a
+clock that warms:
 
     cargo run --release --manifest-path hosts/rust/Cargo.toml
 
 ## Marks
 
-Marks *agree* if one steady drift puts them all within the tolerance. `Setup` has the `tolerance`
-(2 ms by default) and the `max_drift_ppm` (1,000). Raise the tolerance for rough marks, or for
-microphones that are far apart, since sound takes 3 ms to go a meter.
+`Setup` has the `tolerance` (2 ms by default), the `max_drift_ppm` (1,000) and the `wander_ppm` (0).
+A timeline is *allowed* if it has no jump, its drift is everywhere within the limit, and its highest
+and lowest drifts differ by at most the wander. So with no wander, the drift is steady. Marks
+*agree* if an allowed timeline puts them all within the tolerance. Raise the tolerance for rough
+marks, or for microphones that are far apart, since sound takes 3 ms to go a meter.
 
 | The marks | `Alignment::new` |
 |-|-|
 | Agree | Keeps them all |
 | Agree without one, and only that one | Sets it aside. `set_aside()` gives its index |
 | Agree without any one of several | Fails with `Ambiguous` and their indexes. Check those, or add a mark |
-| Disagree whichever one is left out | Fails with `Inconsistent`. Check the rates too |
+| Disagree whichever one is left out | Fails with `Inconsistent`. Check the rates and the wander too |
 | Leave fewer than two moments | Fails with `TooFew`. Marks within twice the tolerance of each other are one moment |
 | Pass those tests, but the ones that are kept don't cover the take | Fails with `Uncovered`, if you gave the lengths. Add a mark `nearer` the `Start`, the `End` or `Both`. `set_aside` is the index of the mark that was set aside, if one was |
 
@@ -89,11 +93,12 @@ Show the recordist which mark was set aside, since it can be a good one. These a
   out. The lengths don't catch that.
 - **A cluster can miss a slip on a lone far mark.** Marks at 1 to 4 minutes can't expose a slip of
   70 ms at 59, and the end is then that far out, with or without the lengths.
-- **The drift is taken to be steady, and within the limit.** Otherwise good marks look wrong, and a
-  lone far one can be set aside. With marks at 1, 10, 20, 30 and 59 minutes, a clock that speeds up
-  by 20 ppm over the hour loses the last and ends 19 ms out. At 1,020 ppm, marks at 0, 1, 2 and 59
-  minutes lose the last too, and end 70 ms out. Given the lengths, both of these are refused as
-  `Uncovered`, but the rest of the marks can cover the take in other such cases.
+- **The drift is taken to keep within the wander and the limit.** Otherwise good marks look wrong,
+  and a lone far one can be set aside. With no wander, and marks at 1, 10, 20, 30 and 59 minutes, a
+  clock that speeds up by 20 ppm over the hour loses the last and ends 19 ms out. (A wander of 20
+  keeps all five.) At 1,020 ppm, marks at 0, 1, 2 and 59 minutes lose the last too, and end 70 ms
+  out. Given the lengths, both of these are refused as `Uncovered`, but the rest of the marks can
+  cover the take in other such cases.
 - **The search for a slip is meant for a few marks.** Its time can grow with the cube of their
   number: 0.2 s for 300, and about a minute for 2,000.
 
@@ -112,16 +117,69 @@ Once marks are accepted, **the ends of the take are at most about six times the 
 12.02 ms at the defaults,** and under seven times the tolerance at any drift limit. Between the marks
 it's twice the tolerance. That takes the kept marks to be good, and the drift to be steady and within
 the limit. It doesn't cover time when only one recorder ran, or audio past the lengths that you gave.
+A wander adds to both figures, as the next section says.
 
 The lengths have no say in which mark is set aside, in the fit or in the stream, which takes a track
 of any length. Without them, marks a few seconds apart are accepted, and can leave the end of an hour
 seconds out. Only `drift_range_ppm()` warns of that.
 
+## A clock that warms
+
+A recorder's clock changes speed with its temperature. `wander_ppm` is the most by which the drift
+at one moment of the take may differ from the drift at any other, as a whole number from 0 to 1,000.
+With a wander, the timeline runs straight from each kept mark to the next, and the stream follows
+it.
+
+```rust
+let setup = Setup { wander_ppm: 10, ..Setup::with_defaults(48_000, 44_100) };
+```
+
+**Give about twice the change in drift that you expect, and no more.** For a drift that moves from
+50 to 55 ppm as the sun comes up, give 10. Leave it at 0 if neither recorder warms or cools. If you
+don't know, start at 10, and double it for as long as marks that you've checked by ear are refused
+or set aside. The drift that you then see tells you what to give next time.
+
+**Mark about every ten minutes, and near both ends.** The fit only knows where the clock went at the
+marks, so mark more often while the temperature is changing fast. Marks seconds apart add little.
+
+**How far out the take can be.** A ppm is 0.06 ms a minute. If the kept marks are good, and the
+clocks keep within the wander and the limit:
+
+| Where | At most | At the default tolerance, with a wander of 10 |
+|-|-|-|
+| Between two marks | Twice the tolerance, plus the wander over half the time between them | 7 ms, for marks 10 minutes apart |
+| At the ends, if you gave the lengths | About six times the tolerance, plus twice the wander over the time beyond the outermost mark | 13.3 ms a minute beyond it, and 24.1 ms at 10 minutes |
+
+Those are for the worst marks and the worst clock. One that warms smoothly does far better: from 50
+to 55 ppm over three hours, nine exact marks keep it within 0.2 ms all the way. Beyond the outermost
+marks the fit goes on at a steady drift, whatever the clock did.
+
+**The price is that the more wander you allow, the larger the slip that can pass for it.** Such a
+slip is kept, and the timeline bends to meet it, so the take is about that far out at that mark.
+With a steady clock, and exact marks every ten minutes for an hour, these slips go unnoticed:
+
+| Wander | On a mark in the middle | On the first or the last |
+|-|-|-|
+| 0 | Up to 4 ms | Up to 5 ms |
+| 10 | 7 ms | 11 ms |
+| 100 | 34 ms | 65 ms |
+
+That's about twice the tolerance, plus the wander over half the time to the next mark, or over all
+of it at an end. So closer marks catch smaller slips. A slip can be larger still if its neighbors
+are rough, or the clock itself bent the other way.
+
+`drift_ppm_at(frame)` gives the drift from a frame of the first track to the next, to draw how the
+clock moved. Between rough marks that are close together, it shows their roughness too. With a
+wander, `drift_ppm()` is the mean from the earliest kept mark to the latest, and `drift_range_ppm()`
+covers every drift that the marks allow at any moment, so it's at least as wide as the wander unless
+the drift limit is narrower.
+
 ## Sound and speed
 
 The filters are Kaiser-windowed sincs, 192 taps long when the rate isn't lowered. They're flat to
 90.7% of the lower rate's Nyquist frequency, which is 20 kHz at 44.1 kHz. A tone up to there comes
-out with errors below -115 dB, and one that the first rate can't hold is cut by over 120 dB.
+out with errors below -115 dB, and one that the first rate can't hold is cut by over 120 dB. That
+holds at every drift that the timeline takes, and where it bends.
 
 Those errors are measured from where the fitted timeline puts the tone. How well that's placed is up
 to the marks, and rounding one to a whole frame can move it by half a frame. Exact marks leave just
@@ -130,38 +188,44 @@ the rounding of the speed to 2^-48, which is about a millionth of a frame in an 
 tone that's timed by the marks, and in a long take it can leave more than -115 dB. A delay that far
 below a frame doesn't count against "clean".
 
-An hour at 44.1 kHz becomes 48 kHz in about 5 s on one core of a recent Xeon. At such rates a handle
-holds about 1 MB, and room for the most input that has ever waited to be pulled. It keeps that room
-until it's dropped, so push a long track in chunks.
+An hour at 44.1 kHz becomes 48 kHz in about 5 s on one core of a recent Xeon, at any wander, and
+with 300 marks as with three. At such rates a handle holds about 1 MB, and room for the most input
+that has ever waited to be pulled. It keeps that room until it's dropped, so push a long track in
+chunks.
 
 ## What's proved
 
-About the marks, for any rates, tolerance and drift limit:
+About the marks, for any rates, tolerance, drift limit and wander:
 
-- The fitted timeline passes within the tolerance of every mark that's kept, and its drift is within
-  the limit. The proofs take both from your `Setup`.
+- The fitted timeline passes within the tolerance of every mark that's kept. However rough they are,
+  it never jumps: its drift from each frame to the next is within the limit, and within the wander
+  of its drift at any other. The proofs take all three from your `Setup`.
 - Marks that agree, and cover two moments, are all kept. If just one mark keeps the others from
   agreeing, and they cover two moments, it's set aside with any copies of it, and no mark is set
   aside otherwise.
 - The marks that are kept are then accepted, unless you gave the lengths and the head or the tail is
   longer than the span. `Uncovered` names just those ends, and the mark that was set aside.
 - A mark that's set aside has no effect: the others are accepted alone, and give exactly the same
-  timeline.
+  timeline, mean drift and range.
 - Marks that are accepted with the lengths are accepted without them, with the same timeline, drift,
   range and mark set aside. The lengths change none of the other refusals.
-- If the true drift is steady and within the limit, a good mark is never blamed for one slip on
-  another, however often the slip is repeated.
+- If the clocks keep within the limit and the wander, good marks agree, and a good mark is never
+  blamed for one slip on another, however often the slip is repeated.
 - A refusal gives the error in the table above, and `Ambiguous` names every suspect once and no
   other mark. Marks that could all be of one moment never give an alignment.
-- If the true drift is steady and within the limit, and the kept marks are good, then every frame
-  between them is within twice the tolerance of its true place. Beyond them, that grows by at most
-  four times the tolerance for each further span of the marks.
+- If the clocks keep within those, and the kept marks are good, then every frame between two of them
+  is within twice the tolerance of its true place, plus the wander over half the time between the
+  two. Beyond the marks it's twice the tolerance, plus four times the tolerance for each
+  further span of them, plus twice the wander over the time beyond.
 - If you also gave the lengths, every frame at which both recorders ran is within six times the
-  tolerance, divided by 1 - (`max_drift_ppm` + 1) / 1,000,000.
-- The speeds behind `drift_range_ppm` are just those that the kept marks allow.
+  tolerance, divided by 1 - (`max_drift_ppm` + 1) / 1,000,000, plus twice the wander over the time
+  to the nearest kept mark.
+- The speeds behind `drift_range_ppm` are just those that are found, at some frame, on an allowed
+  timeline that passes within the tolerance of the kept marks.
 
-These proofs count speeds in whole 2^-48ths of a frame. So the drift limit is rounded outward,
-and marks that need the very last of the tolerance may be found to disagree.
+These proofs count speeds in whole 2^-48ths of a frame. So the drift limit is rounded outward and
+the wander inward, and marks that need the very last of a limit may be found to disagree. They cover
+the calls of `Alignment::new` that return. That it doesn't panic is only tested.
 
 About the stream:
 
@@ -185,10 +249,16 @@ About the stream:
   each way. Quiet and loud tracks sound alike, and no level is much slower than another.
 - That a tone stays clean and on time by the true clocks, through every second of an hour and at the
   end of the longest take, and that clicks line up to within a frame through three hours.
-- That the fit is least squares over every mark that's kept, which makes it much closer than the
-  proved bounds. It's compared with the exact formula on lists of up to 2,102 marks.
-- Turning the timeline into the floats that `drift_ppm`, `drift_range_ppm` and `second_position`
-  report.
+- That a tone stays clean through sharp bends and at both ends of the widest wander, and that clicks
+  line up to within 0.2 ms through three hours of a clock that warms.
+- That with no wander the fit is least squares over every mark that's kept, which makes it much
+  closer than the proved bounds. It's compared with the exact formula on lists of up to 2,102 marks.
+- That with a wander the fit follows the clock: it comes within a frame of every kept mark if an
+  allowed timeline could pass through them all, a few rough marks close together don't spoil it far
+  from them, and its drift is steady beyond the marks.
+- The sizes of the slips that pass for wander.
+- Turning the timeline into the floats that `drift_ppm`, `drift_ppm_at`, `drift_range_ppm` and
+  `second_position` report, and that the first of those is the mean.
 - The errors' wording.
 - The Rust side: its errors, and converting several channels at once. test/hosts.sh runs those.
 

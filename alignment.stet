@@ -540,6 +540,8 @@ spec fn could_be_slowest(step: Int, marks: [Mark], setup: Setup) -> Bool {
     and suits_all(step, setup.wander(), marks, setup.slack())
 }
 
+// Returns the steps that could be the slowest on a timeline that explains the marks, and that uses
+// all of the wander.
 fn slowest_steps(marks: [Mark], setup: Setup) -> Steps? {
   claim every step: Step {
     (result is some(steps) and steps.has(step)) == could_be_slowest(step, marks, setup)
