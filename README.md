@@ -215,8 +215,8 @@ About the marks, for any rates, tolerance, drift limit and wander:
   other mark. Marks that could all be of one moment never give an alignment.
 - If the clocks keep within those, and the kept marks are good, then every frame between two of them
   is within twice the tolerance of its true place, plus the wander over half the time between the
-  two. Beyond the marks it's twice the tolerance, plus four times the tolerance for each
-  further span of them, plus twice the wander over the time beyond.
+  two. Beyond the marks it's twice the tolerance, plus four times the tolerance for each further
+  span of them, plus twice the wander over the time beyond.
 - If you also gave the lengths, every frame at which both recorders ran is within six times the
   tolerance, divided by 1 - (`max_drift_ppm` + 1) / 1,000,000, plus twice the wander over the time
   to the nearest kept mark.

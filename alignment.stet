@@ -365,8 +365,10 @@ pub proof fn stays_near_the_truth(
       limits_are_converted(fitted.timeline, kept, setup)
       limits_are_converted(truth, kept, setup)
       limit = 2 * setup.slack()
+
+      // Both timelines are within the tolerance of the early mark, and of the late one.
       prove fitted.timeline.gap(truth, early.first).abs() <= limit
-      prove fitted.timeline.gap(truth, late.first).abs() <= limit
+        and fitted.timeline.gap(truth, late.first).abs() <= limit
       gap_is_nearly_linear(
         fitted.timeline,
         truth,
@@ -430,7 +432,6 @@ export fn Alignment.drift_ppm(self) -> F64 { @setup.drift_ppm(@mean_step) }
 
 // Returns the drift from one of the first track's frames to the next, in parts per million.
 export fn Alignment.drift_ppm_at(self, first: Frame) -> F64 {
-  proof keeps_to_its_steps(@timeline, first, first + 1)
   @setup.drift_ppm(Int(@timeline.position(first + 1) - @timeline.position(first)))
 }
 
@@ -631,13 +632,6 @@ proof fn suited_steps_are_allowed(marks: [Mark], setup: Setup, low: Step, step: 
 
   steps = Steps { low, high: low + setup.wander() }
   has_timeline(marks, steps, setup.slack(), step)
-  prove every timeline: Timeline {
-    if timeline.steps == steps and passes(timeline, marks, setup.slack()) {
-      explains(timeline, marks, setup)
-    }
-  } by {
-    limits_are_converted(timeline, marks, setup)
-  }
 }
 
 proof fn has_a_slowest_step(timeline: Timeline, marks: [Mark], setup: Setup) {
@@ -646,7 +640,6 @@ proof fn has_a_slowest_step(timeline: Timeline, marks: [Mark], setup: Setup) {
     could_be_slowest(low, marks, setup) and timeline.steps.high <= low + setup.wander()
   }
 
-  limits_are_converted(timeline, marks, setup)
   if explains(timeline, marks, setup) {
     passing_suits_all(timeline, low, setup.wander(), marks, setup.slack())
   }

@@ -90,9 +90,6 @@ fn narrow(steps: Steps, wander: Wander, earlier: Mark, later: Mark, slack: Slack
   }
 
   prove every step: Step { (step <= most) == (frames * step <= distance + 2 * slack) }
-  prove every step: Step {
-    suits(step, wander, earlier, later, slack) == (least - wander <= step <= most)
-  }
 
   low = max(i128(steps.low), least - wander)
   high = min(i128(steps.high), most)

@@ -51,7 +51,6 @@ pub fn Route.follow(self, marks: [Mark], steps: Steps, slack: Slack) -> Timeline
   var timeline = Timeline.new(Line { start: position - i128(frame) * head, step: head }, steps)
   for index, mark in marks {
     invariant frame == marks[max(index - 1, 0)].first
-    invariant timeline.steps == steps and timeline.is_straight_from(frame)
     invariant timeline.place(frame) == position
     invariant every other in marks { is_in_reach(position, frame, other, steps, slack) }
     invariant every done in 0..index {
@@ -59,17 +58,12 @@ pub fn Route.follow(self, marks: [Mark], steps: Steps, slack: Slack) -> Timeline
         and (timeline.place(marks[done].first) - marks[done].second * one_frame).abs() <= slack
     }
 
-    invariant every early in 0..marks[0].first { timeline.pace(early) == head }
-
     if mark.first == frame { continue }
     frames = i128(mark.first - frame)
     wanted = nearest_in_reach(@positions[index], mark.first, marks, steps, slack)
-    spec before = position
-    position = wanted.clamp(position + frames * steps.low, position + frames * steps.high)
-    prove every other in marks { is_in_reach(position, mark.first, other, steps, slack) } by {
-      stays_in_reach(before, frame, wanted, mark.first, other, steps, slack)
-    }
 
+    // Every mark is in reach of both points, and so of wherever steering toward this one ends.
+    position = wanted.clamp(position + frames * steps.low, position + frames * steps.high)
     timeline.steer(frame, mark.first, position)
     frame = mark.first
   }
@@ -92,26 +86,6 @@ fn nearest_in_reach(wanted: i128, frame: Frame, marks: [Mark], steps: Steps, sla
   }
 
   position
-}
-
-// If a mark is in reach of two points, it's in reach of wherever steering from one to the other
-// ends.
-proof fn stays_in_reach(
-  position: Int,
-  from: Int,
-  wanted: Int,
-  to: Int,
-  mark: Mark,
-  steps: Steps,
-  slack: Slack,
-) {
-  require from < to
-  require is_in_reach(position, from, mark, steps, slack),
-    is_in_reach(wanted, to, mark, steps, slack)
-
-  spec reached =
-    min(max(wanted, position + (to - from) * steps.low), position + (to - from) * steps.high)
-  claim is_in_reach(reached, to, mark, steps, slack)
 }
 
 // If some steps suit every pair of marks, then one timeline with those steps is close to them all,

@@ -109,7 +109,6 @@ pub fn Timeline.bend(edit self, frame: Frame, step: Step) {
     @place(other) == (old self).place(min(other, frame)) + max(other - frame, 0) * step
   }
 
-  prove @bends.size == 0 or @bends.size - 1 <= @bends[@bends.size - 1].frame < frame
   start = @position(frame) - i128(frame) * step
   @bends.push(Bend { frame, line: Line { start, step } })
 }
@@ -166,8 +165,6 @@ pub fn Timeline.frames_before(self, second: Int) -> Size {
 
   passed = @bends.partition_point(bend => bend.line.position(bend.frame) < i128(second) * one_frame)
   count = @line(passed).frames_before(second)
-  prove passed == 0 or @bends[passed - 1].frame < count
-  prove passed == @bends.size or count <= @bends[passed].frame
   prove @place(count) >= second * one_frame by {
     follows_its_line(@first, @bends, @steps, passed, count)
   }
@@ -233,7 +230,6 @@ proof fn joined_lines_keep_to(steps: Steps, first: Line, bends: [Bend], from: In
   last = bends.last() else return
   corner = min(max(last.frame, from), to)
   joined_lines_keep_to(steps, first, bends[..bends.size - 1], from, corner)
-  follows_its_line(first, bends[..bends.size - 1], steps, bends.size - 1, last.frame)
   prove (to - corner) * steps.low <= (to - corner) * last.line.step <= (to - corner) * steps.high
 }
 
@@ -280,10 +276,6 @@ proof fn means_are_close(
   require a_frames >= 0, a_frames * low <= a <= a_frames * high
   require b_frames >= 0, b_frames * low <= b <= b_frames * high, high - low <= wander
   claim (b * a_frames - a * b_frames).abs() <= wander * a_frames * b_frames
-
-  prove a_frames * low * b_frames <= a * b_frames <= a_frames * high * b_frames
-  prove b_frames * low * a_frames <= b * a_frames <= b_frames * high * a_frames
-  prove (high - low) * (a_frames * b_frames) <= wander * (a_frames * b_frames)
 }
 
 // Timelines bend only so far, so a limit on their gap at two frames gives one at every frame.

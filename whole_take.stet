@@ -97,6 +97,13 @@ proof fn cover_limits_the_gap(
     mark = marks.max_by(mark => mark.second) else return
     keeps_to_its_steps(truth, mark.first, frame)
     prove beyond * step <= (frame - mark.first) * step
+
+    // The first track's tail is too long, so it's the second one's that the marks cover.
+    prove every kept in marks {
+      outlasts_span(lengths.first - kept.first, setup.first_rate, marks, setup)
+    }
+
+    prove not outlasts_span(lengths.second - mark.second, setup.second_rate, marks, setup)
     prove (lengths.second - mark.second) * setup.first_rate <= span * setup.second_rate
     the_second_track_limits_the_gap(setup, step, other, span, beyond, lengths.second - mark.second)
   }
