@@ -4,11 +4,16 @@ set -e
 
 stet build --lib rust lockstep.stet -o dist/rust
 export CARGO_TARGET_DIR=dist/target
+
+# The demo converts two hours, so it runs beside the tests.
+cargo run --release --offline --quiet --manifest-path hosts/rust/Cargo.toml > dist/demo.txt &
+demo=$!
+trap wait EXIT
 cargo test --release --offline --quiet --manifest-path hosts/rust/Cargo.toml
+wait $demo
 
 # The demo's marks are rounded to whole frames, which accounts for the 0.29. The warm clock
 # also bows 1.74 frames away from a straight line between two marks.
-cargo run --release --offline --quiet --manifest-path hosts/rust/Cargo.toml > dist/demo.txt
 diff - dist/demo.txt <<END
 The mark at index 3 was set aside.
 The second clock runs 37.00 ppm fast, or 133 ms an hour.
