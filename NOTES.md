@@ -1,7 +1,11 @@
 # Notes
 
 ## Open questions about the spec
-None.
+- **May the entry be more than 10 ms early at low rates?** The ticket says at most 10 ms, but the
+  filters read 92 to 104 frames of the lower rate on each side: 12 to 13 ms at 8 kHz, and about
+  100 ms at 1 kHz. With only 10 ms, the first frames of the output have errors of up to -90 dB at
+  8 kHz and -21 dB at 1 kHz, which breaks rule 5. So just where the filters need more than 10 ms,
+  the entry is as early as they need. That's never so if both rates are 11,025 or more.
 
 ## Rules that must always hold
 1. The tracks line up at every mark that was kept, and still do at the end of a long take.
@@ -18,6 +22,9 @@ None.
 9. However rough the marks, the timeline never jumps, and its drift keeps within both the limit and
    the wander that I gave.
 10. If the clocks keep within the limit and the wander, good marks always agree.
+11. Wherever I start, each sound falls at the same frame of the first track as when I play from the
+    top.
+12. A minute at the end of a take costs about the same time and memory as a minute at its beginning.
 
 All of these hold at any wander. Rule 3 takes the clocks to keep within it, and within the limit.
 
@@ -41,5 +48,8 @@ All of these hold at any wander. Rule 3 takes the clocks to keep within it, and 
 - A sample below 1e-24 (-480 dB) is read as silence, since it would slow the filters many times over.
 - Samples aren't clipped, so the output can pass 1.0 where the input peaks between its frames.
 - The track is filtered even if the rates are equal and there's no drift.
+- With a start, the entry is the first frame that the filters read for it, kept within 0 to 2^40. So
+  the output has the same bits as from the top, from its very first frame.
+- A start of 0 can have an entry above 0. A handle that's made without a start has an entry of 0.
 - Until `finish`, the output waits for about 96 frames (of the lower rate) of later input.
 - After `finish`, `push` is refused, and another `finish` does nothing.
