@@ -1,7 +1,7 @@
 // Puts a second recorder's track on the first one's clock.
 //
-// Make an Alignment from the marks, and a Resampler from that. Then push the second track in
-// chunks, pull what's ready after each, and finish.
+// Make an Alignment from the marks, and a Resampler from that. Then push the second track in chunks
+// from the Resampler's entry on, pull what's ready after each, and finish.
 
 // A panic would cost the editor its handle, in the middle of a take.
 must not panic
@@ -35,36 +35,43 @@ const max_sample: F32 = 1e30
 // could be subnormal, and some processors take 30 times as long over those.
 const min_sample: F32 = 1e-24
 
-// Converts one channel of the second track. Frame n of its output belongs at frame n of the first
-// track, so it begins with silence if the second recorder was started later, and leaves out what
-// was recorded before the first one started.
+// Converts one channel of the second track, from a start on the first track that's 0 unless one is
+// given. Frame k of its output belongs at frame start + k of the first track, so it begins with
+// silence if the second recorder was started later, and leaves out what was recorded earlier.
 pub type Resampler {
   timeline: Timeline,
   bank: FilterBank,
+  start: ProofOnly<Frame>,
+  entry: Frame,
   // The second track from frame `held_from` on, with silence for the filter to read at each end.
   held: List<F32>,
   held_from: Int,
-  frames_in: Frame = 0,
-  frames_out: Size = 0,
+  // These count from each track's own frame 0, and not from the entry and the start.
+  frames_in: Frame,
+  frames_out: Size,
   is_finished: Bool = false,
   // All that has been pushed, with no trace of where the chunks were cut.
   track: ProofOnly<List<F32>> = proof_only([]),
 }
   claim identical(@bank, FilterBank.new(@timeline.steps))
-  claim @track.size == @frames_in
+  claim @entry + @track.size == @frames_in
   claim @held_from + @held.size == @frames_in + if @is_finished { @bank.reach } else { 0 }
   claim every index in 0..@held.size {
-    identical(@held[index], sample_at(@track, @held_from + index))
+    identical(@held[index], sample_at(@track, @held_from + index - @entry))
   }
   // The filters never read a sample that's faint enough to slow them down.
   claim every sample in @held { sample == 0.0 or sample.abs() >= 1e-24 }
-  // Nothing is forgotten that a later frame needs, and no frame is given before it's settled.
+  // Nothing is skipped or forgotten that a later frame needs.
+  claim @entry == 0 or (@entry + @bank.reach - 1) * one_frame <= @timeline.place(@frames_out)
   claim @held_from >= -2 * @bank.reach
   claim @held_from == -2 * @bank.reach
     or (@held_from + @bank.reach - 1) * one_frame <= @timeline.place(@frames_out)
-  claim @frames_out
-    <= @timeline.frames_before(@frames_in - if @is_finished { 0 } else { @bank.reach })
+  // No frame is given before it's settled.
+  claim @start
+    <= @frames_out
+    <= max(@start, @timeline.frames_before(@frames_in - if @is_finished { 0 } else { @bank.reach }))
   claim every method { identical(@bank, old @bank) and @timeline == old @timeline }
+  claim every method { @start == old @start and @entry == old @entry }
 
 // What the filters read at one frame of the track.
 spec fn sample_at(track: [F32], index: Int) -> F32 {
@@ -86,22 +93,60 @@ spec fn converted(track: [F32], timeline: Timeline, bank: FilterBank, frame: Siz
 // This is false for a NaN too.
 spec fn is_usable(sample: F32) -> Bool { -1e30 <= sample <= 1e30 }
 
-// Whether the whole track could turn out to be this one.
+// Whether the whole track could turn out to be this one. It may have anything before the entry, and
+// if nothing is pushed, it may end there too.
 spec fn Resampler.may_become(self, whole: [F32]) -> Bool {
-  (if @is_finished { whole.size == @track.size } else { whole.size >= @track.size })
-    and every index in 0..@track.size { identical(whole[index], @track[index]) }
+  from_entry = max(whole.size - @entry, 0)
+  (if @is_finished { from_entry == @track.size } else { from_entry >= @track.size })
+    and every index in 0..@track.size { identical(whole[@entry + index], @track[index]) }
 }
 
 // Designs the filters, and gets ready for the second track's frame 0.
 export fn Resampler.new(alignment: Alignment) -> Resampler {
-  claim result.timeline == alignment.timeline
+  claim result.timeline == alignment.timeline and result.start == 0 and result.entry() == 0
   claim result.track.size == 0 and result.frames_out == 0 and not result.is_finished
 
-  bank = FilterBank.new(alignment.timeline.steps)
-  lead_in = 2 * bank.reach
-  held = List.filled(lead_in, F32(0))
-  Resampler { timeline: alignment.timeline, bank, held, held_from: -lead_in }
+  Resampler.empty(alignment.timeline, FilterBank.new(alignment.timeline.steps), start: 0, entry: 0)
 }
+
+// Designs the filters, and gets ready to give the first track's frames from `start` on. Push the
+// second track from `entry()` on.
+export fn Resampler.starting_at(alignment: Alignment, start: Frame) -> Resampler {
+  claim result.timeline == alignment.timeline and result.start == start
+  claim result.track.size == 0 and result.frames_out == start and not result.is_finished
+
+  bank = FilterBank.new(alignment.timeline.steps)
+
+  // At a low rate this is over 10 ms early, but with any less the first frames wouldn't be clean.
+  entry = first_frame_read(bank, alignment.timeline.position(start)).clamp(0, max_frames)
+  Resampler.empty(alignment.timeline, bank, start, Int(entry))
+}
+
+fn Resampler.empty(
+  take timeline: Timeline,
+  take bank: FilterBank,
+  start: Frame,
+  entry: Frame,
+) -> Resampler {
+  proved require identical(bank, FilterBank.new(timeline.steps))
+  proved require entry == 0 or (entry + bank.reach - 1) * one_frame <= timeline.place(start)
+
+  lead_in = 2 * bank.reach
+  Resampler {
+    timeline,
+    bank,
+    start: proof_only(start),
+    entry,
+    held: List.filled(lead_in, F32(0)),
+    held_from: entry - lead_in,
+    frames_in: entry,
+    frames_out: start,
+  }
+}
+
+// Returns the frame of the second track to push from, which doesn't change as the handle is used.
+// If the track has ended by then, push nothing, and finish.
+export fn Resampler.entry(self) -> Frame { @entry }
 
 // Takes the next frames of the second track, in a chunk of any size. They're kept until `pull` has
 // used them.
@@ -150,10 +195,11 @@ export fn Resampler.finish(edit self) {
 
 // Returns how many frames `pull` could give now.
 export fn Resampler.ready(self) -> Size {
-  // In the end, the output covers just the time up to the second track's end.
+  // In the end, the output covers just the time from the start to the second track's end.
   claim if @is_finished {
     every frame: Size {
-      (frame < @frames_out + result) == (@timeline.place(frame) < @track.size * one_frame)
+      (frame < @frames_out + result)
+        == (frame < @start or @timeline.place(frame) < (@entry + @track.size) * one_frame)
     }
   }
 
@@ -161,12 +207,15 @@ export fn Resampler.ready(self) -> Size {
   claim if not @is_finished {
     every frame: Size {
       (frame < @frames_out + result)
-        == (@timeline.place(frame) < (@track.size - @bank.reach) * one_frame)
+        == (frame < @start
+          or @timeline.place(frame) < (@entry + @track.size - @bank.reach) * one_frame)
     }
   }
 
   end = if @is_finished { @frames_in } else { @frames_in - @bank.reach }
-  @timeline.frames_before(end) - @frames_out
+
+  // The input may not have reached the start.
+  max(@timeline.frames_before(end) - @frames_out, 0)
 }
 
 // Writes as many frames as are ready and fit to the start of `out`, and returns how many that was.
@@ -220,14 +269,21 @@ fn Resampler.output_frame(self, frame: Size, position: i128) -> F32 {
   @bank.interpolate(@held[from..from + 2 * @bank.reach], Int(position.floor_mod(one_frame)))
 }
 
+// Returns the earliest frame of the second track that the filters read for this position.
+fn first_frame_read(bank: FilterBank, position: i128) -> i128 {
+  position.floor_div(one_frame) + 1 - bank.reach
+}
+
 fn silence_faint_samples(edit samples: [F32]) {
+  claim every index, sample in samples { identical(sample, sample_at(old samples, index)) }
+
   for edit sample in samples {
     sample = if sample.abs() >= min_sample { sample } else { 0.0 }
   }
 }
 
 fn Resampler.forget_used_frames(edit self) {
-  first_needed = @timeline.position(@frames_out).floor_div(one_frame) + 1 - @bank.reach
+  first_needed = first_frame_read(@bank, @timeline.position(@frames_out))
   used = Int(min(first_needed - @held_from, i128(@held.size)))
 
   // Waiting until half are used keeps the cost of moving the rest in proportion to the input.
