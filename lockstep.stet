@@ -6,8 +6,9 @@
 // A panic would cost the editor its handle, in the middle of a take.
 must not panic
 
-import ./alignment { Alignment }
+import ./alignment { Alignment, Setup }
 import ./filter_bank { FilterBank }
+import ./fit { Mark }
 import ./timeline { Frame, Timeline, keeps_to_its_steps, max_frames, one_frame }
 
 // Why a chunk was refused. None of it was taken.
@@ -115,6 +116,12 @@ export fn Resampler.starting_at(alignment: Alignment, start: Frame) -> Resampler
   claim result.timeline == alignment.timeline and result.start == start
   claim result.track.size == 0 and result.frames_out == start and not result.is_finished
 
+  // As far as a track's frames go, the entry is never after the start's position, and is less than
+  // half a filter before it, however late in the take that is.
+  spec lead = alignment.timeline.place(start) - result.entry() * one_frame
+  claim lead >= 0 or result.entry() == 0
+  claim lead < result.bank.reach * one_frame or result.entry() == 1 << 40
+
   bank = FilterBank.new(alignment.timeline.steps)
 
   // At a low rate this is over 10 ms early, but with any less the first frames wouldn't be clean.
@@ -147,6 +154,23 @@ fn Resampler.empty(
 // Returns the frame of the second track to push from, which doesn't change as the handle is used.
 // If the track has ended by then, push nothing, and finish.
 export fn Resampler.entry(self) -> Frame { @entry }
+
+// Unless a rate is low, the editor reads at most 10 ms of the second track before the start.
+pub proof fn the_entry_is_within_10_ms(marks: [Mark], setup: Setup, start: Frame) {
+  require setup.first_rate >= 11_025, setup.second_rate >= 11_025
+  claim if Alignment.new(marks, setup) returns alignment {
+    entry = Resampler.starting_at(alignment, start).entry()
+    lead = alignment.timeline.place(start) - entry * one_frame
+    100 * lead <= setup.second_rate * one_frame or entry == 1 << 40
+  }
+
+  // The drift is at most 10%, which limits the step, and so the filters' reach.
+  if Alignment.new(marks, setup) returns alignment {
+    step = alignment.timeline.steps.high
+    prove 10 * (step - 1) * setup.first_rate < 11 * setup.second_rate * one_frame
+    prove 10 * (step - 1) * 11_025 < 11 * setup.second_rate * one_frame
+  }
+}
 
 // Takes the next frames of the second track, in a chunk of any size. They're kept until `pull` has
 // used them.

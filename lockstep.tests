@@ -216,6 +216,15 @@ test "the frames that have been used are forgotten" {
   }
 }
 
+test "a handle holds no more for starting late in the take" {
+  var resampler = Resampler.starting_at(aligned(48_000, 44_100, 0, 0), each(0, 3000, max_frames))
+  for _ in 0..50 {
+    resampler.push(noise(100))
+    _ = resampler.pull_up_to(200)
+    expect resampler.held.size <= 4 * resampler.bank.reach + 100
+  }
+}
+
 type Call = push(u8) | pull(u8)
 type Pairing = raise_rate | lower_rate | same_rate
 

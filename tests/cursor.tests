@@ -1,7 +1,7 @@
 // Plays from a start, as the editor does from its cursor.
 
 import math { tau }
-import ../alignment { Alignment, Setup }
+import ../alignment { Alignment, Rate, Setup, WanderPpm }
 import ../fit { Mark }
 import ../lockstep { Resampler }
 import ../timeline { Frame, max_frames }
@@ -14,10 +14,14 @@ fn aligned(pairs: [(Frame, Frame)], setup: Setup = usual) -> Alignment {
 
 fn an_hour() -> Alignment { aligned([(0, 441_000), (172_800_000, 159_208_938)]) }
 
-fn pull_all(edit resampler: Resampler) -> List<F32> {
-  var out = List.filled(resampler.ready(), F32(0))
+fn pull_up_to(edit resampler: Resampler, room: Size) -> List<F32> {
+  var out = List.filled(room, F32(0))
   out.truncate(resampler.pull(edit out))
   out
+}
+
+fn pull_all(edit resampler: Resampler) -> List<F32> {
+  pull_up_to(edit resampler, resampler.ready())
 }
 
 // Pushes a track of this many frames from the entry on, and returns all the output.
@@ -97,4 +101,96 @@ test "an entry that would be after frame 2^40 is that frame" {
   expect resampler.push([0.5]) fails :too_long
   resampler.finish()
   expect pull_all(edit resampler).is_empty()
+}
+
+// Aligns two recorders that were started together, and whose second clock is this much faster.
+fn steady(first_rate: Rate, second_rate: Rate, percent_fast: Int = 0) -> Alignment {
+  aligned([(0, 0), (100 * first_rate, (100 + percent_fast) * second_rate)], Setup {
+    first_rate,
+    second_rate,
+    max_drift_ppm: 100_000,
+  })
+}
+
+// Returns how long before the start's position the entry is.
+fn lead_ms(first_rate: Rate, second_rate: Rate, percent_fast: Int) -> F64 {
+  (alignment, start) = (steady(first_rate, second_rate, percent_fast), 123_456_789)
+  entry = Resampler.starting_at(alignment, start).entry()
+  1000.0 * (alignment.second_position(start) - F64(entry)) / F64(second_rate)
+}
+
+test "the entry is at most 10 ms early if both rates are 11,025 or more" {
+  rates = [11_025, 12_000, 48_000, 1_000_000]
+  expect 0.0 <= lead_ms(each(rates), each(rates), each(-10, 0, 10)) <= 10.0
+}
+
+test "at a low rate the entry is as early as the filters need, so the first frames are clean too" {
+  (first_rate, second_rate, ms) =
+    each((48_000, 8000, 12.0), (8000, 48_000, 11.5), (48_000, 1000, 95.4), (1000, 48_000, 92.0))
+  expect lead_ms(first_rate, second_rate, 0).is_near(ms, 0.1)
+
+  alignment = steady(first_rate, second_rate)
+  out = play(Resampler.starting_at(alignment, first_rate / 2), second_rate, tone)
+  expect bits(out) == bits(play(Resampler.new(alignment), second_rate, tone)[first_rate / 2..])
+}
+
+test "there's output only if the start's position is before the track's end" {
+  // The start's position is frame 1,000, and the entry is 905.
+  frames = each(0, 904, 905, 906, 999, 1000, 1001, 1002)
+  out = play(Resampler.starting_at(steady(48_000, 48_000), 1000), frames, tone)
+  expect out.size == max(frames - 1000, 0)
+}
+
+test "a start just after the second recorder's gives the same bits as from the top" {
+  (alignment, start) = (steady(48_000, 48_000), each(0, 1, 94, 95, 96, 97))
+  resampler = Resampler.starting_at(alignment, start)
+  expect resampler.entry() == max(start - 95, 0)
+  expect bits(play(resampler, 300, tone))
+    == bits(play(Resampler.new(alignment), 300, tone)[start..])
+}
+
+type Call = push(u8) | pull(u8)
+type Cursor = Int where 0 <= it <= 2500
+
+table Pairing | first_rate: Rate | second_rate: Rate {
+  raise_rate  | 48_000           | 44_100
+  lower_rate  | 16_000           | 44_100
+  low_rates   | 8000             | 8000
+}
+
+test "any start, pushes and pulls give the same bits as from the top" (
+  start: Cursor,
+  calls: List<Call>,
+  rates: Pairing,
+  lead: i8,
+  wander_ppm: WanderPpm,
+) {
+  // Every other mark is a frame late, so with a wander the timeline bends at each.
+  marks = List.filled_by(4, i => Mark {
+    first: 400 * (i + 1),
+    second: 400 + 3 * Int(lead) + 400 * i * rates.second_rate / rates.first_rate + i % 2,
+  })
+
+  setup = Setup { first_rate: rates.first_rate, second_rate: rates.second_rate, wander_ppm }
+  alignment = Alignment.new(marks, setup)
+  track = List.filled_by(2000, tone)
+  var resampler = Resampler.starting_at(alignment, start), out = List<F32>()
+  entry = resampler.entry()
+  var next = min(entry, track.size)
+  for call in calls {
+    match call {
+      :push(size) => {
+        chunk = track[next..].first_items(size)
+        resampler.push(chunk)
+        next += chunk.size
+      }
+      :pull(room) => out.append(pull_up_to(edit resampler, room))
+    }
+  }
+
+  resampler.push(track[next..])
+  resampler.finish()
+  out.append(pull_all(edit resampler))
+  from_top = play(Resampler.new(alignment), track.size, tone)
+  expect bits(out) == bits(from_top[min(start, from_top.size)..]) and resampler.entry() == entry
 }
