@@ -3,7 +3,7 @@
 Keeps two recorders in step. It's a library, written in Stet, for an audio editor in Rust. Give it a
 few moments that were heard on both tracks, and both sample rates. It estimates the offset and the
 drift, sets aside a mark that slipped, and streams the second track onto the first one's clock. It
-can also follow a drift that changes as a recorder warms.
+can also follow a drift that changes as a recorder warms, and start anywhere in the take.
 
 ## Using it
 
@@ -63,6 +63,33 @@ hosts/rust is a small caller. Its demo lines up an hour of generated clicks, and
 clock that warms:
 
     cargo run --release --manifest-path hosts/rust/Cargo.toml
+
+## Playing from the cursor
+
+Make the handle with a *start*, which is any frame of the first track from 0 to 2^40. It tells you
+its *entry*, the frame of the second track to push from. In the example above, replace the lines
+that make `resampler` and `chunks` with these, and push, pull and finish as before:
+
+```rust
+let cursor = 5 * 48_000;
+let mut resampler = Resampler::starting_at(&alignment, cursor)?;
+let entry = usize::try_from(resampler.entry()?)?; // In a file, seek to this frame.
+// The entry can be past the track's end. Then there's nothing to push.
+let mut chunks = second_track.get(entry..).unwrap_or_default().chunks(1000);
+```
+
+Frame k of the output belongs at frame start + k of the first track, and has the same bits as when
+you play from the top, at any wander. The output ends where the second track does, so there's none
+if the start's position is at or past that end. When the cursor moves, make a new handle.
+
+**The entry is at most 10 ms before the start's position, if both rates are 11,025 or more,** and
+it's never after it. At lower rates it can be earlier, since the filters need about 96 frames of the
+lower rate for the first frames to be clean: 12 ms at 8 kHz, and 96 ms at 1 kHz. Where the entry
+would be before frame 0 or after frame 2^40, it's the nearer of those. It doesn't change while the
+handle is used. A handle from `Resampler::new` has an entry of 0, but one with a start of 0 may not.
+
+A track's limit of 2^40 frames counts from its own frame 0, and not from the entry. A bad sample is
+named by its index in the chunk.
 
 ## Marks
 
@@ -191,7 +218,7 @@ below a frame doesn't count against "clean".
 An hour at 44.1 kHz becomes 48 kHz in about 5 s on one core of a recent Xeon, at any wander, and
 with 300 marks as with three. At such rates a handle holds about 1 MB, and room for the most input
 that has ever waited to be pulled. It keeps that room until it's dropped, so push a long track in
-chunks.
+chunks. From the cursor, a minute takes about 0.1 s and the same memory, wherever it is in the take.
 
 ## What's proved
 
@@ -229,13 +256,17 @@ the calls of `Alignment::new` that return. That it doesn't panic is only tested.
 
 About the stream:
 
-- Each output frame depends only on the whole track, the timeline and its own number, and not on how
-  the track was pushed or pulled. Its position on the timeline is exact, however long the take.
+- Each output frame depends only on the whole track, the timeline and its own number on the first
+  track, and not on the start, or on how the track was pushed or pulled. Nothing before the entry
+  could change it. Its position on the timeline is exact, however long the take.
+- With a start, the entry is never after the start's position, unless it's 0. Unless it's 2^40, it's
+  less than half a filter before that position, and at most 10 ms if both rates are 11,025 or more.
+  Without a start it's 0. It never changes.
 - The filters are the ones designed for that timeline, and they're at least 184 frames of the lower
   rate long at any ratio. They read each sample as it was pushed, or as silence if it's below 1e-24.
   Nothing is proved about their weights, or the sums that apply them.
 - A frame is ready as soon as all that its filter reads has been pushed. Once the track is finished,
-  the frames given are just those before its end, each once and in order.
+  the frames given are just those from the start up to its end, each once and in order.
 - If you pull all that's ready before each push, a handle holds at most that chunk and two filters'
   lengths of input. That counts frames, and not the room that its buffer has reserved.
 - A chunk is refused only if it has a bad sample, makes the track too long or comes after `finish`.
@@ -257,6 +288,7 @@ About the stream:
   allowed timeline could pass through them all, a few rough marks close together don't spoil it far
   from them, and its drift is steady beyond the marks.
 - The sizes of the slips that pass for wander.
+- That a late start is about as fast as an early one.
 - Turning the timeline into the floats that `drift_ppm`, `drift_ppm_at`, `drift_range_ppm` and
   `second_position` report, and that the first of those is the mean.
 - The errors' wording.

@@ -9,9 +9,17 @@ use stet_lockstep::{Alignment, Resampler};
 pub fn convert(
     alignment: &Alignment,
     chunks: impl IntoIterator<Item = impl AsRef<[f32]>>,
+    write: impl FnMut(&[f32]),
+) -> Result<(), Box<dyn Error>> {
+    play(Resampler::new(alignment)?, chunks, write)
+}
+
+/// Streams the chunks, which begin at the handle's entry, and then finishes.
+pub fn play(
+    mut resampler: Resampler,
+    chunks: impl IntoIterator<Item = impl AsRef<[f32]>>,
     mut write: impl FnMut(&[f32]),
 ) -> Result<(), Box<dyn Error>> {
-    let mut resampler = Resampler::new(alignment)?;
     let mut buffer = [0.0; 4096];
     let mut drain = |resampler: &mut Resampler| -> Result<(), Box<dyn Error>> {
         while let count @ 1.. = resampler.pull(&mut buffer)? {

@@ -1,6 +1,6 @@
 //! What the editor sees when it passes something wrong.
 
-use stet_lockstep::stet::{Error, Micros};
+use stet_lockstep::stet::{Error, ErrorKind, Micros};
 use stet_lockstep::{Alignment, BadChunk, BadMarks, Ends, Lengths, Mark, Resampler, Setup};
 
 fn marks(pairs: &[(i64, i64)]) -> Vec<Mark> {
@@ -81,6 +81,19 @@ fn numbers_at_the_ends_of_their_ranges_are_accepted() {
                 assert_eq!(Alignment::new(&marks, &setup).unwrap().drift_ppm().unwrap(), 0.0);
             }
         }
+    }
+}
+
+#[test]
+fn a_start_is_rejected_only_if_it_is_out_of_range() {
+    let marks = marks(&[(0, 441_000), (172_800_000, 159_208_938)]);
+    let alignment = Alignment::new(&marks, &Setup::with_defaults(48_000, 44_100)).unwrap();
+    for start in [-1, (1 << 40) + 1] {
+        let error = Resampler::starting_at(&alignment, start).unwrap_err();
+        assert_eq!(error.kind, ErrorKind::InvalidArgument);
+    }
+    for start in [0, 1 << 40] {
+        assert!(Resampler::starting_at(&alignment, start).is_ok());
     }
 }
 

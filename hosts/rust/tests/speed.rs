@@ -1,7 +1,7 @@
-//! How long a track takes shouldn't depend on what's in it, or on how many marks it has.
+//! How long a track takes shouldn't depend on what's in it, how many marks it has or its start.
 
 use std::time::{Duration, Instant};
-use stet_lockstep::{Alignment, Mark, Setup};
+use stet_lockstep::{Alignment, Mark, Resampler, Setup};
 
 const FRAMES: usize = 100_000;
 
@@ -14,20 +14,25 @@ fn steady() -> Alignment {
     Alignment::new(&marks, &Setup::with_defaults(48_000, 44_100)).unwrap()
 }
 
-/// Checks that a track takes under 4 times as long as a loud tone on a steady clock. The two take
-/// turns, and the best time of each counts, so that a busy machine doesn't matter.
 fn assert_usual_speed(alignment: &Alignment, track: &[f32], name: &str) {
-    let time = |alignment: &Alignment, track: &[f32]| {
+    assert_usual_speed_with(|| Resampler::new(alignment).unwrap(), track, name);
+}
+
+/// Checks that making a handle and playing a track takes under 4 times as long as for a loud tone
+/// on a steady clock. The two take turns, and the best time of each counts, so that a busy machine
+/// doesn't matter.
+fn assert_usual_speed_with(make_handle: impl Fn() -> Resampler, track: &[f32], name: &str) {
+    let time = |make_handle: &dyn Fn() -> Resampler, track: &[f32]| {
         let start = Instant::now();
-        chorus::convert(alignment, track.chunks(4096), |_| {}).unwrap();
+        chorus::play(make_handle(), track.chunks(4096), |_| {}).unwrap();
         start.elapsed()
     };
 
     let (steady, loud) = (steady(), tone(1.0));
     let (mut usual, mut taken) = (Duration::MAX, Duration::MAX);
     for _ in 0..9 {
-        usual = usual.min(time(&steady, &loud));
-        taken = taken.min(time(alignment, track));
+        usual = usual.min(time(&|| Resampler::new(&steady).unwrap(), &loud));
+        taken = taken.min(time(&make_handle, track));
     }
     assert!(taken < 4 * usual, "{name} took {taken:?}, and a loud tone {usual:?}");
 }
@@ -58,4 +63,13 @@ fn a_timeline_that_bends_at_many_marks_is_no_slower() {
     let alignment = Alignment::new(&marks, &setup).unwrap();
     assert!(alignment.drift_ppm_at(160).unwrap() - alignment.drift_ppm_at(480).unwrap() > 999.0);
     assert_usual_speed(&alignment, &tone(1.0), "a tone with 300 marks");
+}
+
+#[test]
+fn a_late_start_is_no_slower() {
+    let alignment = steady();
+    for start in [0, 3 * 3600 * 48_000, 1 << 40] {
+        let make_handle = || Resampler::starting_at(&alignment, start).unwrap();
+        assert_usual_speed_with(make_handle, &tone(1.0), &format!("a start at {start}"));
+    }
 }

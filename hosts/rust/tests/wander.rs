@@ -1,7 +1,7 @@
 //! Tracks whose drift changes, through the built library.
 
 use std::f64::consts::TAU;
-use stet_lockstep::{Alignment, Mark, Setup};
+use stet_lockstep::{Alignment, Mark, Resampler, Setup};
 
 /// The drift turns by 907 ppm at 10 s, and again at 20 s.
 fn zigzag() -> Alignment {
@@ -47,5 +47,20 @@ fn the_size_of_the_chunks_changes_no_bit_at_a_bend() {
     let bits = |size| convert_tone(&alignment, size).into_iter().map(f32::to_bits);
     for size in [1, 4410] {
         assert!(bits(size).eq(bits(TONE_FRAMES)), "{size}");
+    }
+}
+
+#[test]
+fn a_start_at_or_near_a_bend_changes_no_bit() {
+    let alignment = zigzag();
+    let from_top = convert_tone(&alignment, TONE_FRAMES);
+    for start in [479_999, 480_000, 480_001, 720_001, 1_440_000, from_top.len()] {
+        let resampler = Resampler::starting_at(&alignment, start as i64).unwrap();
+        let entry = resampler.entry().unwrap() as usize;
+        let track: Vec<_> = (entry..TONE_FRAMES).map(|frame| tone(frame as f64) as f32).collect();
+        let mut out = Vec::<f32>::new();
+        chorus::play(resampler, track.chunks(4410), |chunk| out.extend(chunk)).unwrap();
+        let expected = from_top[start..].iter().map(|sample| sample.to_bits());
+        assert!(out.into_iter().map(f32::to_bits).eq(expected), "{start}");
     }
 }
