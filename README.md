@@ -222,56 +222,70 @@ chunks. From the cursor, a minute takes about 0.1 s and the same memory, whereve
 
 ## What's proved
 
-About the marks, for any rates, tolerance, drift limit and wander:
+All of this holds for any rates, tolerance, drift limit and wander that you put in your `Setup`.
+
+About the marks:
 
 - The fitted timeline passes within the tolerance of every mark that's kept. However rough they are,
-  it never jumps: its drift from each frame to the next is within the limit, and within the wander
-  of its drift at any other. The proofs take all three from your `Setup`.
+  it never jumps, and its drift keeps within the limit and the wander.
 - Marks that agree, and cover two moments, are all kept. If just one mark keeps the others from
-  agreeing, and they cover two moments, it's set aside with any copies of it, and no mark is set
-  aside otherwise.
+  agreeing, and they cover two moments, it's set aside with its exact copies. No mark is set aside
+  otherwise.
 - The marks that are kept are then accepted, unless you gave the lengths and the head or the tail is
   longer than the span. `Uncovered` names just those ends, and the mark that was set aside.
 - A mark that's set aside has no effect: the others are accepted alone, and give exactly the same
   timeline, mean drift and range.
 - Marks that are accepted with the lengths are accepted without them, with the same timeline, drift,
   range and mark set aside. The lengths change none of the other refusals.
-- If the clocks keep within the limit and the wander, good marks agree, and a good mark is never
-  blamed for one slip on another, however often the slip is repeated.
-- A refusal gives the error in the table above, and `Ambiguous` names every suspect once and no
-  other mark. Marks that could all be of one moment never give an alignment.
-- If the clocks keep within those, and the kept marks are good, then every frame between two of them
-  is within twice the tolerance of its true place, plus the wander over half the time between the
-  two. Beyond the marks it's twice the tolerance, plus four times the tolerance for each further
-  span of them, plus twice the wander over the time beyond.
-- If you also gave the lengths, every frame at which both recorders ran is within six times the
-  tolerance, divided by 1 - (`max_drift_ppm` + 1) / 1,000,000, plus twice the wander over the time
-  to the nearest kept mark.
-- The speeds behind `drift_range_ppm` are just those that are found, at some frame, on an allowed
-  timeline that passes within the tolerance of the kept marks.
+- A refusal gives the error in the table under "Marks", and `Ambiguous` names every suspect once and
+  no other mark. Marks that could all be of one moment never give an alignment.
+- The range behind `drift_range_ppm` has every drift that the kept marks allow at some moment, and
+  no other.
 
-These proofs count speeds in whole 2^-48ths of a frame. So the drift limit is rounded outward and
-the wander inward, and marks that need the very last of a limit may be found to disagree. They cover
-the calls of `Alignment::new` that return. That it doesn't panic is only tested.
+About the true clocks, if they keep within the limit and the wander. A mark is *good* if it's within
+the tolerance of its true place. A ppm of wander adds up to 0.06 ms in a minute.
+
+- Good marks always agree.
+- A good mark is never set aside for one slip on another, however many exact copies of the slip
+  there are. A slip that's marked again even a frame away counts as two, and those can outvote a
+  good mark.
+- If the kept marks are good, a frame between two of them is out by at most twice the tolerance,
+  plus what the wander adds up to in half the time between the two.
+- Beyond those good marks, a frame is out by at most twice the tolerance, plus four times the
+  tolerance for each span that it lies beyond them, plus twice what the wander adds up to in that
+  time.
+- If the kept marks are good and you gave the lengths, a frame at which both recorders ran is out by
+  at most about six times the tolerance, plus twice what the wander adds up to in the time to the
+  nearest kept mark. The exact factor is 6 / (1 - (`max_drift_ppm` + 1) / 1,000,000).
+
+The proofs in both lists count speeds in whole 2^-48ths of a frame. So the drift limit is rounded
+outward and the wander inward, and marks that need the very last of a limit may be found to
+disagree. They cover the calls of `Alignment::new` that return. That it doesn't panic is only
+tested.
 
 About the stream:
 
-- Each output frame depends only on the whole track, the timeline and its own number on the first
-  track, and not on the start, or on how the track was pushed or pulled. Nothing before the entry
-  could change it. Its position on the timeline is exact, however long the take.
-- With a start, the entry is never after the start's position, unless it's 0. Unless it's 2^40, it's
-  less than half a filter before that position, and at most 10 ms if both rates are 11,025 or more.
-  Without a start it's 0. It never changes.
-- The filters are the ones designed for that timeline, and they're at least 184 frames of the lower
-  rate long at any ratio. They read each sample as it was pushed, or as silence if it's below 1e-24.
-  Nothing is proved about their weights, or the sums that apply them.
+- Each output frame is the same wherever you start, and however you push and pull. It depends only
+  on the track, the timeline and its own number on the first track. Nothing before the entry could
+  change it.
+- The filters are given each frame's exact position on the timeline, however long the take. They
+  read each sample as it was pushed, or as silence if it's below 1e-24. They're the ones designed
+  for that timeline, and are at least 184 frames of the lower rate long at any ratio.
+- The entry is never after the start's position, and is less than half a filter's length before it.
+  That's at most 10 ms if both rates are 11,025 or more. The exceptions are an entry of 0, which may
+  be later, and one of 2^40, which may be earlier.
+- Without a start, the entry is 0. An entry never changes.
 - A frame is ready as soon as all that its filter reads has been pushed. Once the track is finished,
-  the frames given are just those from the start up to its end, each once and in order.
+  you get just the frames from the start to the second track's end, each once and in order.
 - If you pull all that's ready before each push, a handle holds at most that chunk and two filters'
   lengths of input. That counts frames, and not the room that its buffer has reserved.
 - A chunk is refused only if it has a bad sample, makes the track too long or comes after `finish`.
   The error gives a true reason, or the first bad sample, and the chunk changes nothing.
-- No call panics. `pull` doesn't allocate, and leaves the rest of your buffer alone.
+- No call on a `Resampler` panics. `pull` doesn't allocate, and leaves the rest of your buffer
+  alone.
+
+Nothing is proved about the filters' weights, or the sums that apply them. So it's only tested that
+a sound comes out clean, at its own level, and at the time where the timeline puts it.
 
 ## What's only tested
 
