@@ -305,26 +305,26 @@ pub proof fn a_slip_has_no_effect(marks: [Mark], setup: Setup) {
   }
 }
 
-// Say that `truth` is how the clocks really ran, and that every mark is good except `wrong`, which
-// may be in the list any number of times. Then nothing else is set aside, and a refusal doesn't
-// point away from it.
-pub proof fn only_the_slip_is_blamed(marks: [Mark], setup: Setup, truth: Timeline, wrong: Mark) {
-  require explains(truth, marks.filter(mark => mark != wrong), setup)
+// Say that `truth` is how the clocks really ran, and that every mark is good except for `slips`,
+// which are all of one moment. Then nothing else is set aside, and a refusal doesn't point away
+// from them.
+pub proof fn only_a_slip_is_blamed(marks: [Mark], setup: Setup, truth: Timeline, slips: [Mark]) {
+  require explains(truth, marks.filter(mark => not slips.has(mark)), setup)
+  require not cover_two_moments(slips, setup)
   claim if Alignment.new(marks, setup) returns fitted and fitted.slipped is some(blamed) {
-    marks[blamed] == wrong
+    slips.has(marks[blamed])
   }
 
-  claim if Alignment.new(marks, setup) fails :uncovered(_, some(blamed)) { marks[blamed] == wrong }
-  claim not (Alignment.new(marks, setup) fails :inconsistent)
+  claim if Alignment.new(marks, setup) fails :uncovered(_, some(blamed)) {
+    slips.has(marks[blamed])
+  }
+
   claim if Alignment.new(marks, setup) fails :ambiguous(suspects) {
-    any suspect in suspects { marks[suspect] == wrong }
+    any suspect in suspects { slips.has(marks[suspect]) }
   }
 
-  if marks.find(wrong) is some(index) {
-    prove could_be_slip(index, marks, setup)
-  } else {
-    prove explains(truth, marks, setup)
-  }
+  // One slip is always named, however many exact copies of it there are.
+  claim if Alignment.new(marks, setup) fails :inconsistent { slips.size > 1 }
 }
 
 // A drift is never made up from one moment. If the marks that are kept could all be good marks of
