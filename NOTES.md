@@ -10,8 +10,9 @@
 ## Rules that must always hold
 1. The tracks line up at every mark that was kept, and still do at the end of a long take.
 2. A mark that plainly disagrees with all the others is set aside, I'm told which, and it has no
-   effect on the recording.
-3. A good mark is never blamed for one slip on another, however often the slip is repeated.
+   effect on the recording. It isn't plain if other marks, all of one moment, could be the slips.
+3. If all my slips are of one moment, no good mark is set aside, and an ambiguous refusal names at
+   least one of the slips.
 4. The result is the same, bit for bit, however the track was cut into chunks.
 5. The result sounds clean: no dulled highs, no aliases and no added noise.
 6. No audio is lost or repeated, and a chunk that's refused changes nothing.

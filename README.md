@@ -99,25 +99,34 @@ and lowest drifts differ by at most the wander. So with no wander, the drift is 
 *agree* if an allowed timeline puts them all within the tolerance. Raise the tolerance for rough
 marks, or for microphones that are far apart, since sound takes 3 ms to go a meter.
 
+Marks are of *one moment* if, on the first track, the earliest and the latest are at most twice the
+tolerance apart. If the marks disagree, a mark is a *suspect* if they agree without it and its exact
+copies. Where there's at least one of those, the other marks are looked at too: if some of them are
+of one moment, and the marks agree without them, each is a suspect as well. So marking a moment
+twice doesn't make a second witness, whether you marked it well or not.
+
 | The marks | `Alignment::new` |
 |-|-|
+| Are of fewer than two moments | Fails with `TooFew` |
 | Agree | Keeps them all |
-| Agree without one, and only that one | Sets it aside. `set_aside()` gives its index |
-| Agree without any one of several | Fails with `Ambiguous` and their indexes. Check those, or add a mark |
-| Disagree whichever one is left out | Fails with `Inconsistent`. Check the rates and the wander too |
-| Leave fewer than two moments | Fails with `TooFew`. Marks within twice the tolerance of each other are one moment |
+| Have one suspect | Sets it aside. `set_aside()` gives its index |
+| Have several suspects | Fails with `Ambiguous` and their indexes, in order. Check those, or mark another moment |
+| Disagree, and have no suspect | Fails with `Inconsistent`. Check the rates and the wander too |
 | Pass those tests, but the ones that are kept don't cover the take | Fails with `Uncovered`, if you gave the lengths. Add a mark `nearer` the `Start`, the `End` or `Both`. `set_aside` is the index of the mark that was set aside, if one was |
 
-**Make four or more marks, spread from one end of the take to the other.** Two can't show a slip,
+**Mark four or more moments, spread from one end of the take to the other.** Two can't show a slip,
 and three can seldom show which slipped, unless it's so large that no clock could explain it. Nor
 can a cluster of marks check a lone one far away. `drift_range_ppm()` says how well the marks pin
 the drift down, and `second_position(frame)` lets you show how far each is from the fit.
 
 Show the recordist which mark was set aside, since it can be a good one. These are the limits:
 
-- **Two slips can outvote a good mark,** though they're usually refused. With marks at 1, 20, 39 and
-  59 minutes, and the middle two 100 and 200 ms late, the last is set aside and the hour ends 310 ms
-  out. The lengths don't catch that.
+- **Slips at two moments can outvote a good mark,** though they're usually refused. With marks at 1,
+  20, 39 and 59 minutes, and the middle two 100 and 200 ms late, the last is set aside and the hour
+  ends 310 ms out. One wrong note counts as two slips if its marks are more than twice the tolerance
+  apart on the first track, which is 192 frames by default at 48 kHz. With good marks at 1 and 59
+  minutes, and two at 58 that are 200 ms late and 193 frames apart, the one at 59 is set aside and
+  the hour ends 207 ms out. The lengths catch neither case.
 - **A cluster can miss a slip on a lone far mark.** Marks at 1 to 4 minutes can't expose a slip of
   70 ms at 59, and the end is then that far out, with or without the lengths.
 - **The drift is taken to keep within the wander and the limit.** Otherwise good marks look wrong,

@@ -46,7 +46,8 @@ pub type Ends = start | end | both
 pub type BadMarks =
   // There aren't good marks at two moments that are more than twice the tolerance apart.
   | too_few
-  // The marks would agree without any one of these, given by their indexes, so none can be blamed.
+  // Each of these marks, given by its index, could be a slip, so none can be blamed. The rest would
+  // agree without it, or without it and others of the same moment.
   | ambiguous(List<Size>)
   // The marks disagree whichever one is left out.
   | inconsistent
@@ -178,11 +179,30 @@ spec fn all_but(marks: [Mark], index: Int) -> [Mark] {
   if 0 <= index < marks.size { marks.filter(mark => mark != marks[index]) } else { marks }
 }
 
-// Whether the other marks would make sense if this one were a slip. A mark that's repeated goes by
-// its first index.
+// Whether the other marks would make sense if this one and its copies were the only slip.
+spec fn could_slip_alone(slip: Mark, marks: [Mark], setup: Setup) -> Bool {
+  can_be_explained(marks.filter(mark => mark != slip), setup)
+}
+
+// Whether these marks are of one moment, and the others would make sense if they were all slips,
+// though not if just one of them were.
+spec fn could_slip_together(slips: [Mark], marks: [Mark], setup: Setup) -> Bool {
+  (every slip in slips { marks.has(slip) and not could_slip_alone(slip, marks, setup) })
+    and not cover_two_moments(slips, setup)
+    and can_be_explained(marks.filter(mark => not slips.has(mark)), setup)
+}
+
+spec fn could_slip_with_others(slip: Mark, marks: [Mark], setup: Setup) -> Bool {
+  any slips: List<Mark> { slips.has(slip) and could_slip_together(slips, marks, setup) }
+}
+
+// Whether a mark is a suspect, if the marks disagree. Slips of one moment are only suspected where
+// a lone mark would otherwise take the blame. A mark that's repeated goes by its first index.
 spec fn could_be_slip(index: Int, marks: [Mark], setup: Setup) -> Bool {
   (every earlier in 0..index { marks[earlier] != marks[index] })
-    and can_be_explained(all_but(marks, index), setup)
+    and (could_slip_alone(marks[index], marks, setup)
+      or (could_slip_with_others(marks[index], marks, setup)
+        and any mark in marks { could_slip_alone(mark, marks, setup) }))
 }
 
 // Whether this is the one mark that could be the slip.
@@ -202,9 +222,10 @@ spec fn are_the_suspects(suspects: [Size], marks: [Mark], setup: Setup) -> Bool 
 }
 
 // Estimates the offset and the drift from marks, which may be in any order. If the marks disagree,
-// and there's just one without which they'd agree, it's set aside. Copies of a mark are kept or set
-// aside together, and go by the first one's index. If the setup has the lengths, the marks that are
-// kept have to span at least as much of the take as they leave at either end.
+// and there's just one without which they'd agree, it's set aside, unless they'd also agree without
+// some others that are all of one moment. Copies of a mark are kept or set aside together, and go
+// by the first one's index. If the setup has the lengths, the marks that are kept have to span at
+// least as much of the take as they leave at either end.
 export fn Alignment.new(marks: [Mark], setup: Setup) -> Alignment fails BadMarks {
   // The tracks line up at every mark that's kept.
   claim if succeeds {
@@ -447,7 +468,7 @@ export fn Alignment.second_position(self, first: Frame) -> F64 {
   F64(@timeline.position(first)) / F64(one_frame)
 }
 
-// Returns the index of the one mark that keeps the others from agreeing, or none if they all agree.
+// Returns the index of the only suspect, or none if the marks all agree.
 fn find_slip(marks: [Mark], setup: Setup) -> Size? fails BadMarks {
   claim can_be_explained(marks, setup) == (succeeds and result is none)
   claim if succeeds and result is some(slip) {
@@ -468,21 +489,55 @@ fn find_slip(marks: [Mark], setup: Setup) -> Size? fails BadMarks {
 
   if agree(marks, setup) { return none }
 
-  var suspects = List<Size>()
+  alone = lone_suspects(marks, setup)
+  if alone.is_empty() { fail :inconsistent }
+
+  suspects = first_indexes(marks, alone.union(joint_suspects(marks, alone, setup)))
+  [index] = suspects else fail :ambiguous(suspects)
+  index
+}
+
+// Returns each mark that the others agree without.
+fn lone_suspects(marks: [Mark], setup: Setup) -> Set<Mark> {
+  claim every mark: Mark {
+    result.has(mark) == (marks.has(mark) and could_slip_alone(mark, marks, setup))
+  }
+
+  var suspects = Set<Mark>()
   for index, mark in marks {
-    invariant every suspect in suspects { suspect < index and could_be_slip(suspect, marks, setup) }
-    invariant every done in 0..index { not could_be_slip(done, marks, setup) or suspects.has(done) }
-    invariant every at in 1..suspects.size { suspects[at - 1] < suspects[at] }
+    invariant every done: Mark {
+      suspects.has(done) == (marks[..index].has(done) and could_slip_alone(done, marks, setup))
+    }
 
     is_repeat = marks[..index].has(mark)
-    if not is_repeat and agree(without(marks, index), setup) { suspects.push(index) }
+    if not is_repeat and agree(without(marks, index), setup) { suspects.add(mark) }
   }
 
-  match suspects {
-    [] => fail :inconsistent
-    [index] => index
-    else => fail :ambiguous(suspects)
+  suspects
+}
+
+// Returns the marks that aren't suspects alone, but are with others of the same moment. A hand
+// seldom hits the same frame twice, so these could be one slip that was marked again.
+fn joint_suspects(marks: [Mark], alone: Set<Mark>, setup: Setup) -> Set<Mark> {
+  var suspects = Set<Mark>()
+  for from in Set.of(marks.map(mark => mark.first)).keys() {
+    // Leaving out more marks never makes the rest disagree, so only whole moments are tried.
+    to = from + setup.moment_frames()
+    moment = Set.of(marks.filter(mark => from <= mark.first <= to and not alone.has(mark)))
+    if agree(marks.filter(mark => not moment.has(mark)), setup) { suspects.add_all(moment) }
   }
+
+  suspects
+}
+
+// Returns the index at which each of the wanted marks first appears, in order.
+fn first_indexes(marks: [Mark], wanted: Set<Mark>) -> List<Size> {
+  var indexes = List<Size>()
+  for index, mark in marks {
+    if wanted.has(mark) and not marks[..index].has(mark) { indexes.push(index) }
+  }
+
+  indexes
 }
 
 // Returns the ends at which more of the take lies beyond the marks than they span, if the setup has

@@ -61,9 +61,9 @@ test "one call that was marked twice by hand is one moment" {
   again = Mark { first: once.first + 48, second: once.second + 66 }
   expect Alignment.new([once, again], setup) fails :too_few
 
-  // Nor is it enough once a slip has been set aside.
+  // Nor can it outvote a mark of another moment.
   slip = with_slip([mark_at(59 * minute)], 0, 441_000)
-  expect Alignment.new([once, again] + slip, setup) fails :too_few
+  expect Alignment.new([once, again] + slip, setup) fails :ambiguous([0, 1, 2])
 }
 
 test "it takes more than twice the tolerance to make a second moment" {
@@ -125,9 +125,9 @@ test "a mark that was given twice is still a suspect, and is named once" {
   expect Alignment.new(marks, setup) fails :ambiguous([0, 2, 3])
 }
 
-test "a second mark that's a frame from the first bears it out" {
+test "a second mark that's a frame from the first doesn't bear it out" {
   marks = with_slip(with_slip(marks_at_minutes([1, 1, 30, 59]), 1, 1), 2, 4410)
-  expect Alignment.new(marks, setup) fails :ambiguous([2, 3])
+  expect Alignment.new(marks, setup) fails :ambiguous([0, 1, 2, 3])
 }
 
 test "a slip that was given twice doesn't outvote a good mark" {
@@ -159,7 +159,7 @@ test "two slips are refused" {
 
 test "setting a mark aside has to leave two moments" {
   marks = with_slip(marks_at_minutes([1, 1, 59]), 2, 441_000)
-  expect Alignment.new(with_slip(marks, 1, 1), setup) fails :too_few
+  expect Alignment.new(with_slip(marks, 1, 1), setup) fails :ambiguous([0, 1, 2])
 
   // If the first two are copies, these are just two marks that disagree.
   expect Alignment.new(marks, setup) fails :ambiguous([0, 2])
@@ -324,7 +324,7 @@ test "the other refusals come first" {
   expect Alignment.new(one_slip, hour_setup) fails :ambiguous([0, 1])
 
   one_moment_left = marks_at_seconds([(10, 0), (10, 1), (20, 44_100)])
-  expect Alignment.new(one_moment_left, hour_setup) fails :too_few
+  expect Alignment.new(one_moment_left, hour_setup) fails :ambiguous([0, 1, 2])
 
   two_slips = marks_at_seconds([(10, 0), (20, 44_100), (30, -44_100)])
   expect Alignment.new(two_slips, hour_setup) fails :inconsistent

@@ -9,8 +9,12 @@ const hour = Lengths { first: 172_800_000, second: 158_760_000 }
 
 // These are named by their minute. The clocks don't drift, and each slip is 200 ms late.
 const good_1 = Mark { first: 2_880_000, second: 2_646_000 }
+const good_20 = Mark { first: 57_600_000, second: 52_920_000 }
+const good_30 = Mark { first: 86_400_000, second: 79_380_000 }
+const good_40 = Mark { first: 115_200_000, second: 105_840_000 }
 const good_59 = Mark { first: 169_920_000, second: 156_114_000 }
 const slip_20 = Mark { first: 57_600_000, second: 52_928_820 }
+const slip_30 = Mark { first: 86_400_000, second: 79_388_820 }
 const slip_58 = Mark { first: 167_040_000, second: 153_476_820 }
 const slip_59 = Mark { first: 169_920_000, second: 156_122_820 }
 
@@ -34,13 +38,32 @@ test "slips are of one moment up to twice the tolerance apart" {
   one_moment = [good_1, slip_58, again(slip_58, 192, 176), good_59]
   expect Alignment.new(one_moment, setup) fails :ambiguous([1, 2, 3])
 
+  // This is README.md's limit.
   two_moments = [good_1, slip_58, again(slip_58, 193, 177), good_59]
-  expect Alignment.new(two_moments, setup).set_aside() == 3
+  alignment = Alignment.new(two_moments, each(setup, Setup { ..setup, lengths: hour }))
+  expect alignment.set_aside() == 3
+  expect ((alignment.second_position(hour.first) - F64(hour.second)) / 44.1).to_fixed(0) == "207"
 }
 
 test "a repeated slip doesn't outvote a good mark of the same moment" {
   marks = [good_1, good_59, slip_59, again(slip_59, 0, 1)]
   expect Alignment.new(marks, setup) fails :ambiguous([1, 2, 3])
+}
+
+test "a slip that was put right is set aside alone" {
+  marks = [good_1, good_20, slip_30, good_30, good_40, good_59]
+  expect Alignment.new(marks, setup).set_aside() == 2
+}
+
+test "a repeated slip isn't named if no mark is a suspect alone" {
+  marks = [good_1, good_20, slip_30, again(slip_30, 48, 44), good_40, good_59]
+  expect Alignment.new(marks, setup) fails :inconsistent
+}
+
+test "a good moment that's marked twice is one witness, and another moment is a second" {
+  marks = [good_1, again(good_1, 1, 1), slip_30, good_59, again(good_59, 1, 1)]
+  expect Alignment.new(marks, setup) fails :ambiguous([0, 1, 2, 3, 4])
+  expect Alignment.new(marks + [good_20], setup).set_aside() == 2
 }
 
 // Returns a good mark of a frame, up to nearly the tolerance off. The second recorder was started
