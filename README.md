@@ -135,8 +135,8 @@ Show the recordist which mark was set aside, since it can be a good one. These a
   keeps all five.) At 1,020 ppm, marks at 0, 1, 2 and 59 minutes lose the last too, and end 70 ms
   out. Given the lengths, both of these are refused as `Uncovered`, but the rest of the marks can
   cover the take in other such cases.
-- **The search for a slip is meant for a few marks.** Its time can grow with the cube of their
-  number: 0.2 s for 300, and about a minute for 2,000.
+- **The search for a slip is meant for a few marks.** Its time grows with the square of their
+  number: 5 ms for 300, and 0.3 s for 2,000. That can become the cube if each moment has many marks.
 
 ## The ends of the take
 

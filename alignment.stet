@@ -3,7 +3,7 @@
 part whole_take
 
 import ./bent_fit { best_bent }
-import ./fit { Mark, Slack, Wander, agreed_steps, best_line, span_more_than, suits_all }
+import ./fit { Mark, Slack, Wander, agreed_steps, best_line, find_clash, span_more_than, suits_all }
 import ./route { has_timeline, passes, passing_suits_all }
 import ./timeline {
   Frame, Step, Steps, Timeline, bow, gap_is_nearly_linear, keeps_to_its_steps, one_frame,
@@ -489,16 +489,17 @@ fn find_slip(marks: [Mark], setup: Setup) -> Size? fails BadMarks {
 
   if agree(marks, setup) { return none }
 
-  alone = lone_suspects(marks, setup)
+  clash = find_clash(marks, setup.slowest_candidates(), setup.wander(), setup.slack())
+  alone = lone_suspects(marks, clash, setup)
   if alone.is_empty() { fail :inconsistent }
 
-  suspects = first_indexes(marks, alone.union(joint_suspects(marks, alone, setup)))
+  suspects = first_indexes(marks, alone.union(joint_suspects(marks, clash, alone, setup)))
   [index] = suspects else fail :ambiguous(suspects)
   index
 }
 
 // Returns each mark that the others agree without.
-fn lone_suspects(marks: [Mark], setup: Setup) -> Set<Mark> {
+fn lone_suspects(marks: [Mark], clash: [Mark], setup: Setup) -> Set<Mark> {
   claim every mark: Mark {
     result.has(mark) == (marks.has(mark) and could_slip_alone(mark, marks, setup))
   }
@@ -510,7 +511,7 @@ fn lone_suspects(marks: [Mark], setup: Setup) -> Set<Mark> {
     }
 
     is_repeat = marks[..index].has(mark)
-    if not is_repeat and agree(without(marks, index), setup) { suspects.add(mark) }
+    if not is_repeat and agree_without(Set.of([mark]), marks, clash, setup) { suspects.add(mark) }
   }
 
   suspects
@@ -518,16 +519,23 @@ fn lone_suspects(marks: [Mark], setup: Setup) -> Set<Mark> {
 
 // Returns the marks that aren't suspects alone, but are with others of the same moment. A hand
 // seldom hits the same frame twice, so these could be one slip that was marked again.
-fn joint_suspects(marks: [Mark], alone: Set<Mark>, setup: Setup) -> Set<Mark> {
+fn joint_suspects(marks: [Mark], clash: [Mark], alone: Set<Mark>, setup: Setup) -> Set<Mark> {
   var suspects = Set<Mark>()
   for from in Set.of(marks.map(mark => mark.first)).keys() {
     // Leaving out more marks never makes the rest disagree, so only whole moments are tried.
     to = from + setup.moment_frames()
     moment = Set.of(marks.filter(mark => from <= mark.first <= to and not alone.has(mark)))
-    if agree(marks.filter(mark => not moment.has(mark)), setup) { suspects.add_all(moment) }
+    if agree_without(moment, marks, clash, setup) { suspects.add_all(moment) }
   }
 
   suspects
+}
+
+// Returns whether the marks agree without these slips. `clash` is a few of the marks that disagree,
+// and trying those first rules out most slips without comparing every pair.
+fn agree_without(slips: Set<Mark>, marks: [Mark], clash: [Mark], setup: Setup) -> Bool {
+  agree(clash.filter(mark => not slips.has(mark)), setup)
+    and agree(marks.filter(mark => not slips.has(mark)), setup)
 }
 
 // Returns the index at which each of the wanted marks first appears, in order.
@@ -607,9 +615,7 @@ fn slowest_steps(marks: [Mark], setup: Setup) -> Steps? {
     could_be_slowest(steps.low, marks, setup) and could_be_slowest(steps.high, marks, setup)
   }
 
-  plausible = setup.plausible_steps()
-  candidates = Steps { low: plausible.low, high: plausible.high - setup.wander() }
-  agreed_steps(marks, candidates, setup.wander(), setup.slack())
+  agreed_steps(marks, setup.slowest_candidates(), setup.wander(), setup.slack())
 }
 
 fn best_timeline(marks: [Mark], slowest: Steps, wander: Wander, slack: Slack) -> Timeline {
@@ -738,6 +744,12 @@ fn Setup.wander(self) -> Wander {
   plausible = @plausible_steps()
   asked = i128(@wander_ppm) * @second_rate * one_frame / (million * @first_rate)
   min(Int(asked), plausible.high - plausible.low)
+}
+
+// Returns the plausible steps that leave room for the whole wander above them.
+fn Setup.slowest_candidates(self) -> Steps {
+  plausible = @plausible_steps()
+  Steps { low: plausible.low, high: plausible.high - @wander() }
 }
 
 fn Setup.slack(self) -> Slack {

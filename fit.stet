@@ -69,6 +69,25 @@ pub fn agreed_steps(marks: [Mark], candidates: Steps, wander: Wander, slack: Sla
   steps
 }
 
+// If `agreed_steps` finds that the marks disagree, returns at most six of them that disagree by
+// themselves: the pair that leaves no step, and the pairs that had set the two limits.
+pub fn find_clash(marks: [Mark], candidates: Steps, wander: Wander, slack: Slack) -> List<Mark> {
+  claim every mark in result { marks.has(mark) }
+
+  var steps = candidates, low_pair = List<Mark>(), high_pair = List<Mark>()
+  for a in marks {
+    for b in marks {
+      if a.first > b.first { continue }
+      narrowed = narrow(steps, wander, a, b, slack) else return low_pair + high_pair + [a, b]
+      if narrowed.low > steps.low { low_pair = [a, b] }
+      if narrowed.high < steps.high { high_pair = [a, b] }
+      steps = narrowed
+    }
+  }
+
+  []
+}
+
 // Keeps the steps that suit a pair of marks, each of which may be off by `slack`.
 fn narrow(steps: Steps, wander: Wander, earlier: Mark, later: Mark, slack: Slack) -> Steps? {
   require earlier.first <= later.first

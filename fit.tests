@@ -74,6 +74,16 @@ test "the line is moved to reach a mark that least squares would miss" {
 
 type Wobble = Int where -50 <= it <= 50
 
+test "a few marks show any disagreement" (rough: List<(u8, Wobble)>, wanders: Bool) {
+  marks =
+    rough.map(((at, wobble)) => Mark { first: 1000 * at, second: 1000 * at + 50 + wobble / 3 })
+  wander = if wanders { one_frame / 4096 } else { 0 }
+  clash = find_clash(marks, near_one, wander, ten_frames)
+  expect clash.size <= 6
+  expect (agreed_steps(clash, near_one, wander, ten_frames) is none)
+    == (agreed_steps(marks, near_one, wander, ten_frames) is none)
+}
+
 test "the fit is least squares, wherever the marks are" (rough: [(u16, Wobble); 5], far: Bool) {
   from = if far { max_frames - (1 << 30) } else { 0 }
   marks = ([(u16(0), 0), (u16(65_535), 0)] + rough.map(((at, wobble)) => (at, Int(wobble)))).map(

@@ -1,4 +1,5 @@
 //! How long a track takes shouldn't depend on what's in it, how many marks it has or its start.
+//! Nor should a slip make the marks much slower to fit.
 
 use std::time::{Duration, Instant};
 use stet_lockstep::{Alignment, Mark, Resampler, Setup};
@@ -72,4 +73,31 @@ fn a_late_start_is_no_slower() {
         let make_handle = || Resampler::starting_at(&alignment, start).unwrap();
         assert_usual_speed_with(make_handle, &tone(1.0), &format!("a start at {start}"));
     }
+}
+
+#[test]
+fn finding_a_slip_among_many_marks_costs_only_a_few_fits() {
+    // Each moment is marked twice. In this order, the slip is the last mark to be compared.
+    let good: Vec<_> = (0..300)
+        .rev()
+        .map(|i| Mark { first: 960_000 * (i / 2) + i % 2, second: 882_000 * (i / 2) })
+        .collect();
+    let mut slipped = good.clone();
+    slipped[299].second += 8820;
+
+    let time = |marks: &[Mark], set_aside| {
+        let start = Instant::now();
+        let alignment = Alignment::new(marks, &Setup::with_defaults(48_000, 44_100)).unwrap();
+        assert_eq!(alignment.set_aside().unwrap(), set_aside);
+        start.elapsed()
+    };
+
+    let (mut usual, mut taken) = (Duration::MAX, Duration::MAX);
+    for _ in 0..9 {
+        usual = usual.min(time(&good, None));
+        taken = taken.min(time(&slipped, Some(299)));
+    }
+
+    // Comparing every pair again for each mark would take some 200 times as long.
+    assert!(taken < 30 * usual, "it took {taken:?} with a slip, and {usual:?} without");
 }
