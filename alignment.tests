@@ -78,6 +78,17 @@ test "a wrong sample rate isn't taken for drift" {
   expect Alignment.new(marks, Setup { ..setup, second_rate: 48_000 }) fails :inconsistent
 }
 
+fn mentions_the_setup(refusal: BadMarks) -> Bool {
+  words = "{refusal}"
+  ["the sample rates", "the tolerance", "the wander"].all(setting => words.contains(setting))
+}
+
+test "with the rates swapped, the refusal of two good marks mentions the setup" {
+  swapped = Setup { first_rate: 44_100, second_rate: 48_000 }
+  expect Alignment.new(exact_marks([60, 3540]), swapped) fails :ambiguous([0, 1])
+  expect mentions_the_setup(:ambiguous([0, 1]))
+}
+
 test "the longest take lines up at its end, at the extremes of the rates" {
   (first_rate, second_rate) = each((1000, 1_000_000), (1_000_000, 1000), (44_100, 48_000))
   seconds = max_frames / max(first_rate, second_rate)
