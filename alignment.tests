@@ -89,6 +89,14 @@ test "with the rates swapped, the refusal of two good marks mentions the setup" 
   expect mentions_the_setup(:ambiguous([0, 1]))
 }
 
+test "good marks are never refused as wrong without a mention of the setup" (
+  asked: Setup,
+  more: List<u8>,
+) {
+  marks = marks_at_minutes([1, 59]) + more.map(at => mark_at(Int(at) * minute))
+  _ = Alignment.new(marks, asked) catch e { expect e is :uncovered(_, _) or mentions_the_setup(e) }
+}
+
 test "the longest take lines up at its end, at the extremes of the rates" {
   (first_rate, second_rate) = each((1000, 1_000_000), (1_000_000, 1000), (44_100, 48_000))
   seconds = max_frames / max(first_rate, second_rate)
