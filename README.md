@@ -110,8 +110,8 @@ twice doesn't make a second witness, whether you marked it well or not.
 | Are of fewer than two moments | Fails with `TooFew` |
 | Agree | Keeps them all |
 | Have one suspect | Sets it aside. `set_aside()` gives its index |
-| Have several suspects | Fails with `Ambiguous` and their indexes, in order. Check those, or mark another moment |
-| Disagree, and have no suspect | Fails with `Inconsistent`. Check the rates and the wander too |
+| Have several suspects | Fails with `Ambiguous` and their indexes, in order. They may all be good, so check the rates, the tolerance and the wander as well as those marks, or mark another moment |
+| Disagree, and have no suspect | Fails with `Inconsistent`. Check the rates, the tolerance and the wander too |
 | Pass those tests, but the ones that are kept don't cover the take | Fails with `Uncovered`, if you gave the lengths. Add a mark `nearer` the `Start`, the `End` or `Both`. `set_aside` is the index of the mark that was set aside, if one was |
 
 **Mark four or more moments, spread from one end of the take to the other.** Two can't show a slip,

@@ -59,16 +59,17 @@ BadMarks is Shown {
   fn text(self) -> Text {
     match self {
       :too_few => "it takes good marks at two or more moments to measure the drift"
-      :ambiguous(suspects) =>
-        "one of the marks at indexes {suspects} is wrong, but which isn't clear"
-      :inconsistent =>
-        "the marks disagree: check them, the sample rates, the tolerance and the wander"
+      :ambiguous(suspects) => "the marks at indexes {suspects} may be wrong: {what_to_check}"
+      :inconsistent => "the marks disagree: {what_to_check}"
       :uncovered(ends, none) => "the marks don't cover the take: {advice(ends)}"
       :uncovered(ends, some(index)) =>
         "the mark at index {index} was set aside, and the rest don't cover the take: {advice(ends)}"
     }
   }
 }
+
+// Good marks disagree too, if the setup is wrong.
+const what_to_check = "check them, the sample rates, the tolerance and the wander"
 
 table advice(ends: Ends) -> Str {
   :start => "add one nearer the start"

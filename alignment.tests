@@ -414,7 +414,8 @@ test "the fit is least squares over thousands of marks" {
 
 test "a refusal says what's wrong" {
   expect "{BadMarks.ambiguous([0, 2])}"
-    == "one of the marks at indexes [0, 2] is wrong, but which isn't clear"
+    == "the marks at indexes [0, 2] may be wrong: "
+      + "check them, the sample rates, the tolerance and the wander"
   expect "{BadMarks.too_few}" == "it takes good marks at two or more moments to measure the drift"
   expect "{BadMarks.inconsistent}"
     == "the marks disagree: check them, the sample rates, the tolerance and the wander"
