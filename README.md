@@ -237,17 +237,16 @@ About the marks:
 
 - The fitted timeline passes within the tolerance of every mark that's kept. However rough they are,
   it never jumps, and its drift keeps within the limit and the wander.
-- Marks that agree, and cover two moments, are all kept. If just one mark keeps the others from
-  agreeing, and they cover two moments, it's set aside with its exact copies. No mark is set aside
-  otherwise.
+- Marks that agree, and cover two moments, are all kept. If there's just one suspect, and the others
+  cover two moments, it's set aside with its exact copies. No mark is set aside otherwise.
 - The marks that are kept are then accepted, unless you gave the lengths and the head or the tail is
   longer than the span. `Uncovered` names just those ends, and the mark that was set aside.
 - A mark that's set aside has no effect: the others are accepted alone, and give exactly the same
   timeline, mean drift and range.
 - Marks that are accepted with the lengths are accepted without them, with the same timeline, drift,
   range and mark set aside. The lengths change none of the other refusals.
-- A refusal gives the error in the table under "Marks", and `Ambiguous` names every suspect once and
-  no other mark. Marks that could all be of one moment never give an alignment.
+- A refusal gives the error in the table under "Marks", and `Ambiguous` names every suspect once, in
+  order, and no other mark. Marks that could all be of one moment never give an alignment.
 - The range behind `drift_range_ppm` has every drift that the kept marks allow at some moment, and
   no other.
 
@@ -255,9 +254,9 @@ About the true clocks, if they keep within the limit and the wander. A mark is *
 the tolerance of its true place. A ppm of wander adds up to 0.06 ms in a minute.
 
 - Good marks always agree.
-- A good mark is never set aside for one slip on another, however many exact copies of the slip
-  there are. A slip that's marked again even a frame away counts as two, and those can outvote a
-  good mark.
+- If all the slips are of one moment, no good mark is set aside, and `Ambiguous` names at least one
+  of the slips. Slips that are further apart can outvote a good mark.
+- One slip never makes the marks `Inconsistent`, however many exact copies of it there are.
 - If the kept marks are good, a frame between two of them is out by at most twice the tolerance,
   plus what the wander adds up to in half the time between the two.
 - Beyond those good marks, a frame is out by at most twice the tolerance, plus four times the

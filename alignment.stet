@@ -197,10 +197,14 @@ spec fn could_slip_with_others(slip: Mark, marks: [Mark], setup: Setup) -> Bool 
   any slips: List<Mark> { slips.has(slip) and could_slip_together(slips, marks, setup) }
 }
 
+spec fn is_first_copy(index: Int, marks: [Mark]) -> Bool {
+  every earlier in 0..index { marks[earlier] != marks[index] }
+}
+
 // Whether a mark is a suspect, if the marks disagree. Slips of one moment are only suspected where
 // a lone mark would otherwise take the blame. A mark that's repeated goes by its first index.
 spec fn could_be_slip(index: Int, marks: [Mark], setup: Setup) -> Bool {
-  (every earlier in 0..index { marks[earlier] != marks[index] })
+  is_first_copy(index, marks)
     and (could_slip_alone(marks[index], marks, setup)
       or (could_slip_with_others(marks[index], marks, setup)
         and any mark in marks { could_slip_alone(mark, marks, setup) }))
@@ -347,6 +351,36 @@ pub proof fn only_a_slip_is_blamed(marks: [Mark], setup: Setup, truth: Timeline,
 
   // One slip is always named, however many exact copies of it there are.
   claim if Alignment.new(marks, setup) fails :inconsistent { slips.size > 1 }
+
+  a_slip_is_a_suspect(marks, setup, truth, slips)
+  if Alignment.new(marks, setup) fails :ambiguous(suspects) {
+    prove could_be_slip(suspects[0], marks, setup)
+  }
+}
+
+proof fn a_slip_is_a_suspect(marks: [Mark], setup: Setup, truth: Timeline, slips: [Mark]) {
+  require marks.size <= 1 << 48
+  require explains(truth, marks.filter(mark => not slips.has(mark)), setup)
+  require not cover_two_moments(slips, setup)
+  claim if slips.size <= 1 or any index in 0..marks.size { could_be_slip(index, marks, setup) } {
+    can_be_explained(marks, setup)
+      or any index, mark in marks { slips.has(mark) and could_be_slip(index, marks, setup) }
+  }
+
+  if marks.find_where(mark => slips.has(mark) and could_slip_alone(mark, marks, setup))
+      is some(lone) {
+    prove could_be_slip(lone, marks, setup)
+  } else if marks.find_where(mark => slips.has(mark)) is some(joint) {
+    given = marks.filter(mark => slips.has(mark))
+    prove explains(truth, marks.filter(mark => not given.has(mark)), setup)
+    prove could_slip_together(given, marks, setup)
+    prove is_first_copy(joint, marks) and could_slip_with_others(marks[joint], marks, setup)
+    prove if slips.size <= 1 {
+      explains(truth, marks.filter(mark => mark != marks[joint]), setup)
+    }
+  } else {
+    prove explains(truth, marks, setup)
+  }
 }
 
 // A drift is never made up from one moment. If the marks that are kept could all be good marks of
@@ -473,7 +507,9 @@ export fn Alignment.second_position(self, first: Frame) -> F64 {
 fn find_slip(marks: [Mark], setup: Setup) -> Size? fails BadMarks {
   claim can_be_explained(marks, setup) == (succeeds and result is none)
   claim if succeeds and result is some(slip) {
-    slip < marks.size and could_be_slip(slip, marks, setup)
+    slip < marks.size
+      and could_be_slip(slip, marks, setup)
+      and can_be_explained(all_but(marks, slip), setup)
   }
 
   claim if not can_be_explained(marks, setup) {
@@ -494,13 +530,24 @@ fn find_slip(marks: [Mark], setup: Setup) -> Size? fails BadMarks {
   alone = lone_suspects(marks, clash, setup)
   if alone.is_empty() { fail :inconsistent }
 
+  prove marks.find(alone.keys()[0]) is some(lone)
+    and could_slip_alone(marks[lone], marks, setup)
+    and could_be_slip(lone, marks, setup)
   suspects = first_indexes(marks, alone.union(joint_suspects(marks, clash, alone, setup)))
+  prove are_the_suspects(suspects, marks, setup)
+  prove if suspects.size > 1 {
+    suspects[0] < suspects[1]
+      and could_be_slip(suspects[0], marks, setup)
+      and could_be_slip(suspects[1], marks, setup)
+  }
+
   [index] = suspects else fail :ambiguous(suspects)
   index
 }
 
 // Returns each mark that the others agree without.
 fn lone_suspects(marks: [Mark], clash: [Mark], setup: Setup) -> Set<Mark> {
+  proved require every mark in clash { marks.has(mark) }
   claim every mark: Mark {
     result.has(mark) == (marks.has(mark) and could_slip_alone(mark, marks, setup))
   }
@@ -521,28 +568,116 @@ fn lone_suspects(marks: [Mark], clash: [Mark], setup: Setup) -> Set<Mark> {
 // Returns the marks that aren't suspects alone, but are with others of the same moment. A hand
 // seldom hits the same frame twice, so these could be one slip that was marked again.
 fn joint_suspects(marks: [Mark], clash: [Mark], alone: Set<Mark>, setup: Setup) -> Set<Mark> {
+  proved require every mark in clash { marks.has(mark) }
+  proved require every mark in marks { alone.has(mark) == could_slip_alone(mark, marks, setup) }
+  claim every mark: Mark {
+    result.has(mark) == could_slip_with_others(mark, marks, setup)
+  }
+
+  frames = Set.of(marks.map(mark => mark.first)).keys()
   var suspects = Set<Mark>()
-  for from in Set.of(marks.map(mark => mark.first)).keys() {
+  for index, from in frames {
+    invariant every mark: Mark {
+      if suspects.has(mark) { could_slip_with_others(mark, marks, setup) }
+    }
+
+    invariant every slips: List<Mark> {
+      every done in frames[..index] {
+        if could_slip_together(slips, marks, setup)
+            and lie_between(slips, done, done + setup.moment_frames()) {
+          every slip in slips { suspects.has(slip) }
+        }
+      }
+    }
+
     // Leaving out more marks never makes the rest disagree, so only whole moments are tried.
     to = from + setup.moment_frames()
     moment = Set.of(marks.filter(mark => from <= mark.first <= to and not alone.has(mark)))
+    proof a_moment_stands_for_its_parts(moment, from, marks, setup)
     if agree_without(moment, marks, clash, setup) { suspects.add_all(moment) }
+  }
+
+  prove every slips: List<Mark> {
+    if could_slip_together(slips, marks, setup) {
+      every slip in slips { suspects.has(slip) }
+    }
+  } by {
+    if slips.min_by(slip => slip.first) is some(earliest) {
+      prove frames.has(earliest.first)
+      prove lie_between(slips, earliest.first, earliest.first + setup.moment_frames())
+    }
   }
 
   suspects
 }
 
+spec fn lie_between(marks: [Mark], from: Int, to: Int) -> Bool {
+  every mark in marks { from <= mark.first <= to }
+}
+
+proof fn a_moment_stands_for_its_parts(
+  moment: Set<Mark>,
+  from: Frame,
+  marks: [Mark],
+  setup: Setup,
+) {
+  spec to = from + setup.moment_frames()
+  spec rest = marks.filter(mark => not moment.has(mark))
+
+  require every mark: Mark {
+    moment.has(mark)
+      == (marks.has(mark) and from <= mark.first <= to and not could_slip_alone(mark, marks, setup))
+  }
+
+  claim if can_be_explained(rest, setup) {
+    every mark: Mark {
+      if moment.has(mark) { could_slip_with_others(mark, marks, setup) }
+    }
+  }
+
+  claim every slips: List<Mark> {
+    if could_slip_together(slips, marks, setup) and lie_between(slips, from, to) {
+      can_be_explained(rest, setup) and every slip in slips { moment.has(slip) }
+    }
+  }
+
+  if can_be_explained(rest, setup) { prove could_slip_together(moment.keys(), marks, setup) }
+}
+
 // Returns whether the marks agree without these slips. `clash` is a few of the marks that disagree,
 // and trying those first rules out most slips without comparing every pair.
 fn agree_without(slips: Set<Mark>, marks: [Mark], clash: [Mark], setup: Setup) -> Bool {
+  proved require every mark in clash { marks.has(mark) }
+  claim result == can_be_explained(marks.filter(mark => not slips.has(mark)), setup)
+
   agree(clash.filter(mark => not slips.has(mark)), setup)
     and agree(marks.filter(mark => not slips.has(mark)), setup)
 }
 
 // Returns the index at which each of the wanted marks first appears, in order.
 fn first_indexes(marks: [Mark], wanted: Set<Mark>) -> List<Size> {
+  claim every index in result {
+    index < marks.size and is_first_copy(index, marks) and wanted.has(marks[index])
+  }
+
+  claim every index, mark in marks {
+    if is_first_copy(index, marks) and wanted.has(mark) { result.has(index) }
+  }
+
+  claim every at in 1..result.size { result[at - 1] < result[at] }
+
   var indexes = List<Size>()
   for index, mark in marks {
+    invariant every found in indexes {
+      found < index and is_first_copy(found, marks) and wanted.has(marks[found])
+    }
+
+    invariant every done in 0..index {
+      if is_first_copy(done, marks) and wanted.has(marks[done]) { indexes.has(done) }
+    }
+
+    invariant every at in 1..indexes.size { indexes[at - 1] < indexes[at] }
+
     if wanted.has(mark) and not marks[..index].has(mark) { indexes.push(index) }
   }
 
