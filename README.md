@@ -237,8 +237,8 @@ About the marks:
 
 - The fitted timeline passes within the tolerance of every mark that's kept. However rough they are,
   it never jumps, and its drift keeps within the limit and the wander.
-- Marks that agree, and cover two moments, are all kept. If there's just one suspect, and the others
-  cover two moments, it's set aside with its exact copies. No mark is set aside otherwise.
+- Marks of two or more moments are all kept if they agree. If they have just one suspect, it's set
+  aside with its exact copies. No mark is set aside otherwise.
 - The marks that are kept are then accepted, unless you gave the lengths and the head or the tail is
   longer than the span. `Uncovered` names just those ends, and the mark that was set aside.
 - A mark that's set aside has no effect: the others are accepted alone, and give exactly the same

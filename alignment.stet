@@ -44,7 +44,7 @@ pub type Ends = start | end | both
 
 // Why no alignment could be made.
 pub type BadMarks =
-  // There aren't good marks at two moments that are more than twice the tolerance apart.
+  // There aren't marks at two moments that are more than twice the tolerance apart.
   | too_few
   // Each of these marks, given by its index, could be a slip, so none can be blamed. The rest would
   // agree without it, or without it and others of the same moment.
@@ -237,6 +237,11 @@ export fn Alignment.new(marks: [Mark], setup: Setup) -> Alignment fails BadMarks
     explains(result.timeline, all_but(marks, result.slipped else -1), setup)
   }
 
+  // The marks that are kept are of two or more moments.
+  claim if succeeds {
+    cover_two_moments(all_but(marks, result.slipped else -1), setup)
+  }
+
   // The marks that are kept leave no more of the take at either end than they span.
   claim if succeeds {
     cover_the_take(all_but(marks, result.slipped else -1), setup)
@@ -262,7 +267,7 @@ export fn Alignment.new(marks: [Mark], setup: Setup) -> Alignment fails BadMarks
 
   // The only mark that could be the slip is set aside, and is named even if the rest are refused.
   claim every slip in 0..marks.size {
-    if cover_two_moments(all_but(marks, slip), setup) and is_only_suspect(slip, marks, setup) {
+    if cover_two_moments(marks, setup) and is_only_suspect(slip, marks, setup) {
       if cover_the_take(all_but(marks, slip), setup) {
         succeeds and result.slipped == slip
       } else {
@@ -272,11 +277,7 @@ export fn Alignment.new(marks: [Mark], setup: Setup) -> Alignment fails BadMarks
   }
 
   // A refusal gives the true reason, and names every mark that could be the slip.
-  claim (fails :too_few)
-    == (not cover_two_moments(marks, setup) or any slip in 0..marks.size {
-      is_only_suspect(slip, marks, setup) and not cover_two_moments(all_but(marks, slip), setup)
-    })
-
+  claim (fails :too_few) == not cover_two_moments(marks, setup)
   claim if fails :ambiguous(suspects) {
     suspects.size >= 2 and are_the_suspects(suspects, marks, setup)
   }
@@ -294,7 +295,10 @@ export fn Alignment.new(marks: [Mark], setup: Setup) -> Alignment fails BadMarks
   proof agreement_singles_out_no_mark(marks, setup)
   slipped = find_slip(marks, setup)
   kept = if slipped is some(index) { without(marks, index) } else { copy marks }
-  if not span_more_than(kept, setup.moment_frames()) { fail :too_few }
+  prove cover_two_moments(kept, setup) by {
+    if slipped is some(slip) { one_moment_outvotes_no_mark(slip, marks, setup) }
+  }
+
   if uncovered_ends(kept, setup) is some(ends) { fail :uncovered(ends, slipped) }
 
   proof agreement_is_exact(kept, setup)
@@ -787,6 +791,32 @@ proof fn agreement_singles_out_no_mark(marks: [Mark], setup: Setup) {
     prove could_be_slip(0, marks, setup)
     prove could_be_slip(other, marks, setup)
   }
+}
+
+// Setting a mark aside leaves two moments. If the rest were of one, they'd be suspects too.
+proof fn one_moment_outvotes_no_mark(slip: Size, marks: [Mark], setup: Setup) {
+  require slip < marks.size <= 1 << 48,
+    cover_two_moments(marks, setup),
+    is_only_suspect(slip, marks, setup)
+  claim cover_two_moments(all_but(marks, slip), setup)
+
+  rest = all_but(marks, slip)
+  copies = marks.filter(mark => not rest.has(mark))
+  prove every mark in copies { mark == marks[slip] }
+  prove could_be_slowest(setup.plausible_steps().low, copies, setup)
+  agreement_is_exact(copies, setup)
+  prove can_be_explained(copies, setup)
+  prove could_be_slip(slip, marks, setup)
+  prove every mark in rest {
+    not could_slip_alone(mark, marks, setup) and not could_slip_with_others(mark, marks, setup)
+  } by {
+    if marks.find(mark) is some(index) {
+      prove is_first_copy(index, marks) and not could_be_slip(index, marks, setup)
+    }
+  }
+
+  prove rest.size > 0 and rest.has(rest[0]) and not could_slip_with_others(rest[0], marks, setup)
+  prove not could_slip_together(rest, marks, setup)
 }
 
 // Comparing the marks two at a time is enough to tell whether one timeline explains them all.
