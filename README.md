@@ -127,6 +127,9 @@ Show the recordist which mark was set aside, since it can be a good one. These a
   apart on the first track, which is 192 frames by default at 48 kHz. With good marks at 1 and 59
   minutes, and two at 58 that are 200 ms late and 193 frames apart, the one at 59 is set aside and
   the hour ends 207 ms out. The lengths catch neither case.
+- **Audio that a recorder lost looks like a slip,** and the marks can't tell them apart. With exact
+  marks every ten minutes for an hour, and 500 ms lost from the second track at 55 minutes, the last
+  mark is set aside and the last five minutes are 500 ms out, with or without the lengths.
 - **A cluster can miss a slip on a lone far mark.** Marks at 1 to 4 minutes can't expose a slip of
   70 ms at 59, and the end is then that far out, with or without the lengths.
 - **The drift is taken to keep within the wander and the limit.** Otherwise good marks look wrong,
@@ -137,6 +140,12 @@ Show the recordist which mark was set aside, since it can be a good one. These a
   cover the take in other such cases.
 - **The search for a slip is meant for a few marks.** Its time grows with the square of their
   number: 5 ms for 300, and 0.3 s for 2,000. That can become the cube if each moment has many marks.
+
+**If a mark that's set aside is right by ear, don't trust the result in that part of the take.**
+Check the other marks, and then add some between it and its neighbor. If the echo starts all at
+once, a recorder lost audio there, and no timeline can jump. Cut both tracks at that point, and line
+up each part as a take of its own, with its own marks. If the echo grows slowly, the clock is at
+fault, so raise the wander or the drift limit.
 
 ## The ends of the take
 

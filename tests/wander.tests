@@ -143,6 +143,13 @@ test "the more wander is allowed, the larger the slip that passes for it" {
   expect alignment.set_aside() == index
 }
 
+test "audio that a recorder lost looks like a slip" {
+  // This is README.md's example. The second track lost 500 ms at 55 minutes.
+  asked = Setup { ..setup, lengths: lasting(3600), wander_ppm: each(0, 10, 100) }
+  alignment = Alignment.new(hour_with_slip(6, -22_050), asked)
+  expect alignment.set_aside() == 6 and is_within(0.01, alignment, hour_with_slip(6, 0))
+}
+
 // Returns exact marks, in no order, of a clock that swings between the ends of its wander. The gaps
 // run from a second to more than a day.
 fn swinging_marks(edit rng: random.Rng, asked: Setup) -> List<Mark> {
