@@ -213,6 +213,10 @@ That's about twice the tolerance, plus the wander over half the time to the next
 of it at an end. So closer marks catch smaller slips. A slip can be larger still if its neighbors
 are rough, or the clock itself bent the other way.
 
+**Beyond an outermost mark, such a slip grows,** since the fit takes it for drift and goes on that
+way. With the lengths, a wander of 100 and marks at 0, 10, 20 and 30 minutes, the last 60 ms late,
+all four are kept and the hour ends 240 ms out. So mark near both ends, and check those by ear.
+
 `drift_ppm_at(frame)` gives the drift from a frame of the first track to the next, to draw how the
 clock moved. Between rough marks that are close together, it shows their roughness too. With a
 wander, `drift_ppm()` is the mean from the earliest kept mark to the latest, and `drift_range_ppm()`
@@ -318,7 +322,8 @@ a sound comes out clean, at its own level, and at the time where the timeline pu
 - That with a wander the fit follows the clock: it comes within a frame of every kept mark if an
   allowed timeline could pass through them all, a few rough marks close together don't spoil it far
   from them, and its drift is steady beyond the marks.
-- The sizes of the slips that pass for wander.
+- The sizes of the slips that pass for wander, how one grows beyond the marks, and the example of
+  lost audio.
 - That a late start is about as fast as an early one.
 - Turning the timeline into the floats that `drift_ppm`, `drift_ppm_at`, `drift_range_ppm` and
   `second_position` report, and that the first of those is the mean.

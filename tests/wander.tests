@@ -143,6 +143,14 @@ test "the more wander is allowed, the larger the slip that passes for it" {
   expect alignment.set_aside() == index
 }
 
+test "a slip that passes for wander grows beyond the outermost mark" {
+  // This is README.md's example, in which 60 ms becomes 240.
+  asked = Setup { ..setup, lengths: lasting(3600), wander_ppm: 100 }
+  alignment = Alignment.new(hour_with_slip(3, 2646)[..4], asked)
+  expect alignment.set_aside() is none
+  expect (alignment.second_position(48_000 * 3600) / 44.1).is_near(3_600_240.0, 0.1)
+}
+
 test "audio that a recorder lost looks like a slip" {
   // This is README.md's example. The second track lost 500 ms at 55 minutes.
   asked = Setup { ..setup, lengths: lasting(3600), wander_ppm: each(0, 10, 100) }
