@@ -47,7 +47,6 @@ All of these hold at any wander. Rule 3 takes the clocks to keep within it, and 
   trend of the marks at that end, as far as the first that's a quarter of the span or more from it.
 - A chunk with a sample that's NaN, infinite or beyond 1e30 is refused whole, and the handle goes on.
 - A sample below 1e-24 (-480 dB) is read as silence, since it would slow the filters many times over.
-- Samples aren't clipped, so the output can pass 1.0 where the input peaks between its frames.
 - The track is filtered even if the rates are equal and there's no drift.
 - With a start, the entry is the first frame that the filters read for it, kept within 0 to 2^40. So
   the output has the same bits as from the top, from its very first frame.

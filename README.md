@@ -59,6 +59,11 @@ the second recorder was started later, the output begins with silence. If it was
 that part is left out. The output ends where the second track does. A `Resampler` takes one channel
 of `f32`, so for stereo make two from one `Alignment`.
 
+**A loud track can come out above full scale, and the library doesn't clip it.** A sound can peak
+between the frames that were recorded, and the output lands there. A full-scale square wave peaks at
+1.27, and noise that was clipped hard can pass 2. That would distort if it were saved as whole
+numbers, so measure the output's peak first, and turn it down or limit it.
+
 hosts/rust is a small caller. Its demo lines up an hour of generated clicks, and then another on a
 clock that warms:
 

@@ -131,6 +131,17 @@ test "a very quiet or loud track sounds the same, with no gate and no clipping" 
     == convert(alignment, noise(1000)).map(sample => sample * gain)
 }
 
+test "a full-scale track can come out above full scale" {
+  // These are README.md's figures.
+  alignment = aligned(48_000, 44_100, 0, 0)
+  square = List.filled_by(4410, i => if i % 100 < 50 { F32(1) } else { F32(-1) })
+  clipped_noise = noise(4410).map(sample => F32(1).copysign(sample))
+  (track, expected) = each((square, "1.27"), (clipped_noise, "2.24"))
+  peak =
+    convert(alignment, track).map(sample => F64(sample.abs())).max() else panic("it has frames")
+  expect peak.to_fixed(2) == expected
+}
+
 test "only a sample below 1e-24 is read as silence" {
   alignment = aligned(8000, 8000, 0, 0)
   faintest = each(F32(1e-24), F32(-1e-24))
