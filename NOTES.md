@@ -1,11 +1,7 @@
 # Notes
 
 ## Open questions about the spec
-- **May the entry be more than 10 ms early at low rates?** The ticket says at most 10 ms, but the
-  filters read 92 to 104 frames of the lower rate on each side: 12 to 13 ms at 8 kHz, and about
-  100 ms at 1 kHz. With only 10 ms, the first frames of the output have errors of up to -90 dB at
-  8 kHz and -21 dB at 1 kHz, which breaks rule 5. So just where the filters need more than 10 ms,
-  the entry is as early as they need. That's never so if both rates are 11,025 or more.
+None.
 
 ## Rules that must always hold
 1. The tracks line up at every mark that was kept, and still do at the end of a long take.
@@ -26,6 +22,9 @@
 11. Wherever I start, each sound falls at the same frame of the first track as when I play from the
     top.
 12. A minute at the end of a take costs about the same time and memory as a minute at its beginning.
+13. The entry is at most 10 ms before the start's position, if both rates are 11,025 or more. At
+    lower rates it may be as early as the filters read, since clean sound and the same bits come
+    first.
 
 All of these hold at any wander. Rule 3 takes the clocks to keep within it, and within the limit.
 
