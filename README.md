@@ -329,7 +329,7 @@ a sound comes out clean, at its own level, and at the time where the timeline pu
   from them, and its drift is steady beyond the marks.
 - The sizes of the slips that pass for wander, how one grows beyond the marks, and the example of
   lost audio.
-- That a late start is about as fast as an early one.
+- That a late start is about as fast as an early one, and that finding a slip costs only a few fits.
 - Turning the timeline into the floats that `drift_ppm`, `drift_ppm_at`, `drift_range_ppm` and
   `second_position` report, and that the first of those is the mean.
 - The errors' wording.

@@ -362,6 +362,7 @@ pub proof fn only_a_slip_is_blamed(marks: [Mark], setup: Setup, truth: Timeline,
   }
 }
 
+// If slips of one moment make the marks disagree, and there's any suspect, then a slip is one.
 proof fn a_slip_is_a_suspect(marks: [Mark], setup: Setup, truth: Timeline, slips: [Mark]) {
   require marks.size <= 1 << 48
   require explains(truth, marks.filter(mark => not slips.has(mark)), setup)
@@ -373,8 +374,10 @@ proof fn a_slip_is_a_suspect(marks: [Mark], setup: Setup, truth: Timeline, slips
 
   if marks.find_where(mark => slips.has(mark) and could_slip_alone(mark, marks, setup))
       is some(lone) {
+    // Either one of the slips is a suspect alone,
     prove could_be_slip(lone, marks, setup)
   } else if marks.find_where(mark => slips.has(mark)) is some(joint) {
+    // or none is, and then they could have slipped together.
     given = marks.filter(mark => slips.has(mark))
     prove explains(truth, marks.filter(mark => not given.has(mark)), setup)
     prove could_slip_together(given, marks, setup)
@@ -382,8 +385,6 @@ proof fn a_slip_is_a_suspect(marks: [Mark], setup: Setup, truth: Timeline, slips
     prove if slips.size <= 1 {
       explains(truth, marks.filter(mark => mark != marks[joint]), setup)
     }
-  } else {
-    prove explains(truth, marks, setup)
   }
 }
 
@@ -534,6 +535,7 @@ fn find_slip(marks: [Mark], setup: Setup) -> Size? fails BadMarks {
   alone = lone_suspects(marks, clash, setup)
   if alone.is_empty() { fail :inconsistent }
 
+  // A lone suspect is always named, so no other kind is ever set aside.
   prove marks.find(alone.keys()[0]) is some(lone)
     and could_slip_alone(marks[lone], marks, setup)
     and could_be_slip(lone, marks, setup)
@@ -606,10 +608,7 @@ fn joint_suspects(marks: [Mark], clash: [Mark], alone: Set<Mark>, setup: Setup) 
       every slip in slips { suspects.has(slip) }
     }
   } by {
-    if slips.min_by(slip => slip.first) is some(earliest) {
-      prove frames.has(earliest.first)
-      prove lie_between(slips, earliest.first, earliest.first + setup.moment_frames())
-    }
+    if slips.min_by(slip => slip.first) is some(earliest) { prove frames.has(earliest.first) }
   }
 
   suspects
@@ -619,6 +618,7 @@ spec fn lie_between(marks: [Mark], from: Int, to: Int) -> Bool {
   every mark in marks { from <= mark.first <= to }
 }
 
+// Some marks of a moment could have slipped together just if all of them could.
 proof fn a_moment_stands_for_its_parts(
   moment: Set<Mark>,
   from: Frame,
@@ -675,12 +675,6 @@ fn first_indexes(marks: [Mark], wanted: Set<Mark>) -> List<Size> {
     invariant every found in indexes {
       found < index and is_first_copy(found, marks) and wanted.has(marks[found])
     }
-
-    invariant every done in 0..index {
-      if is_first_copy(done, marks) and wanted.has(marks[done]) { indexes.has(done) }
-    }
-
-    invariant every at in 1..indexes.size { indexes[at - 1] < indexes[at] }
 
     if wanted.has(mark) and not marks[..index].has(mark) { indexes.push(index) }
   }
@@ -800,13 +794,11 @@ proof fn one_moment_outvotes_no_mark(slip: Size, marks: [Mark], setup: Setup) {
     is_only_suspect(slip, marks, setup)
   claim cover_two_moments(all_but(marks, slip), setup)
 
+  // Without the rest, there are only copies of one mark, and those agree.
   rest = all_but(marks, slip)
   copies = marks.filter(mark => not rest.has(mark))
-  prove every mark in copies { mark == marks[slip] }
   prove could_be_slowest(setup.plausible_steps().low, copies, setup)
   agreement_is_exact(copies, setup)
-  prove can_be_explained(copies, setup)
-  prove could_be_slip(slip, marks, setup)
   prove every mark in rest {
     not could_slip_alone(mark, marks, setup) and not could_slip_with_others(mark, marks, setup)
   } by {
@@ -816,7 +808,6 @@ proof fn one_moment_outvotes_no_mark(slip: Size, marks: [Mark], setup: Setup) {
   }
 
   prove rest.size > 0 and rest.has(rest[0]) and not could_slip_with_others(rest[0], marks, setup)
-  prove not could_slip_together(rest, marks, setup)
 }
 
 // Comparing the marks two at a time is enough to tell whether one timeline explains them all.
