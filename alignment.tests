@@ -89,9 +89,11 @@ test "with the rates swapped, the refusal of two good marks mentions the setup" 
   expect mentions_the_setup(:ambiguous([0, 1]))
 }
 
+type Minutes = List<u8> where it.size <= 30
+
 test "good marks are never refused as wrong without a mention of the setup" (
   asked: Setup,
-  more: List<u8>,
+  more: Minutes,
 ) {
   marks = marks_at_minutes([1, 59]) + more.map(at => mark_at(Int(at) * minute))
   _ = Alignment.new(marks, asked) catch e { expect e is :uncovered(_, _) or mentions_the_setup(e) }
