@@ -7,26 +7,22 @@ None.
 1. The tracks line up at every mark that was kept, and still do at the end of a long take.
 2. A mark that plainly disagrees with all the others is set aside, I'm told which, and it has no
    effect on the recording. It isn't plain if other marks, all of one moment, could be the slips.
-3. If all my slips are of one moment, no good mark is set aside, and an ambiguous refusal names at
-   least one of the slips.
-4. The result is the same, bit for bit, however the track was cut into chunks.
-5. The result sounds clean: no dulled highs, no aliases and no added noise.
-6. No audio is lost or repeated, and a chunk that's refused changes nothing.
-7. When I give the lengths, marks are accepted only if the ones that are kept leave no more of the
-   take beyond them, at either end, than they span.
-8. Giving the lengths never changes a bit of a result that's accepted, and I'm told which mark was
-   set aside even when the rest don't cover the take.
-9. However rough the marks, the timeline never jumps, and its drift keeps within both the limit and
+   So if all my slips are of one moment, and the clocks keep within the limit and the wander, no
+   good mark is set aside, and an ambiguous refusal names at least one of the slips.
+3. Each frame of the result is the same, bit for bit, and falls at the same frame of the first
+   track, wherever I start and however the track was cut into chunks.
+4. The result sounds clean: no dulled highs, no aliases and no added noise.
+5. No audio is lost or repeated, and a chunk that's refused changes nothing.
+6. When I give the lengths, marks are accepted only if the ones that are kept leave no more of the
+   take beyond them, at either end, than they span. The lengths never change a bit of a result
+   that's accepted, and a refusal for that reason still tells me which mark was set aside.
+7. However rough the marks, the timeline never jumps, and its drift keeps within both the limit and
    the wander that I gave.
-10. If the clocks keep within the limit and the wander, good marks always agree.
-11. Wherever I start, each sound falls at the same frame of the first track as when I play from the
-    top.
-12. A minute at the end of a take costs about the same time and memory as a minute at its beginning.
-13. The entry is at most 10 ms before the start's position, if both rates are 11,025 or more. At
+8. If the clocks keep within the limit and the wander, good marks always agree.
+9. A minute at the end of a take costs about the same time and memory as a minute at its beginning.
+10. The entry is at most 10 ms before the start's position, if both rates are 11,025 or more. At
     lower rates it may be as early as the filters read, since clean sound and the same bits come
     first.
-
-All of these hold at any wander. Rule 3 takes the clocks to keep within it, and within the limit.
 
 ## Other rules that a user would notice
 - Rates run from 1 kHz to 1 MHz, and a track or a mark up to 2^40 frames (265 days at 48 kHz). That
@@ -47,8 +43,5 @@ All of these hold at any wander. Rule 3 takes the clocks to keep within it, and 
 - A chunk with a sample that's NaN, infinite or beyond 1e30 is refused whole, and the handle goes on.
 - A sample below 1e-24 (-480 dB) is read as silence, since it would slow the filters many times over.
 - The track is filtered even if the rates are equal and there's no drift.
-- With a start, the entry is the first frame that the filters read for it, kept within 0 to 2^40. So
-  the output has the same bits as from the top, from its very first frame.
-- A start of 0 can have an entry above 0. A handle that's made without a start has an entry of 0.
 - Until `finish`, the output waits for about 96 frames (of the lower rate) of later input.
 - After `finish`, `push` is refused, and another `finish` does nothing.
