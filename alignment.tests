@@ -1,34 +1,22 @@
 import random
+import ./tests/helpers/marking {
+  exact_mark, exact_marks, fast_error, fast_mark, fast_marks, hour, hour_setup, is_within, minute,
+  moved, textbook_step, to_marks, usual, with_slip,
+}
 import ./timeline { max_frames }
 
-const setup = Setup { first_rate: 48_000, second_rate: 44_100 }
-const minute = 60 * 48_000
-
-// The second recorder was started 10 s earlier, and its clock is 50 ppm fast.
-fn true_position(first: Int) -> F64 { (10.0 + F64(first) / 48_000.0) * 44_100.0 * 1.00005 }
-
-fn mark_at(first: Frame) -> Mark {
-  Mark { first, second: true_position(first).round().to_int() else panic("it's a small number") }
-}
-
-fn marks_at_minutes(minutes: [Int]) -> List<Mark> { minutes.map(at => mark_at(at * minute)) }
-
-fn Alignment.error_at(self, first: Frame) -> F64 {
-  (@second_position(first) - true_position(first)).abs()
-}
-
 test "two marks give the offset and the drift" {
-  alignment = Alignment.new(marks_at_minutes([1, 59]), setup)
+  alignment = Alignment.new(fast_marks([1m, 59m]), usual)
   expect alignment.drift_ppm().is_near(50.0, 0.01)
-  expect alignment.error_at(0) < 1.0 and alignment.error_at(60 * minute) < 1.0
+  expect fast_error(alignment, 0) < 1.0 and fast_error(alignment, 60 * minute) < 1.0
 }
 
 test "the range of the drift shows how little close marks say" {
   // Each of two marks may be off by 2 ms, which is 4 ppm of 1,000 s and 400 ppm of 10 s.
-  (low, high) = Alignment.new([mark_at(0), mark_at(1000 * 48_000)], setup).drift_range_ppm()
+  (low, high) = Alignment.new([fast_mark(0), fast_mark(1000 * 48_000)], usual).drift_range_ppm()
   expect low.is_near(46.0, 0.1) and high.is_near(54.0, 0.1)
 
-  (least, most) = Alignment.new([mark_at(0), mark_at(10 * 48_000)], setup).drift_range_ppm()
+  (least, most) = Alignment.new([fast_mark(0), fast_mark(10 * 48_000)], usual).drift_range_ppm()
   expect least.is_near(-350.0, 3.0) and most.is_near(450.0, 3.0)
 }
 
@@ -51,31 +39,31 @@ test "any rates give the true numbers" (first_rate: Rate, second_rate: Rate, ppm
 }
 
 test "marks at fewer than two moments are refused" {
-  expect Alignment.new([], setup) fails :too_few
-  expect Alignment.new(marks_at_minutes([5]), setup) fails :too_few
-  expect Alignment.new(marks_at_minutes([5, 5, 5]), setup) fails :too_few
+  expect Alignment.new([], usual) fails :too_few
+  expect Alignment.new(fast_marks([5m]), usual) fails :too_few
+  expect Alignment.new(fast_marks([5m, 5m, 5m]), usual) fails :too_few
 }
 
 test "one call that was marked twice by hand is one moment" {
-  once = mark_at(minute)
-  again = Mark { first: once.first + 48, second: once.second + 66 }
-  expect Alignment.new([once, again], setup) fails :too_few
+  once = fast_mark(minute)
+  again = moved(once, 48, 66)
+  expect Alignment.new([once, again], usual) fails :too_few
 
   // Nor can it outvote a mark of another moment.
-  slip = with_slip([mark_at(59 * minute)], 0, 441_000)
-  expect Alignment.new([once, again] + slip, setup) fails :ambiguous([0, 1, 2])
+  slip = with_slip([fast_mark(59 * minute)], 0, 441_000)
+  expect Alignment.new([once, again] + slip, usual) fails :ambiguous([0, 1, 2])
 }
 
 test "it takes more than twice the tolerance to make a second moment" {
   (tolerance, frames) = each((10us, 0), (11us, 1), (2ms, 192), (10s, 960_000))
-  asked = Setup { ..setup, tolerance }
-  expect Alignment.new([mark_at(frames), mark_at(0)], asked) fails :too_few
-  expect Alignment.new([mark_at(frames + 1), mark_at(0)], asked).set_aside() is none
+  asked = Setup { ..usual, tolerance }
+  expect Alignment.new([fast_mark(frames), fast_mark(0)], asked) fails :too_few
+  expect Alignment.new([fast_mark(frames + 1), fast_mark(0)], asked).set_aside() is none
 }
 
 test "a wrong sample rate isn't taken for drift" {
-  marks = marks_at_minutes([1, 20, 40, 59])
-  expect Alignment.new(marks, Setup { ..setup, second_rate: 48_000 }) fails :inconsistent
+  marks = fast_marks([1m, 20m, 40m, 59m])
+  expect Alignment.new(marks, Setup { ..usual, second_rate: 48_000 }) fails :inconsistent
 }
 
 fn mentions_the_setup(refusal: BadMarks) -> Bool {
@@ -85,7 +73,7 @@ fn mentions_the_setup(refusal: BadMarks) -> Bool {
 
 test "with the rates swapped, the refusal of two good marks mentions the setup" {
   swapped = Setup { first_rate: 44_100, second_rate: 48_000 }
-  expect Alignment.new(exact_marks([60, 3540]), swapped) fails :ambiguous([0, 1])
+  expect Alignment.new(exact_marks([60s, 3540s]), swapped) fails :ambiguous([0, 1])
   expect mentions_the_setup(:ambiguous([0, 1]))
 }
 
@@ -95,7 +83,7 @@ test "good marks are never refused as wrong without a mention of the setup" (
   asked: Setup,
   more: Minutes,
 ) {
-  marks = marks_at_minutes([1, 59]) + more.map(at => mark_at(Int(at) * minute))
+  marks = fast_marks([1m, 59m]) + more.map(at => fast_mark(Int(at) * minute))
   _ = Alignment.new(marks, asked) catch e { expect e is :uncovered(_, _) or mentions_the_setup(e) }
 }
 
@@ -108,88 +96,79 @@ test "the longest take lines up at its end, at the extremes of the rates" {
   expect alignment.second_position(last.first).is_near(F64(last.second), 0.01)
 }
 
-fn with_slip(take marks: List<Mark>, index: Size, frames: Int) -> List<Mark> {
-  marks[index].second += frames
-  marks
-}
-
 test "a slip on any mark is set aside, and has no effect" {
-  good = marks_at_minutes([1, 20, 40, 59])
+  good = fast_marks([1m, 20m, 40m, 59m])
   index = each(0..4)
-  alignment = Alignment.new(with_slip(good, index, each(-44_100, -800, 800, 1 << 39)), setup)
+  alignment = Alignment.new(with_slip(good, index, each(-44_100, -800, 800, 1 << 39)), usual)
   expect alignment.set_aside() == index
-  expect alignment.timeline == Alignment.new(without(good, index), setup).timeline
+  expect alignment.timeline == Alignment.new(without(good, index), usual).timeline
 }
 
 test "a lone mark at the far end is kept, though the others predict it badly" {
   // The first three point 28,000 frames away from the last.
-  marks = with_slip(with_slip(marks_at_minutes([0, 5, 10, 3600]), 0, -40), 2, 40)
-  alignment = Alignment.new(marks, setup)
+  marks = with_slip(with_slip(fast_marks([0m, 5m, 10m, 3600m]), 0, -40), 2, 40)
+  alignment = Alignment.new(marks, usual)
   expect alignment.set_aside() is none
-  expect alignment.error_at(3600 * minute) < 40.0
+  expect fast_error(alignment, 3600 * minute) < 40.0
 }
 
 test "of three marks, one is blamed only if it needs an impossible drift" {
-  good = marks_at_minutes([1, 30, 59])
-  expect Alignment.new(with_slip(good, 1, 4410), setup) fails :ambiguous([0, 1, 2])
-  expect Alignment.new(with_slip(good, 1, 441_000), setup).set_aside() == 1
+  good = fast_marks([1m, 30m, 59m])
+  expect Alignment.new(with_slip(good, 1, 4410), usual) fails :ambiguous([0, 1, 2])
+  expect Alignment.new(with_slip(good, 1, 441_000), usual).set_aside() == 1
 }
 
 test "of two marks that disagree, neither is blamed" {
-  expect Alignment.new(with_slip(marks_at_minutes([1, 59]), 1, 441_000), setup) fails :ambiguous([
-    0, 1,
-  ])
+  expect Alignment.new(with_slip(fast_marks([1m, 59m]), 1, 441_000), usual) fails :ambiguous([0, 1])
 }
 
 test "a mark that was given twice is still a suspect, and is named once" {
-  marks = with_slip(marks_at_minutes([1, 1, 30, 59]), 2, 4410)
-  expect Alignment.new(marks, setup) fails :ambiguous([0, 2, 3])
+  marks = with_slip(fast_marks([1m, 1m, 30m, 59m]), 2, 4410)
+  expect Alignment.new(marks, usual) fails :ambiguous([0, 2, 3])
 }
 
 test "a second mark that's a frame from the first doesn't bear it out" {
-  marks = with_slip(with_slip(marks_at_minutes([1, 1, 30, 59]), 1, 1), 2, 4410)
-  expect Alignment.new(marks, setup) fails :ambiguous([0, 1, 2, 3])
+  marks = with_slip(with_slip(fast_marks([1m, 1m, 30m, 59m]), 1, 1), 2, 4410)
+  expect Alignment.new(marks, usual) fails :ambiguous([0, 1, 2, 3])
 }
 
 test "a slip that was given twice doesn't outvote a good mark" {
-  [early, slip, late] = with_slip(marks_at_minutes([1, 2, 59]), 1, 22_050) else panic("three marks")
-  expect Alignment.new([early, slip, late], setup) fails :ambiguous([0, 1])
-  expect Alignment.new([early, slip, slip, late], setup) fails :ambiguous([0, 1])
+  [early, slip, late] = with_slip(fast_marks([1m, 2m, 59m]), 1, 22_050) else panic("three marks")
+  expect Alignment.new([early, slip, late], usual) fails :ambiguous([0, 1])
+  expect Alignment.new([early, slip, slip, late], usual) fails :ambiguous([0, 1])
 }
 
 test "a plain slip that was given twice is set aside" {
-  marks = with_slip(marks_at_minutes([1, 20, 40, 59]), 2, 22_050)
-  alignment = Alignment.new(marks + [marks[2]], setup)
+  marks = with_slip(fast_marks([1m, 20m, 40m, 59m]), 2, 22_050)
+  alignment = Alignment.new(marks + [marks[2]], usual)
   expect alignment.set_aside() == 2
-  expect alignment.timeline == Alignment.new(marks_at_minutes([1, 20, 59]), setup).timeline
+  expect alignment.timeline == Alignment.new(fast_marks([1m, 20m, 59m]), usual).timeline
 }
 
 test "four suspects are all named" {
   // More than three takes a tie. These use up the whole tolerance, so they need a speed of exactly
   // 25/24, which falls between two steps.
-  marks = [(0, 0), (0, 200), (4_800_000, 5_000_000), (4_800_000, 5_000_200)].map(
-    ((first, second)) => Mark { first, second }
-  )
-  expect Alignment.new(marks, Setup { ..setup, second_rate: 50_000 }) fails :ambiguous([0, 1, 2, 3])
+  marks = to_marks([(0, 0), (0, 200), (4_800_000, 5_000_000), (4_800_000, 5_000_200)])
+  expect Alignment.new(marks, Setup { ..usual, second_rate: 50_000 }) fails :ambiguous([0, 1, 2, 3])
 }
 
 test "two slips are refused" {
-  marks = with_slip(with_slip(marks_at_minutes([1, 10, 20, 30, 40, 59]), 1, 4410), 4, -2000)
-  expect Alignment.new(marks, setup) fails :inconsistent
+  marks = with_slip(with_slip(fast_marks([1m, 10m, 20m, 30m, 40m, 59m]), 1, 4410), 4, -2000)
+  expect Alignment.new(marks, usual) fails :inconsistent
 }
 
 test "setting a mark aside has to leave two moments" {
-  marks = with_slip(marks_at_minutes([1, 1, 59]), 2, 441_000)
-  expect Alignment.new(with_slip(marks, 1, 1), setup) fails :ambiguous([0, 1, 2])
+  marks = with_slip(fast_marks([1m, 1m, 59m]), 2, 441_000)
+  expect Alignment.new(with_slip(marks, 1, 1), usual) fails :ambiguous([0, 1, 2])
 
   // If the first two are copies, these are just two marks that disagree.
-  expect Alignment.new(marks, setup) fails :ambiguous([0, 2])
+  expect Alignment.new(marks, usual) fails :ambiguous([0, 2])
 }
 
 test "a wider tolerance accepts rougher marks" {
-  marks = with_slip(with_slip(marks_at_minutes([1, 10, 20, 30, 40, 59]), 1, 400), 4, -400)
-  expect Alignment.new(marks, setup) fails :inconsistent
-  expect Alignment.new(marks, Setup { ..setup, tolerance: 10ms }).set_aside() is none
+  marks = with_slip(with_slip(fast_marks([1m, 10m, 20m, 30m, 40m, 59m]), 1, 400), 4, -400)
+  expect Alignment.new(marks, usual) fails :inconsistent
+  expect Alignment.new(marks, Setup { ..usual, tolerance: 10ms }).set_aside() is none
 }
 
 test "the tolerance is the one that was asked for, to the frame" {
@@ -210,7 +189,7 @@ fn drifting_marks(ppm: Int) -> List<Mark> {
 
 test "the drift limit is the one that was asked for" {
   max_drift_ppm = each(0, 30, 1000, 20_000, 100_000)
-  asked = Setup { ..setup, max_drift_ppm }
+  asked = Setup { ..usual, max_drift_ppm }
   sign = each(-1, 1)
   expect Alignment.new(drifting_marks(sign * (max_drift_ppm + 3)), asked)
     .drift_ppm()
@@ -218,28 +197,28 @@ test "the drift limit is the one that was asked for" {
   expect Alignment.new(drifting_marks(sign * (max_drift_ppm + 5)), asked) fails :ambiguous([0, 1])
 }
 
-expect setup.tolerance == 2ms and setup.max_drift_ppm == 1000 and setup.lengths is none
-expect setup.wander_ppm == 0
+expect usual.tolerance == 2ms and usual.max_drift_ppm == 1000 and usual.lengths is none
+expect usual.wander_ppm == 0
 
 // The tolerance is 88 frames, of which rounding may use half of one.
 type Wobble = Int where -87 <= it <= 87
 
 fn wobbly_marks(wobbles: [Wobble; 6]) -> List<Mark> {
-  var marks = marks_at_minutes([59, 1, 12, 25, 33, 47])
+  var marks = fast_marks([59m, 1m, 12m, 25m, 33m, 47m])
   for index, wobble in wobbles { marks[index].second += wobble }
   marks
 }
 
 test "marks that are within the tolerance are all kept and all line up" (wobbles: [Wobble; 6]) {
   marks = wobbly_marks(wobbles)
-  alignment = Alignment.new(marks, setup)
+  alignment = Alignment.new(marks, usual)
   expect alignment.set_aside() is none
-  expect marks.all(mark => alignment.second_position(mark.first).is_near(F64(mark.second), 88.21))
+  expect is_within(88.21, alignment, marks)
 }
 
 test "a slip of any size is caught or harmless" (wobbles: [Wobble; 6], which: u8, frames: i16) {
   index = Int(which) % 6
-  alignment = Alignment.new(with_slip(wobbly_marks(wobbles), index, frames), setup) catch e {
+  alignment = Alignment.new(with_slip(wobbly_marks(wobbles), index, frames), usual) catch e {
     expect e is :ambiguous(suspects) and suspects.has(index)
     expect Int(frames).abs() < 1000
     return
@@ -247,58 +226,47 @@ test "a slip of any size is caught or harmless" (wobbles: [Wobble; 6], which: u8
 
   expect alignment.set_aside() == index
     or (alignment.set_aside() is none and Int(frames).abs() < 1000)
-  expect alignment.error_at(30 * minute) < 177.0
-}
-
-const hour = Lengths { first: 3600 * 48_000, second: 3600 * 44_100 }
-const hour_setup = Setup { ..setup, lengths: hour }
-
-// Marks recorders that started together and don't drift. Each pair is a time in seconds, and how
-// many frames late its mark is on the second track.
-fn marks_at_seconds(times: [(Int, Int)]) -> List<Mark> {
-  times.map(((at, late)) => Mark { first: 48_000 * at, second: 44_100 * at + late })
+  expect fast_error(alignment, 30 * minute) < 177.0
 }
 
 test "three claps at the start don't give the drift of an hour" {
-  claps = marks_at_seconds([(10, -44), (20, 0), (30, 44)])
-  slip = marks_at_seconds([(3590, 88_200)])
+  claps = with_slip(with_slip(exact_marks([10s, 20s, 30s]), 0, -44), 2, 44)
+  slip = with_slip(exact_marks([3590s]), 0, 88_200)
 
   // With no lengths, there's no telling that the take goes on.
-  alignment = Alignment.new(claps + slip, setup)
+  alignment = Alignment.new(claps + slip, usual)
   expect alignment.set_aside() == 3 and alignment.drift_ppm().to_fixed(1) == "99.8"
 
   expect Alignment.new(claps + slip, hour_setup) fails :uncovered(:end, 3)
   expect Alignment.new(claps, hour_setup) fails :uncovered(:end, none)
 }
 
-fn exact_marks(times: [Int]) -> List<Mark> { marks_at_seconds(times.map(at => (at, 0))) }
-
 fn longer_hour(first: Int, second: Int) -> Setup {
-  Setup { ..setup, lengths: Lengths { first: hour.first + first, second: hour.second + second } }
+  Setup { ..usual, lengths: Lengths { first: hour.first + first, second: hour.second + second } }
+}
+
+// Marks the two ends of the hour's middle third, as if each track had this many more frames at its
+// start.
+fn middle_third(first: Int, second: Int) -> List<Mark> {
+  exact_marks([20m, 40m]).map(mark => moved(mark, first, second))
 }
 
 test "the tail may most the span, on either track" {
-  marks = exact_marks([1200, 2400])
+  marks = middle_third(0, 0)
   (first, second) = each((0, 0), (1, 0), (0, 1))
   expect Alignment.new(marks, longer_hour(first, second)).set_aside() is none
   expect Alignment.new(marks, longer_hour(1, 1)) fails :uncovered(:end, none)
 }
 
-// Moves the marks as if each track had this many more frames at its start.
-fn delayed(marks: [Mark], first: Int, second: Int) -> List<Mark> {
-  marks.map(mark => Mark { first: mark.first + first, second: mark.second + second })
-}
-
 test "the head may most the span, on either track" {
-  marks = exact_marks([1200, 2400])
   (first, second) = each((1, 0), (0, 1))
-  expect Alignment.new(delayed(marks, first, second), hour_setup).set_aside() is none
-  expect Alignment.new(delayed(marks, 1, 1), hour_setup) fails :uncovered(:start, none)
+  expect Alignment.new(middle_third(first, second), hour_setup).set_aside() is none
+  expect Alignment.new(middle_third(1, 1), hour_setup) fails :uncovered(:start, none)
 }
 
 test "the refusal says which ends need a mark" {
-  expect Alignment.new(exact_marks([1790, 1810]), hour_setup) fails :uncovered(:both, none)
-  expect Alignment.new(exact_marks([3590, 3000]), hour_setup) fails :uncovered(:start, none)
+  expect Alignment.new(exact_marks([1790s, 1810s]), hour_setup) fails :uncovered(:both, none)
+  expect Alignment.new(exact_marks([3590s, 3000s]), hour_setup) fails :uncovered(:start, none)
 }
 
 test "only the time when both recorders ran has to be covered" {
@@ -311,21 +279,23 @@ test "only the time when both recorders ran has to be covered" {
     Mark { first: 48_000 * first.2, second: 44_100 * second.2 },
   ]
   lengths = Lengths { first: 48_000 * first.0, second: 44_100 * second.0 }
-  expect Alignment.new(marks, Setup { ..setup, lengths }).set_aside() is none
+  expect Alignment.new(marks, Setup { ..usual, lengths }).set_aside() is none
 }
 
 test "each track has its own earliest and latest mark" {
   // Two calls were each marked twice, in one order on the first track and the other on the second.
-  marks = delayed(exact_marks([1200, 2400]), 2, 0) + delayed(exact_marks([1200, 2400]), 1, 1)
-  expect Alignment.new(delayed(marks, 9, 0), longer_hour(99, 1)).set_aside() is none
-  expect Alignment.new(delayed(marks, 9, 1), longer_hour(99, 3)) fails :uncovered(:both, none)
+  marks = middle_third(11, 0) + middle_third(10, 1)
+  expect Alignment.new(marks, longer_hour(99, 1)).set_aside() is none
+
+  later = middle_third(11, 1) + middle_third(10, 2)
+  expect Alignment.new(later, longer_hour(99, 3)) fails :uncovered(:both, none)
 }
 
 test "a mark at or past the end of either track leaves no tail" {
   (first, second) = each((20 * 48_000, max_frames), (max_frames, 20 * 44_100), (0, 0))
-  asked = Setup { ..setup, lengths: Lengths { first, second } }
-  expect Alignment.new(exact_marks([10, 20]), asked).set_aside() is none
-  expect Alignment.new(exact_marks([11, 20]), asked) fails :uncovered(:start, none)
+  asked = Setup { ..usual, lengths: Lengths { first, second } }
+  expect Alignment.new(exact_marks([10s, 20s]), asked).set_aside() is none
+  expect Alignment.new(exact_marks([11s, 20s]), asked) fails :uncovered(:start, none)
 }
 
 test "the times are compared to the frame in the longest take" {
@@ -339,22 +309,22 @@ test "the times are compared to the frame in the longest take" {
 }
 
 test "the other refusals come first" {
-  expect Alignment.new(exact_marks([10]), hour_setup) fails :too_few
+  expect Alignment.new(exact_marks([10s]), hour_setup) fails :too_few
 
-  one_slip = marks_at_seconds([(10, 0), (20, 44_100)])
+  one_slip = with_slip(exact_marks([10s, 20s]), 1, 44_100)
   expect Alignment.new(one_slip, hour_setup) fails :ambiguous([0, 1])
 
-  one_moment_left = marks_at_seconds([(10, 0), (10, 1), (20, 44_100)])
+  one_moment_left = with_slip(with_slip(exact_marks([10s, 10s, 20s]), 1, 1), 2, 44_100)
   expect Alignment.new(one_moment_left, hour_setup) fails :ambiguous([0, 1, 2])
 
-  two_slips = marks_at_seconds([(10, 0), (20, 44_100), (30, -44_100)])
+  two_slips = with_slip(with_slip(exact_marks([10s, 20s, 30s]), 1, 44_100), 2, -44_100)
   expect Alignment.new(two_slips, hour_setup) fails :inconsistent
 }
 
 test "marks that come after many close ones still count in the fit" {
-  early = List.filled_by(8, i => (10 + 10 * i, -44))
-  late = List.filled_by(8, i => (90 + 10 * i, 44))
-  marks = marks_at_seconds(early + late) + exact_marks([900, 1800, 2700, 3590])
+  early = List.filled_by(8, i => moved(exact_mark(10s + 10s * i), 0, -44))
+  late = List.filled_by(8, i => moved(exact_mark(90s + 10s * i), 0, 44))
+  marks = early + late + exact_marks([900s, 1800s, 2700s, 3590s])
   alignment = Alignment.new(marks, hour_setup)
   expect alignment.set_aside() is none and alignment.drift_ppm().to_fixed(3) == "0.034"
 }
@@ -365,7 +335,7 @@ const rough_setup = Setup { ..hour_setup, tolerance: 1s }
 // Returns a mark at each end of the hour and this many more, in no order. Each is spread over the
 // hour, or close to another, or a copy of one.
 fn rough_marks(edit rng: random.Rng, more: Size) -> List<Mark> {
-  var marks = exact_marks([1, 3599])
+  var marks = exact_marks([1s, 3599s])
   for _ in 0..more {
     other = rng.choice(marks) else panic("there are marks")
     kind = rng.below(3)
@@ -379,15 +349,10 @@ fn rough_marks(edit rng: random.Rng, more: Size) -> List<Mark> {
 }
 
 fn expect_least_squares(timeline: Timeline, marks: [Mark]) {
-  // The textbook formula, in whole numbers. The library's floats round a little for each mark.
+  // The library's floats round a little for each mark.
   count = i128(marks.size)
-  x = marks.sum(mark => i128(mark.first))
-  y = marks.sum(mark => i128(mark.second))
-  xx = marks.sum(mark => i128(mark.first) * mark.first)
-  xy = marks.sum(mark => i128(mark.first) * mark.second)
-  step = (count * xy - x * y) * one_frame / (count * xx - x * x)
   expect timeline.steps.low == timeline.steps.high
-  expect (timeline.steps.low - step).abs() <= 1 + count / 4
+  expect (timeline.steps.low - textbook_step(marks)).abs() <= 1 + count / 4
 
   errors = marks.sum(mark => timeline.position(mark.first) - i128(mark.second) * one_frame)
   expect errors.abs() < count

@@ -1,19 +1,16 @@
+import ./tests/helpers/marking { textbook_step, to_marks }
 import ./timeline { max_frames }
 
 const near_one = Steps { low: one_frame - one_frame / 1000, high: one_frame + one_frame / 1000 }
 
 const ten_frames = 10 * one_frame
 
-fn marks_at(pairs: [(Frame, Frame)]) -> List<Mark> {
-  pairs.map(((first, second)) => Mark { first, second })
+fn agree(pairs: [(Int, Int)], wander: Wander = 0) -> Bool {
+  agreed_steps(to_marks(pairs), near_one, wander, ten_frames) is not none
 }
 
-fn agree(pairs: [(Frame, Frame)], wander: Wander = 0) -> Bool {
-  agreed_steps(marks_at(pairs), near_one, wander, ten_frames) is not none
-}
-
-fn fitted(pairs: [(Frame, Frame)]) -> Line {
-  marks = marks_at(pairs)
+fn fitted(pairs: [(Int, Int)]) -> Line {
+  marks = to_marks(pairs)
   agreed = agreed_steps(marks, near_one, 0, ten_frames) else panic("the marks should agree")
   best_line(marks, agreed, ten_frames)
 }
@@ -42,7 +39,7 @@ test "a wander lets a middle mark be further from the line through its neighbors
 
 test "the wander limits the whole take, and not each bend" {
   // Each gap is 256 frames longer than the one before, which takes the whole wander.
-  pairs: List<(Frame, Frame)> = [
+  pairs: List<(Int, Int)> = [
     (0, 0),
     (1 << 20, 1 << 20),
     (2 << 20, (2 << 20) + 256),
@@ -90,21 +87,13 @@ test "the fit is least squares, wherever the marks are" (rough: [(u16, Wobble); 
     ((at, wobble)) => Mark { first: from + 1000 * at, second: from + 1000 * at + 99 + wobble }
   )
 
-  // The textbook formula, in whole numbers.
-  count = i128(marks.size)
-  x = marks.sum(mark => i128(mark.first - from))
-  y = marks.sum(mark => i128(mark.second - from))
-  xx = marks.sum(mark => i128(mark.first - from) * (mark.first - from))
-  xy = marks.sum(mark => i128(mark.first - from) * (mark.second - from))
-  step = (count * xy - x * y) * one_frame / (count * xx - x * x)
-
   // This is wide enough that the fit never has to be moved.
   slack = 1000 * one_frame
   agreed = agreed_steps(marks, near_one, 0, slack) else panic("the marks should agree")
   line = best_line(marks, agreed, slack)
-  expect (line.step - step).abs() <= 1
+  expect (line.step - textbook_step(marks)).abs() <= 1
 
   // The errors cancel, apart from rounding.
   errors = marks.sum(mark => line.position(mark.first) - i128(mark.second) * one_frame)
-  expect errors.abs() < count
+  expect errors.abs() < marks.size
 }

@@ -2,6 +2,7 @@ import math { tau }
 import random
 import ./alignment { Lengths, Rate, Setup }
 import ./fit { Mark }
+import ./tests/helpers/marking { exact_marks, lasting, usual, with_slip }
 import ./timeline { Line, Steps }
 
 // Aligns two recorders whose clocks don't drift, and which were at these frames at one moment.
@@ -76,21 +77,14 @@ test "a track that's empty, or ends before the first one starts, gives nothing" 
 }
 
 test "the lengths change no bit of the stream, even if the track runs past them" {
-  marks = [(10, 0), (1200, 0), (2400, 22_050), (3590, 0)].map(((at, late)) => Mark {
-    first: 48_000 * at,
-    second: 44_100 * at + late,
-  })
-
-  setup = Setup { first_rate: 48_000, second_rate: 44_100 }
-  seconds = each(3600, 1)
-  lengths = Lengths { first: 48_000 * seconds, second: 44_100 * seconds }
-  alignment = Alignment.new(marks, Setup { ..setup, lengths })
+  marks = with_slip(exact_marks([10s, 1200s, 2400s, 3590s]), 2, 22_050)
+  alignment = Alignment.new(marks, Setup { ..usual, lengths: lasting(each(1h, 1s)) })
   expect alignment.set_aside() == 2
 
   track = noise(10 * 44_100)
   out = convert(alignment, track).map(sample => sample.bits())
   expect out.size >= 10 * 48_000
-  expect out == convert(Alignment.new(marks, setup), track).map(sample => sample.bits())
+  expect out == convert(Alignment.new(marks, usual), track).map(sample => sample.bits())
 }
 
 test "pull leaves the rest of its buffer alone" {
@@ -185,7 +179,7 @@ test "a tone is clean and on time however late in the take it comes" {
   // The second clock is 50 ppm fast. This speed is a whole number of steps, so nothing is rounded.
   (second_frames, first_frames) = (963_427, 1 << 20)
   marks = [Mark { first: 0, second: 0 }, Mark { first: first_frames, second: second_frames }]
-  alignment = Alignment.new(marks, Setup { first_rate: 48_000, second_rate: 44_100 })
+  alignment = Alignment.new(marks, usual)
 
   // The tone has 29 cycles in 64 frames. It crosses the counts at which an F32, an i32 and a u32
   // run out, and then ends the longest track.

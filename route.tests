@@ -1,11 +1,11 @@
+import ./tests/helpers/marking { to_marks }
+
 // These gain or lose up to one frame in 1,024.
 const near_one = Steps { low: one_frame - one_frame / 1024, high: one_frame + one_frame / 1024 }
 const slack = 2 * one_frame
 
 // The last two are 12 frames apart, of which the steps can make up 10.
-const marks = [(0, 0), (30_001, 30_001), (30_001, 30_002), (40_241, 40_253)].map(
-  ((first, second)) => Mark { first: 1024 + first, second: 1024 + second }
-)
+const marks = to_marks([(1024, 1024), (31_025, 31_025), (31_025, 31_026), (41_265, 41_277)])
 
 fn route_at(offsets: [Int], head: Int, tail: Int) -> Route {
   positions = List.filled_by(marks.size, i => i128(marks[i].second + offsets[i]) * one_frame)

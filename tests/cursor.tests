@@ -3,13 +3,12 @@
 import math { tau }
 import ../alignment { Alignment, Rate, Setup, WanderPpm }
 import ../fit { Mark }
+import ./helpers/marking { to_marks, usual }
 import ../lockstep { Resampler }
 import ../timeline { Frame, max_frames }
 
-const usual = Setup { first_rate: 48_000, second_rate: 44_100 }
-
-fn aligned(pairs: [(Frame, Frame)], setup: Setup = usual) -> Alignment {
-  Alignment.new(pairs.map(((first, second)) => Mark { first, second }), setup)
+fn aligned(pairs: [(Int, Int)], setup: Setup = usual) -> Alignment {
+  Alignment.new(to_marks(pairs), setup)
 }
 
 fn an_hour() -> Alignment { aligned([(0, 441_000), (172_800_000, 159_208_938)]) }

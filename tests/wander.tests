@@ -3,36 +3,21 @@
 import random
 import ../alignment { Alignment, Lengths, Rate, Setup, WanderPpm }
 import ../fit { Mark }
+import ./helpers/marking {
+  every_ten_minutes, hour_setup, is_within, lasting, moved, nearest_frame, nine_warm_marks,
+  to_marks, usual, warm_marks, warm_position, warm_setup, with_slip,
+}
 import ../timeline { Frame, max_frames }
-
-const setup = Setup { first_rate: 48_000, second_rate: 44_100, wander_ppm: 10 }
-
-// Where a time falls on a track whose drift moves from 50 to 55 ppm over three hours.
-fn warm_position(seconds: Int) -> F64 {
-  time = F64(seconds)
-  44_100.0 * (time + (50.0 * time + time * time / 4320.0) / 1e6)
-}
-
-fn nearest_frame(position: F64) -> Frame { position.round().to_int() else panic("it's in range") }
-
-fn warm_mark(seconds: Int, late: Int = 0) -> Mark {
-  Mark { first: 48_000 * seconds, second: nearest_frame(warm_position(seconds)) + late }
-}
-
-const nine_marks = List.filled_by(9, i => warm_mark(1350 * i))
 
 // Returns how many milliseconds the fit is from the warm clock at worst, between two times.
 fn worst_ms(alignment: Alignment, from: Int, to: Int) -> F64 {
   var worst = 0.0
   for at in from..=to {
-    worst = max(worst, (alignment.second_position(48_000 * at) - warm_position(at)).abs() / 44.1)
+    worst =
+      max(worst, (alignment.second_position(48_000 * at) - warm_position(1s * at)).abs() / 44.1)
   }
 
   worst
-}
-
-fn is_within(frames: F64, alignment: Alignment, marks: [Mark]) -> Bool {
-  marks.all(mark => (alignment.second_position(mark.first) - F64(mark.second)).abs() <= frames)
 }
 
 fn range_text(alignment: Alignment) -> Text {
@@ -40,21 +25,17 @@ fn range_text(alignment: Alignment) -> Text {
   "{least.to_fixed(2)} to {most.to_fixed(2)}"
 }
 
-fn lasting(seconds: Int) -> Lengths {
-  Lengths { first: 48_000 * seconds, second: 44_100 * seconds }
-}
-
 test "a warm clock's marks agree once there's enough wander" {
-  expect Alignment.new(nine_marks, Setup { ..setup, wander_ppm: 0 }) fails :inconsistent
-  expect Alignment.new(nine_marks, Setup { ..setup, wander_ppm: 1 }) fails :ambiguous([0, 8])
-  expect Alignment.new(nine_marks, Setup { ..setup, wander_ppm: 2 }).set_aside() is none
+  expect Alignment.new(nine_warm_marks, Setup { ..usual, wander_ppm: 0 }) fails :inconsistent
+  expect Alignment.new(nine_warm_marks, Setup { ..usual, wander_ppm: 1 }) fails :ambiguous([0, 8])
+  expect Alignment.new(nine_warm_marks, Setup { ..usual, wander_ppm: 2 }).set_aside() is none
 }
 
 expect WanderPpm.of(-1) is none and WanderPpm.of(1001) is none
 
 test "the fit follows a warm clock" {
-  alignment = Alignment.new(nine_marks, setup)
-  expect alignment.set_aside() is none and is_within(1.0, alignment, nine_marks)
+  alignment = Alignment.new(nine_warm_marks, warm_setup)
+  expect alignment.set_aside() is none and is_within(1.0, alignment, nine_warm_marks)
   expect worst_ms(alignment, 0, 10_800) < 0.2
   expect alignment.drift_ppm().to_fixed(2) == "52.50" and range_text(alignment) == "43.08 to 61.93"
   expect alignment.drift_ppm_at(48_000 * 675).is_near(50.3, 0.1)
@@ -62,37 +43,40 @@ test "the fit follows a warm clock" {
 }
 
 test "the drift limit holds at every moment, and not just for the mean" {
-  alignment = Alignment.new(nine_marks, Setup { ..setup, max_drift_ppm: 54 })
+  alignment = Alignment.new(nine_warm_marks, Setup { ..warm_setup, max_drift_ppm: 54 })
   expect alignment.set_aside() is none and range_text(alignment) == "43.08 to 54.00"
-  expect nine_marks.all(mark => alignment.drift_ppm_at(mark.first) < 54.000_001)
-  expect Alignment.new(nine_marks, Setup { ..setup, max_drift_ppm: 52 }) fails :inconsistent
+  expect nine_warm_marks.all(mark => alignment.drift_ppm_at(mark.first) < 54.000_001)
+  expect Alignment.new(nine_warm_marks, Setup {
+    ..warm_setup,
+    max_drift_ppm: 52,
+  }) fails :inconsistent
 }
 
 test "a slip on a warm clock is set aside, and has no effect" {
-  alignment = Alignment.new(nine_marks[..4] + [warm_mark(5400, 882)] + nine_marks[5..], setup)
-  alone = Alignment.new(nine_marks[..4] + nine_marks[5..], setup)
+  alignment = Alignment.new(with_slip(nine_warm_marks, 4, 882), warm_setup)
+  alone = Alignment.new(nine_warm_marks[..4] + nine_warm_marks[5..], warm_setup)
   expect alignment.set_aside() == 4 and alignment.timeline == alone.timeline
   expect alignment.drift_ppm() == alone.drift_ppm()
   expect alignment.drift_range_ppm() == alone.drift_range_ppm()
 }
 
 test "with a wander, the kept marks still have to cover the take" {
-  marks = nine_marks[..4] + [warm_mark(10_800, 22_050)]
-  expect Alignment.new(marks, Setup { ..setup, lengths: lasting(10_800) }) fails :uncovered(:end, 4)
+  marks = with_slip(nine_warm_marks[..4] + warm_marks([3h]), 4, 22_050)
+  expect Alignment.new(marks, Setup { ..warm_setup, lengths: lasting(3h) }) fails :uncovered(
+    :end,
+    4,
+  )
 }
 
 test "the wander is the one that was asked for, to the frame" {
-  var marks = [(0, 0), (48_000_000, 44_100_396), (96_000_000, 88_200_000)].map(
-    ((first, second)) => Mark { first, second }
-  )
-  expect Alignment.new(marks, setup).set_aside() is none
-  marks[1].second += 1
-  expect Alignment.new(marks, setup) fails :ambiguous([0, 1, 2])
+  marks = to_marks([(0, 0), (48_000_000, 44_100_396), (96_000_000, 88_200_000)])
+  expect Alignment.new(marks, warm_setup).set_aside() is none
+  expect Alignment.new(with_slip(marks, 1, 1), warm_setup) fails :ambiguous([0, 1, 2])
 }
 
 test "three rough claps at the start don't spoil the rest of the take" {
-  claps = [warm_mark(10, -44), warm_mark(20), warm_mark(30, 44)]
-  alignment = Alignment.new(nine_marks + claps, setup)
+  claps = with_slip(with_slip(warm_marks([10s, 20s, 30s]), 0, -44), 2, 44)
+  alignment = Alignment.new(nine_warm_marks + claps, warm_setup)
   expect alignment.set_aside() is none and worst_ms(alignment, 1350, 10_800) < 0.3
 
   drifts = List.filled_by(10_802, at => alignment.drift_ppm_at(48_000 * at)).sorted()
@@ -105,37 +89,29 @@ test "a wander keeps the lone far mark of a clock that speeds up" {
     second: nearest_frame(44_100.0 * (F64(at) + F64(at * at) / 360e6)),
   })
 
-  hour = Setup { ..setup, lengths: lasting(3600) }
-  expect Alignment.new(marks, Setup { ..hour, wander_ppm: 0 }) fails :uncovered(:end, 4)
-  expect Alignment.new(marks, Setup { ..hour, wander_ppm: 20 }).set_aside() is none
+  expect Alignment.new(marks, Setup { ..hour_setup, wander_ppm: 0 }) fails :uncovered(:end, 4)
+  expect Alignment.new(marks, Setup { ..hour_setup, wander_ppm: 20 }).set_aside() is none
 }
 
 test "the drift is steady beyond the marks, and the mean leaves that out" {
-  marks = nine_marks[1..4] + [nine_marks[7]]
-  alignment = Alignment.new(marks, setup)
+  marks = nine_warm_marks[1..4] + [nine_warm_marks[7]]
+  alignment = Alignment.new(marks, warm_setup)
   (head, tail) = (alignment.drift_ppm_at(0), alignment.drift_ppm_at(max_frames))
   expect head.is_near(51.25, 0.02) and alignment.drift_ppm_at(marks[0].first - 1) == head
   expect tail.is_near(53.125, 0.02) and alignment.drift_ppm_at(marks[3].first) == tail
   expect alignment.drift_ppm().to_fixed(2) == "52.50"
 }
 
-// Marks an hour every ten minutes, on clocks that don't drift, with one mark this many frames late.
-fn hour_with_slip(index: Int, late: Int) -> List<Mark> {
-  List.filled_by(7, i => Mark {
-    first: 48_000 * 600 * i,
-    second: 44_100 * 600 * i + if i == index { late } else { 0 },
-  })
-}
-
 test "the more wander is allowed, the larger the slip that passes for it" {
   // These are README.md's figures, to the nearest millisecond.
   (wander_ppm, middle_ms, last_ms) = each((0, 4, 5), (10, 7, 11), (100, 34, 65))
   (index, ms) = each((3, middle_ms), (6, last_ms))
-  asked = Setup { ..setup, wander_ppm }
+  asked = Setup { ..usual, wander_ppm }
   frames = 441 * ms / 10
-  expect Alignment.new(hour_with_slip(index, frames - 22), asked).set_aside() is none
+  expect Alignment.new(with_slip(every_ten_minutes(1h), index, frames - 22), asked).set_aside()
+    is none
 
-  alignment = Alignment.new(hour_with_slip(index, frames + 22), asked) catch e {
+  alignment = Alignment.new(with_slip(every_ten_minutes(1h), index, frames + 22), asked) catch e {
     expect e is :ambiguous(suspects) and suspects.has(index)
     return
   }
@@ -145,17 +121,17 @@ test "the more wander is allowed, the larger the slip that passes for it" {
 
 test "a slip that passes for wander grows beyond the outermost mark" {
   // This is README.md's example, in which 60 ms becomes 240.
-  asked = Setup { ..setup, lengths: lasting(3600), wander_ppm: 100 }
-  alignment = Alignment.new(hour_with_slip(3, 2646)[..4], asked)
+  asked = Setup { ..hour_setup, wander_ppm: 100 }
+  alignment = Alignment.new(with_slip(every_ten_minutes(30m), 3, 2646), asked)
   expect alignment.set_aside() is none
   expect (alignment.second_position(48_000 * 3600) / 44.1).is_near(3_600_240.0, 0.1)
 }
 
 test "audio that a recorder lost looks like a slip" {
   // This is README.md's example. The second track lost 500 ms at 55 minutes.
-  asked = Setup { ..setup, lengths: lasting(3600), wander_ppm: each(0, 10, 100) }
-  alignment = Alignment.new(hour_with_slip(6, -22_050), asked)
-  expect alignment.set_aside() == 6 and is_within(0.01, alignment, hour_with_slip(6, 0))
+  asked = Setup { ..hour_setup, wander_ppm: each(0, 10, 100) }
+  alignment = Alignment.new(with_slip(every_ten_minutes(1h), 6, -22_050), asked)
+  expect alignment.set_aside() == 6 and is_within(0.01, alignment, every_ten_minutes(1h))
 }
 
 // Returns exact marks, in no order, of a clock that swings between the ends of its wander. The gaps
@@ -196,7 +172,7 @@ test "a clock that keeps within the wander is followed, however it swings" (
 
   // These use nearly all of the tolerance, one way or the other.
   off = (second_rate - 1) / 500
-  rough = exact.map(mark => Mark { ..mark, second: mark.second + off * (2 * rng.below(2) - 1) })
+  rough = exact.map(mark => moved(mark, 0, off * (2 * rng.below(2) - 1)))
   alignment = Alignment.new(rough, asked)
   expect alignment.set_aside() is none
     and is_within(F64(second_rate) / 500.0 + 0.001, alignment, rough)
