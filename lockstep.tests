@@ -3,38 +3,15 @@ import random
 import ./alignment { Lengths, Rate, Setup }
 import ./fit { Mark }
 import ./tests/helpers/marking { exact_marks, lasting, usual, with_slip }
+import ./tests/helpers/playing { Call, Pairing, aligned, bits, convert, noise, play, pull_up_to }
 import ./timeline { Line, Steps }
-
-// Aligns two recorders whose clocks don't drift, and which were at these frames at one moment.
-fn aligned(first_rate: Rate, second_rate: Rate, first: Frame, second: Frame) -> Alignment {
-  later = Mark { first: first + 100 * first_rate, second: second + 100 * second_rate }
-  Alignment.new([Mark { first, second }, later], Setup { first_rate, second_rate })
-}
-
-fn Resampler.pull_up_to(edit self, room: Size) -> List<F32> {
-  var out = List.filled(room, F32(0))
-  out.truncate(@pull(edit out))
-  out
-}
-
-fn convert(alignment: Alignment, track: [F32]) -> List<F32> {
-  var resampler = Resampler.new(alignment)
-  resampler.push(track)
-  resampler.finish()
-  resampler.pull_up_to(resampler.ready())
-}
 
 fn click(frames: Size, at: Size) -> List<F32> { List.filled_by(frames, i => F32(Int(i == at))) }
 
 fn loudest(track: [F32]) -> Int? { track.find_max_by(sample => sample.abs()) }
 
-fn noise(frames: Size) -> List<F32> {
-  var rng = random.new(7)
-  List.filled_by(frames, _ => F32(rng.float() - 0.5))
-}
-
 test "a click lands on the first track's clock" {
-  out = convert(aligned(48_000, 44_100, 0, 0), click(1470, 735))
+  out = convert(aligned(48_000, 44_100), click(1470, 735))
   expect out.size == 1600 and loudest(out) == 800
 }
 
@@ -61,19 +38,19 @@ test "a tone at the top of the passband is within -115 dB of where an hour's mar
 }
 
 test "a second recorder that was started later gets silence in front" {
-  out = convert(aligned(48_000, 24_000, 1000, 0), click(300, 0))
+  out = convert(aligned(48_000, 24_000, first: 1000), click(300, 0))
   expect out.size == 1600 and loudest(out) == 1000
   expect out[..800].all(sample => sample == 0.0)
 }
 
 test "what was recorded before the first recorder started is left out" {
-  out = convert(aligned(24_000, 48_000, 0, 1000), click(1600, 1598))
+  out = convert(aligned(24_000, 48_000, second: 1000), click(1600, 1598))
   expect out.size == 300 and loudest(out) == 299
 }
 
 test "a track that's empty, or ends before the first one starts, gives nothing" {
-  expect convert(aligned(48_000, 44_100, 0, 0), []).is_empty()
-  expect convert(aligned(48_000, 44_100, 0, 1000), noise(1000)).is_empty()
+  expect convert(aligned(48_000, 44_100), []).is_empty()
+  expect convert(aligned(48_000, 44_100, second: 1000), noise(1000)).is_empty()
 }
 
 test "the lengths change no bit of the stream, even if the track runs past them" {
@@ -82,13 +59,13 @@ test "the lengths change no bit of the stream, even if the track runs past them"
   expect alignment.set_aside() == 2
 
   track = noise(10 * 44_100)
-  out = convert(alignment, track).map(sample => sample.bits())
+  out = bits(convert(alignment, track))
   expect out.size >= 10 * 48_000
-  expect out == convert(Alignment.new(marks, usual), track).map(sample => sample.bits())
+  expect out == bits(convert(Alignment.new(marks, usual), track))
 }
 
 test "pull leaves the rest of its buffer alone" {
-  var resampler = Resampler.new(aligned(8000, 8000, 0, 0)), out = [F32(9); 3]
+  var resampler = Resampler.new(aligned(8000, 8000)), out = [F32(9); 3]
   resampler.push([0.0, 0.0])
   expect resampler.pull(edit out) == 0
   resampler.finish()
@@ -98,7 +75,7 @@ test "pull leaves the rest of its buffer alone" {
 }
 
 test "a refused chunk changes nothing" {
-  alignment = aligned(8000, 8000, 0, 0)
+  alignment = aligned(8000, 8000)
   var resampler = Resampler.new(alignment)
   resampler.push([0.5])
   for bad in [F32.nan(), F32.infinity(), -F32.max_value()] {
@@ -108,7 +85,7 @@ test "a refused chunk changes nothing" {
   resampler.push([0.25])
   resampler.finish()
   expect resampler.push([0.1]) fails :already_finished
-  expect resampler.pull_up_to(10) == convert(alignment, [0.5, 0.25])
+  expect pull_up_to(edit resampler, 10) == convert(alignment, [0.5, 0.25])
 }
 
 test "a refusal says what's wrong" {
@@ -119,7 +96,7 @@ test "a refusal says what's wrong" {
 
 test "a very quiet or loud track sounds the same, with no gate and no clipping" {
   // Scaling by a power of two is exact. The lower rate takes the path for long filters.
-  alignment = aligned(each(48_000, 4000), 44_100, 0, 0)
+  alignment = aligned(each(48_000, 4000), 44_100)
   gain = F32(2.0.powi(each(-60, 3, 90)))
   expect convert(alignment, noise(1000).map(sample => sample * gain))
     == convert(alignment, noise(1000)).map(sample => sample * gain)
@@ -127,7 +104,7 @@ test "a very quiet or loud track sounds the same, with no gate and no clipping" 
 
 test "a full-scale track can come out above full scale" {
   // These are README.md's figures.
-  alignment = aligned(48_000, 44_100, 0, 0)
+  alignment = aligned(48_000, 44_100)
   square = List.filled_by(4410, i => if i % 100 < 50 { F32(1) } else { F32(-1) })
   clipped_noise = noise(4410).map(sample => F32(1).copysign(sample))
   (track, expected) = each((square, "1.27"), (clipped_noise, "2.24"))
@@ -137,7 +114,7 @@ test "a full-scale track can come out above full scale" {
 }
 
 test "only a sample below 1e-24 is read as silence" {
-  alignment = aligned(8000, 8000, 0, 0)
+  alignment = aligned(8000, 8000)
   faintest = each(F32(1e-24), F32(-1e-24))
   expect convert(alignment, [faintest])[0].is_near(0.9535 * faintest, 1e-28)
   expect convert(alignment, [faintest.nextafter(0.0)]) == [0.0]
@@ -145,12 +122,12 @@ test "only a sample below 1e-24 is read as silence" {
 
 test "the loudest samples that are accepted don't overflow" {
   track = noise(400).map(sample => max_sample.copysign(sample))
-  expect convert(aligned(48_000, 44_100, 0, 0), track).all(sample => sample.is_finite())
+  expect convert(aligned(48_000, 44_100), track).all(sample => sample.is_finite())
 }
 
 test "a track can't grow beyond the longest that's supported" {
   // This is as if the track were already nearly that long, and all before the first one started.
-  fresh = Resampler.new(aligned(8000, 8000, 0, 0))
+  fresh = Resampler.new(aligned(8000, 8000))
   var resampler = Resampler {
     ..fresh,
     timeline: Timeline.straight(Line { start: i128(max_frames - 1) * one_frame, step: one_frame }),
@@ -161,7 +138,7 @@ test "a track can't grow beyond the longest that's supported" {
   expect resampler.push([0.0, 0.0]) fails :too_long
   resampler.push([1.0])
   resampler.finish()
-  expect resampler.pull_up_to(10).size == 1
+  expect pull_up_to(edit resampler, 10).size == 1
 }
 
 // Returns a resampler that's as if it had been given this much silence, and had passed it on.
@@ -187,7 +164,7 @@ test "a tone is clean and on time however late in the take it comes" {
   var resampler = after_silence(alignment, from)
   skipped = resampler.frames_out
   resampler.push(List.filled_by(2048, i => F32((tau * F64(29 * i) / 64.0).sin())))
-  out = resampler.pull_up_to(3000)
+  out = pull_up_to(edit resampler, 3000)
   expect out.size > 2200
   for index in 220..out.size {
     position = F64((skipped + index) * second_frames - from * first_frames) / F64(first_frames)
@@ -202,60 +179,34 @@ test "a tone follows the timeline through its bends, without a click" {
     timeline.bend(frame, if index % 2 == 0 { steps.high } else { steps.low })
   }
 
-  fresh = Resampler.new(aligned(8000, 8000, 0, 0))
+  fresh = Resampler.new(aligned(8000, 8000))
   var resampler = Resampler { ..fresh, timeline, bank: FilterBank.new(steps) }
   resampler.push(List.filled_by(1500, i => F32((tau * 0.45 * F64(i)).sin())))
-  out = resampler.pull_up_to(1400)
+  out = pull_up_to(edit resampler, 1400)
   for frame in 100..1400 {
     position = F64(timeline.position(frame)) / F64(one_frame)
     expect F64(out[frame]).is_near((tau * 0.45 * position).sin(), 0.000_001_778)
   }
 }
 
-test "the frames that have been used are forgotten" {
-  var resampler = Resampler.new(aligned(48_000, 44_100, 0, each(0, 3000)))
+fn expect_little_held(take resampler: Resampler) {
   for _ in 0..50 {
     resampler.push(noise(100))
-    _ = resampler.pull_up_to(200)
+    _ = pull_up_to(edit resampler, 200)
     expect resampler.held.size <= 4 * resampler.bank.reach + 100
   }
+}
+
+test "the frames that have been used are forgotten" {
+  expect_little_held(Resampler.new(aligned(48_000, 44_100, second: each(0, 3000))))
 }
 
 test "a handle holds no more for starting late in the take" {
-  var resampler = Resampler.starting_at(aligned(48_000, 44_100, 0, 0), each(0, 3000, max_frames))
-  for _ in 0..50 {
-    resampler.push(noise(100))
-    _ = resampler.pull_up_to(200)
-    expect resampler.held.size <= 4 * resampler.bank.reach + 100
-  }
+  expect_little_held(Resampler.starting_at(aligned(48_000, 44_100), each(0, 3000, max_frames)))
 }
 
-type Call = push(u8) | pull(u8)
-type Pairing = raise_rate | lower_rate | same_rate
-
-test "any pushes and pulls give the same bits" (calls: List<Call>, pairing: Pairing, lead: i8) {
-  (first_rate, second_rate) = match pairing {
-    :raise_rate => (48_000, 44_100)
-    :lower_rate => (16_000, 44_100)
-    :same_rate => (48_000, 48_000)
-  }
-
-  alignment = aligned(first_rate, second_rate, 500, 500 + 3 * Int(lead))
+test "any pushes and pulls give the same bits" (calls: List<Call>, rates: Pairing, lead: i8) {
+  alignment = aligned(rates.first_rate, rates.second_rate, first: 500, second: 500 + 3 * Int(lead))
   track = noise(1500)
-  var resampler = Resampler.new(alignment), out = List<F32>(), pushed = 0
-  for call in calls {
-    match call {
-      :push(size) => {
-        chunk = track[pushed..].first_items(size)
-        resampler.push(chunk)
-        pushed += chunk.size
-      }
-      :pull(room) => out.append(resampler.pull_up_to(room))
-    }
-  }
-
-  resampler.push(track[pushed..])
-  resampler.finish()
-  out.append(resampler.pull_up_to(resampler.ready()))
-  expect out.map(sample => sample.bits()) == convert(alignment, track).map(sample => sample.bits())
+  expect bits(play(Resampler.new(alignment), track, calls)) == bits(convert(alignment, track))
 }
