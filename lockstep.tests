@@ -1,8 +1,5 @@
 import math { tau }
-import random
-import ./alignment { Lengths, Rate, Setup }
-import ./fit { Mark }
-import ./tests/helpers/marking { exact_marks, lasting, usual, with_slip }
+import ./tests/helpers/marking { exact_marks, lasting, to_marks, usual, with_slip }
 import ./tests/helpers/playing { Call, Pairing, aligned, bits, convert, noise, play, pull_up_to }
 import ./timeline { Line, Steps }
 
@@ -125,49 +122,47 @@ test "the loudest samples that are accepted don't overflow" {
   expect convert(aligned(48_000, 44_100), track).all(sample => sample.is_finite())
 }
 
-test "a track can't grow beyond the longest that's supported" {
-  // This is as if the track were already nearly that long, and all before the first one started.
-  fresh = Resampler.new(aligned(8000, 8000))
-  var resampler = Resampler {
-    ..fresh,
-    timeline: Timeline.straight(Line { start: i128(max_frames - 1) * one_frame, step: one_frame }),
-    held_from: fresh.held_from + max_frames - 1,
-    frames_in: max_frames - 1,
-  }
+// Returns a handle that has taken silence up to this frame of the second track, and whose start is
+// the first frame that waits for more.
+fn after_silence(alignment: Alignment, frames: Frame) -> Resampler {
+  reach = Resampler.new(alignment).bank.reach
+  var resampler = Resampler.starting_at(alignment, alignment.timeline.frames_before(frames - reach))
+  resampler.push(List.filled(frames - resampler.entry(), F32(0)))
+  resampler
+}
 
+test "a track can't grow beyond the longest that's supported" {
+  // The first recorder was started at the last frame of the longest second track.
+  marks = to_marks([(0, max_frames - 1), (1, max_frames)])
+  alignment = Alignment.new(marks, Setup { first_rate: 8000, second_rate: 8000, tolerance: 1us })
+  var resampler = after_silence(alignment, max_frames - 1)
   expect resampler.push([0.0, 0.0]) fails :too_long
   resampler.push([1.0])
   resampler.finish()
   expect pull_up_to(edit resampler, 10).size == 1
 }
 
-// Returns a resampler that's as if it had been given this much silence, and had passed it on.
-fn after_silence(alignment: Alignment, frames: Frame) -> Resampler {
-  fresh = Resampler.new(alignment)
-  Resampler {
-    ..fresh,
-    held_from: fresh.held_from + frames,
-    frames_in: frames,
-    frames_out: fresh.timeline.frames_before(frames - fresh.bank.reach),
-  }
-}
-
 test "a tone is clean and on time however late in the take it comes" {
   // The second clock is 50 ppm fast. This speed is a whole number of steps, so nothing is rounded.
   (second_frames, first_frames) = (963_427, 1 << 20)
-  marks = [Mark { first: 0, second: 0 }, Mark { first: first_frames, second: second_frames }]
-  alignment = Alignment.new(marks, usual)
 
   // The tone has 29 cycles in 64 frames. It crosses the counts at which an F32, an i32 and a u32
   // run out, and then ends the longest track.
-  from = each(1 << 24, 1 << 31, 1 << 32, max_frames - 1024) - 1024
+  middle = each(1 << 24, 1 << 31, 1 << 32, max_frames - 1024)
+  from = middle - 1024
+
+  // A start can't be after frame 2^40. So in the last case the second recorder is started early, by
+  // just enough that the output crosses that frame in the middle of the tone.
+  early = max(0, middle - max_frames / first_frames * second_frames)
+  alignment = Alignment.new(to_marks([(0, early), (first_frames, early + second_frames)]), usual)
   var resampler = after_silence(alignment, from)
   skipped = resampler.frames_out
   resampler.push(List.filled_by(2048, i => F32((tau * F64(29 * i) / 64.0).sin())))
   out = pull_up_to(edit resampler, 3000)
   expect out.size > 2200
   for index in 220..out.size {
-    position = F64((skipped + index) * second_frames - from * first_frames) / F64(first_frames)
+    position =
+      F64((skipped + index) * second_frames - (from - early) * first_frames) / F64(first_frames)
     expect F64(out[index]).is_near((tau * 29.0 * position / 64.0).sin(), 0.000_001_778)
   }
 }
@@ -179,8 +174,7 @@ test "a tone follows the timeline through its bends, without a click" {
     timeline.bend(frame, if index % 2 == 0 { steps.high } else { steps.low })
   }
 
-  fresh = Resampler.new(aligned(8000, 8000))
-  var resampler = Resampler { ..fresh, timeline, bank: FilterBank.new(steps) }
+  var resampler = Resampler.empty(timeline, FilterBank.new(steps), start: 0, entry: 0)
   resampler.push(List.filled_by(1500, i => F32((tau * 0.45 * F64(i)).sin())))
   out = pull_up_to(edit resampler, 1400)
   for frame in 100..1400 {

@@ -3,10 +3,10 @@
 import math { tau }
 import ../alignment { Alignment, Rate, Setup, WanderPpm }
 import ../fit { Mark }
-import ./helpers/marking { to_marks, usual }
-import ./helpers/playing { Call, Pairing, aligned, bits, convert, finish_and_pull, play }
 import ../lockstep { Resampler }
 import ../timeline { Frame, max_frames }
+import ./helpers/marking { to_marks, usual }
+import ./helpers/playing { Call, Pairing, aligned, bits, convert, finish_and_pull, play }
 
 fn an_hour() -> Alignment {
   Alignment.new(to_marks([(0, 441_000), (172_800_000, 159_208_938)]), usual)
