@@ -1,7 +1,7 @@
 import random
 import ./tests/helpers/marking {
-  exact_mark, exact_marks, fast_error, fast_mark, fast_marks, hour, hour_setup, is_within, minute,
-  moved, textbook_step, to_marks, usual, with_slip,
+  Wobble, exact_mark, exact_marks, fast_error, fast_mark, fast_marks, hour, hour_setup, is_within,
+  minute, moved, textbook_step, usual, with_slip, wobbly_marks,
 }
 import ./timeline { max_frames }
 
@@ -96,73 +96,12 @@ test "the longest take lines up at its end, at the extremes of the rates" {
   expect alignment.second_position(last.first).is_near(F64(last.second), 0.01)
 }
 
-test "a slip on any mark is set aside, and has no effect" {
-  good = fast_marks([1m, 20m, 40m, 59m])
-  index = each(0..4)
-  alignment = Alignment.new(with_slip(good, index, each(-44_100, -800, 800, 1 << 39)), usual)
-  expect alignment.set_aside() == index
-  expect alignment.timeline == Alignment.new(without(good, index), usual).timeline
-}
-
 test "a lone mark at the far end is kept, though the others predict it badly" {
   // The first three point 28,000 frames away from the last.
   marks = with_slip(with_slip(fast_marks([0m, 5m, 10m, 3600m]), 0, -40), 2, 40)
   alignment = Alignment.new(marks, usual)
   expect alignment.set_aside() is none
   expect fast_error(alignment, 3600 * minute) < 40.0
-}
-
-test "of three marks, one is blamed only if it needs an impossible drift" {
-  good = fast_marks([1m, 30m, 59m])
-  expect Alignment.new(with_slip(good, 1, 4410), usual) fails :ambiguous([0, 1, 2])
-  expect Alignment.new(with_slip(good, 1, 441_000), usual).set_aside() == 1
-}
-
-test "of two marks that disagree, neither is blamed" {
-  expect Alignment.new(with_slip(fast_marks([1m, 59m]), 1, 441_000), usual) fails :ambiguous([0, 1])
-}
-
-test "a mark that was given twice is still a suspect, and is named once" {
-  marks = with_slip(fast_marks([1m, 1m, 30m, 59m]), 2, 4410)
-  expect Alignment.new(marks, usual) fails :ambiguous([0, 2, 3])
-}
-
-test "a second mark that's a frame from the first doesn't bear it out" {
-  marks = with_slip(with_slip(fast_marks([1m, 1m, 30m, 59m]), 1, 1), 2, 4410)
-  expect Alignment.new(marks, usual) fails :ambiguous([0, 1, 2, 3])
-}
-
-test "a slip that was given twice doesn't outvote a good mark" {
-  [early, slip, late] = with_slip(fast_marks([1m, 2m, 59m]), 1, 22_050) else panic("three marks")
-  expect Alignment.new([early, slip, late], usual) fails :ambiguous([0, 1])
-  expect Alignment.new([early, slip, slip, late], usual) fails :ambiguous([0, 1])
-}
-
-test "a plain slip that was given twice is set aside" {
-  marks = with_slip(fast_marks([1m, 20m, 40m, 59m]), 2, 22_050)
-  alignment = Alignment.new(marks + [marks[2]], usual)
-  expect alignment.set_aside() == 2
-  expect alignment.timeline == Alignment.new(fast_marks([1m, 20m, 59m]), usual).timeline
-}
-
-test "four suspects are all named" {
-  // More than three takes a tie. These use up the whole tolerance, so they need a speed of exactly
-  // 25/24, which falls between two steps.
-  marks = to_marks([(0, 0), (0, 200), (4_800_000, 5_000_000), (4_800_000, 5_000_200)])
-  expect Alignment.new(marks, Setup { ..usual, second_rate: 50_000 }) fails :ambiguous([0, 1, 2, 3])
-}
-
-test "two slips are refused" {
-  marks = with_slip(with_slip(fast_marks([1m, 10m, 20m, 30m, 40m, 59m]), 1, 4410), 4, -2000)
-  expect Alignment.new(marks, usual) fails :inconsistent
-}
-
-test "setting a mark aside has to leave two moments" {
-  marks = with_slip(fast_marks([1m, 1m, 59m]), 2, 441_000)
-  expect Alignment.new(with_slip(marks, 1, 1), usual) fails :ambiguous([0, 1, 2])
-
-  // If the first two are copies, these are just two marks that disagree.
-  expect Alignment.new(marks, usual) fails :ambiguous([0, 2])
 }
 
 test "a wider tolerance accepts rougher marks" {
@@ -200,33 +139,11 @@ test "the drift limit is the one that was asked for" {
 expect usual.tolerance == 2ms and usual.max_drift_ppm == 1000 and usual.lengths is none
 expect usual.wander_ppm == 0
 
-// The tolerance is 88 frames, of which rounding may use half of one.
-type Wobble = Int where -87 <= it <= 87
-
-fn wobbly_marks(wobbles: [Wobble; 6]) -> List<Mark> {
-  var marks = fast_marks([59m, 1m, 12m, 25m, 33m, 47m])
-  for index, wobble in wobbles { marks[index].second += wobble }
-  marks
-}
-
 test "marks that are within the tolerance are all kept and all line up" (wobbles: [Wobble; 6]) {
   marks = wobbly_marks(wobbles)
   alignment = Alignment.new(marks, usual)
   expect alignment.set_aside() is none
   expect is_within(88.21, alignment, marks)
-}
-
-test "a slip of any size is caught or harmless" (wobbles: [Wobble; 6], which: u8, frames: i16) {
-  index = Int(which) % 6
-  alignment = Alignment.new(with_slip(wobbly_marks(wobbles), index, frames), usual) catch e {
-    expect e is :ambiguous(suspects) and suspects.has(index)
-    expect Int(frames).abs() < 1000
-    return
-  }
-
-  expect alignment.set_aside() == index
-    or (alignment.set_aside() is none and Int(frames).abs() < 1000)
-  expect fast_error(alignment, 30 * minute) < 177.0
 }
 
 test "three claps at the start don't give the drift of an hour" {

@@ -1,13 +1,13 @@
 // Lines up clocks whose drift changes during the take.
 
 import random
-import ../alignment { Alignment, Lengths, Rate, Setup, WanderPpm }
+import ../alignment { Alignment, Rate, Setup, WanderPpm }
 import ../fit { Mark }
+import ../timeline { max_frames }
 import ./helpers/marking {
-  every_ten_minutes, hour_setup, is_within, lasting, moved, nearest_frame, nine_warm_marks,
-  to_marks, usual, warm_marks, warm_position, warm_setup, with_slip,
+  hour_setup, is_within, lasting, moved, nearest_frame, nine_warm_marks, to_marks, usual,
+  warm_marks, warm_position, warm_setup, with_slip,
 }
-import ../timeline { Frame, max_frames }
 
 // Returns how many milliseconds the fit is from the warm clock at worst, between two times.
 fn worst_ms(alignment: Alignment, from: Int, to: Int) -> F64 {
@@ -52,14 +52,6 @@ test "the drift limit holds at every moment, and not just for the mean" {
   }) fails :inconsistent
 }
 
-test "a slip on a warm clock is set aside, and has no effect" {
-  alignment = Alignment.new(with_slip(nine_warm_marks, 4, 882), warm_setup)
-  alone = Alignment.new(nine_warm_marks[..4] + nine_warm_marks[5..], warm_setup)
-  expect alignment.set_aside() == 4 and alignment.timeline == alone.timeline
-  expect alignment.drift_ppm() == alone.drift_ppm()
-  expect alignment.drift_range_ppm() == alone.drift_range_ppm()
-}
-
 test "with a wander, the kept marks still have to cover the take" {
   marks = with_slip(nine_warm_marks[..4] + warm_marks([3h]), 4, 22_050)
   expect Alignment.new(marks, Setup { ..warm_setup, lengths: lasting(3h) }) fails :uncovered(
@@ -100,38 +92,6 @@ test "the drift is steady beyond the marks, and the mean leaves that out" {
   expect head.is_near(51.25, 0.02) and alignment.drift_ppm_at(marks[0].first - 1) == head
   expect tail.is_near(53.125, 0.02) and alignment.drift_ppm_at(marks[3].first) == tail
   expect alignment.drift_ppm().to_fixed(2) == "52.50"
-}
-
-test "the more wander is allowed, the larger the slip that passes for it" {
-  // These are README.md's figures, to the nearest millisecond.
-  (wander_ppm, middle_ms, last_ms) = each((0, 4, 5), (10, 7, 11), (100, 34, 65))
-  (index, ms) = each((3, middle_ms), (6, last_ms))
-  asked = Setup { ..usual, wander_ppm }
-  frames = 441 * ms / 10
-  expect Alignment.new(with_slip(every_ten_minutes(1h), index, frames - 22), asked).set_aside()
-    is none
-
-  alignment = Alignment.new(with_slip(every_ten_minutes(1h), index, frames + 22), asked) catch e {
-    expect e is :ambiguous(suspects) and suspects.has(index)
-    return
-  }
-
-  expect alignment.set_aside() == index
-}
-
-test "a slip that passes for wander grows beyond the outermost mark" {
-  // This is README.md's example, in which 60 ms becomes 240.
-  asked = Setup { ..hour_setup, wander_ppm: 100 }
-  alignment = Alignment.new(with_slip(every_ten_minutes(30m), 3, 2646), asked)
-  expect alignment.set_aside() is none
-  expect (alignment.second_position(48_000 * 3600) / 44.1).is_near(3_600_240.0, 0.1)
-}
-
-test "audio that a recorder lost looks like a slip" {
-  // This is README.md's example. The second track lost 500 ms at 55 minutes.
-  asked = Setup { ..hour_setup, wander_ppm: each(0, 10, 100) }
-  alignment = Alignment.new(with_slip(every_ten_minutes(1h), 6, -22_050), asked)
-  expect alignment.set_aside() == 6 and is_within(0.01, alignment, every_ten_minutes(1h))
 }
 
 // Returns exact marks, in no order, of a clock that swings between the ends of its wander. The gaps

@@ -78,6 +78,15 @@ pub fn with_slip(take marks: List<Mark>, index: Size, late: Int) -> List<Mark> {
   marks
 }
 
+// The tolerance is 88 frames, of which rounding may use half of one.
+pub type Wobble = Int where -87 <= it <= 87
+
+pub fn wobbly_marks(wobbles: [Wobble; 6]) -> List<Mark> {
+  var marks = fast_marks([59m, 1m, 12m, 25m, 33m, 47m])
+  for index, wobble in wobbles { marks[index].second += wobble }
+  marks
+}
+
 pub fn is_within(frames: F64, alignment: Alignment, marks: [Mark]) -> Bool {
   marks.all(mark => (alignment.second_position(mark.first) - F64(mark.second)).abs() <= frames)
 }
