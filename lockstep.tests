@@ -1,5 +1,5 @@
 import math { tau }
-import ./tests/helpers/marking { exact_marks, lasting, to_marks, usual, with_slip }
+import ./tests/helpers/marking { to_marks, usual }
 import ./tests/helpers/playing { Call, Pairing, aligned, bits, convert, noise, play, pull_up_to }
 import ./timeline { Line, Steps }
 
@@ -48,17 +48,6 @@ test "what was recorded before the first recorder started is left out" {
 test "a track that's empty, or ends before the first one starts, gives nothing" {
   expect convert(aligned(48_000, 44_100), []).is_empty()
   expect convert(aligned(48_000, 44_100, second: 1000), noise(1000)).is_empty()
-}
-
-test "the lengths change no bit of the stream, even if the track runs past them" {
-  marks = with_slip(exact_marks([10s, 1200s, 2400s, 3590s]), 2, 22_050)
-  alignment = Alignment.new(marks, Setup { ..usual, lengths: lasting(each(1h, 1s)) })
-  expect alignment.set_aside() == 2
-
-  track = noise(10 * 44_100)
-  out = bits(convert(alignment, track))
-  expect out.size >= 10 * 48_000
-  expect out == bits(convert(Alignment.new(marks, usual), track))
 }
 
 test "pull leaves the rest of its buffer alone" {

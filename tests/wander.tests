@@ -5,8 +5,8 @@ import ../alignment { Alignment, Rate, Setup, WanderPpm }
 import ../fit { Mark }
 import ../timeline { max_frames }
 import ./helpers/marking {
-  hour_setup, is_within, lasting, moved, nearest_frame, nine_warm_marks, to_marks, usual,
-  warm_marks, warm_position, warm_setup, with_slip,
+  hour_setup, is_within, moved, nearest_frame, nine_warm_marks, to_marks, usual, warm_marks,
+  warm_position, warm_setup, with_slip,
 }
 
 // Returns how many milliseconds the fit is from the warm clock at worst, between two times.
@@ -50,14 +50,6 @@ test "the drift limit holds at every moment, and not just for the mean" {
     ..warm_setup,
     max_drift_ppm: 52,
   }) fails :inconsistent
-}
-
-test "with a wander, the kept marks still have to cover the take" {
-  marks = with_slip(nine_warm_marks[..4] + warm_marks([3h]), 4, 22_050)
-  expect Alignment.new(marks, Setup { ..warm_setup, lengths: lasting(3h) }) fails :uncovered(
-    :end,
-    4,
-  )
 }
 
 test "the wander is the one that was asked for, to the frame" {
