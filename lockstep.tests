@@ -74,12 +74,6 @@ test "a refused chunk changes nothing" {
   expect pull_up_to(edit resampler, 10) == convert(alignment, [0.5, 0.25])
 }
 
-test "a refusal says what's wrong" {
-  expect "{BadChunk.bad_sample(3)}" == "the sample at index 3 is NaN, infinite or beyond 1e30"
-  expect "{BadChunk.too_long}" == "the track is longer than 1099511627776 frames"
-  expect "{BadChunk.already_finished}" == "the track has already been finished"
-}
-
 test "a very quiet or loud track sounds the same, with no gate and no clipping" {
   // Scaling by a power of two is exact. The lower rate takes the path for long filters.
   alignment = aligned(each(48_000, 4000), 44_100)

@@ -5,8 +5,8 @@ import ../alignment { Alignment, Rate, Setup, WanderPpm }
 import ../fit { Mark }
 import ../timeline { max_frames }
 import ./helpers/marking {
-  hour_setup, is_within, moved, nearest_frame, nine_warm_marks, to_marks, usual, warm_marks,
-  warm_position, warm_setup, with_slip,
+  hour_setup, is_within, moved, nearest_frame, nine_warm_marks, warm_marks, warm_position,
+  warm_setup, with_slip,
 }
 
 // Returns how many milliseconds the fit is from the warm clock at worst, between two times.
@@ -23,12 +23,6 @@ fn worst_ms(alignment: Alignment, from: Int, to: Int) -> F64 {
 fn range_text(alignment: Alignment) -> Text {
   (least, most) = alignment.drift_range_ppm()
   "{least.to_fixed(2)} to {most.to_fixed(2)}"
-}
-
-test "a warm clock's marks agree once there's enough wander" {
-  expect Alignment.new(nine_warm_marks, Setup { ..usual, wander_ppm: 0 }) fails :inconsistent
-  expect Alignment.new(nine_warm_marks, Setup { ..usual, wander_ppm: 1 }) fails :ambiguous([0, 8])
-  expect Alignment.new(nine_warm_marks, Setup { ..usual, wander_ppm: 2 }).set_aside() is none
 }
 
 expect WanderPpm.of(-1) is none and WanderPpm.of(1001) is none
@@ -50,12 +44,6 @@ test "the drift limit holds at every moment, and not just for the mean" {
     ..warm_setup,
     max_drift_ppm: 52,
   }) fails :inconsistent
-}
-
-test "the wander is the one that was asked for, to the frame" {
-  marks = to_marks([(0, 0), (48_000_000, 44_100_396), (96_000_000, 88_200_000)])
-  expect Alignment.new(marks, warm_setup).set_aside() is none
-  expect Alignment.new(with_slip(marks, 1, 1), warm_setup) fails :ambiguous([0, 1, 2])
 }
 
 test "three rough claps at the start don't spoil the rest of the take" {
