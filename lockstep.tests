@@ -60,6 +60,25 @@ test "pull leaves the rest of its buffer alone" {
   expect resampler.pull(edit out) == 0
 }
 
+test "a frame is ready once all that its filter reads has been pushed" {
+  marks = to_marks([(0, 0), (48_000, 48_000)])
+  alignment = Alignment.new(marks, Setup { ..usual, second_rate: 48_000 })
+  (has_start, entry, waiting) = each((false, 0, 96), (true, 905, 191))
+  var resampler = if has_start {
+    Resampler.starting_at(alignment, 1000)
+  } else {
+    Resampler.new(alignment)
+  }
+
+  expect resampler.entry() == entry
+  resampler.push(noise(waiting))
+  expect resampler.ready() == 0
+  resampler.push([0.5])
+  expect resampler.ready() == 1
+  resampler.finish()
+  expect resampler.ready() == 97
+}
+
 test "a refused chunk changes nothing" {
   alignment = aligned(8000, 8000)
   var resampler = Resampler.new(alignment)
@@ -72,6 +91,19 @@ test "a refused chunk changes nothing" {
   resampler.finish()
   expect resampler.push([0.1]) fails :already_finished
   expect pull_up_to(edit resampler, 10) == convert(alignment, [0.5, 0.25])
+}
+
+test "a sample may be as large as 1e30, and the first that's larger is named" {
+  var resampler = Resampler.new(aligned(48_000, 44_100))
+  too_large = F32(1e30).nextafter(F32.infinity())
+  expect resampler.push([1e30, -1e30, too_large, F32.nan()]) fails :bad_sample(2)
+}
+
+test "a finished handle refuses any chunk for that reason" {
+  var resampler = Resampler.new(aligned(48_000, 44_100))
+  resampler.finish()
+  expect resampler.push([]) fails :already_finished
+  expect resampler.push([F32.nan()]) fails :already_finished
 }
 
 test "a very quiet or loud track sounds the same, with no gate and no clipping" {

@@ -4,8 +4,8 @@ import random
 import ../alignment { Alignment, Lengths, Rate, Setup }
 import ../fit { Mark }
 import ./helpers/marking {
-  Wobble, every_ten_minutes, exact_mark, fast_error, fast_marks, hour, hour_setup, is_within,
-  minute, moved, nearest_frame, nine_warm_marks, to_marks, usual, warm_setup, with_slip,
+  Wobble, every_ten_minutes, exact_mark, exact_marks, fast_error, fast_marks, hour, hour_setup,
+  is_within, minute, moved, nearest_frame, nine_warm_marks, to_marks, usual, warm_setup, with_slip,
   wobbly_marks,
 }
 
@@ -135,6 +135,18 @@ test "slips are of one moment up to twice the tolerance apart" {
   expect ((alignment.second_position(hour.first) - F64(hour.second)) / 44.1).to_fixed(0) == "207"
 }
 
+test "slips that are each close to the next needn't be of one moment" {
+  before: List<Mark> = [good_1, slip_58, moved(slip_58, 96, 88)]
+  one_moment = before + [moved(slip_58, 192, 176), good_59]
+  expect Alignment.new(one_moment, usual) fails :ambiguous([1, 2, 3, 4])
+  expect Alignment.new(before + [moved(slip_58, 193, 177), good_59], usual).set_aside() == 4
+}
+
+test "suspects are named by their first copies, in the order given" {
+  marks = [good_59, slip_58, slip_58, good_1, moved(slip_58, 0, 1), good_59]
+  expect Alignment.new(marks, usual) fails :ambiguous([0, 1, 4])
+}
+
 test "a repeated slip doesn't outvote a good mark of the same moment" {
   marks = [good_1, good_59, slip_59, moved(slip_59, 0, 1)]
   expect Alignment.new(marks, usual) fails :ambiguous([1, 2, 3])
@@ -224,11 +236,32 @@ test "slips of one moment never leave just good marks with the blame" (
 
 // Some faults can't be told from the marks. README.md warns of each of these.
 
+test "slips at two moments can outvote a good mark" {
+  marks = with_slip(with_slip(exact_marks([1m, 20m, 39m, 59m]), 1, 4410), 2, 8820)
+  alignment = Alignment.new(marks, each(usual, hour_setup))
+  expect alignment.set_aside() == 3
+  expect nearest_frame(alignment.second_position(hour.first)) == 158_773_694
+}
+
+test "a cluster can miss a slip on a lone far mark" {
+  marks = with_slip(exact_marks([1m, 2m, 3m, 4m, 59m]), 4, 3087)
+  alignment = Alignment.new(marks, each(usual, hour_setup))
+  expect alignment.set_aside() is none
+  expect nearest_frame(alignment.second_position(hour.first)) == 158_763_137
+}
+
 test "audio that a recorder lost looks like a slip" {
   // This is README.md's example. The second track lost 500 ms at 55 minutes.
   asked = Setup { ..hour_setup, wander_ppm: each(0, 10, 100) }
   alignment = Alignment.new(with_slip(every_ten_minutes(1h), 6, -22_050), asked)
   expect alignment.set_aside() == 6 and is_within(0.01, alignment, every_ten_minutes(1h))
+}
+
+test "audio that's lost early gets the first mark set aside, and in the middle is refused" {
+  marks = every_ten_minutes(1h)
+  after_loss = marks[1..].map(mark => moved(mark, 0, -22_050))
+  expect Alignment.new(marks[..1] + after_loss, usual).set_aside() == 0
+  expect Alignment.new(marks[..3] + after_loss.last_items(4), usual) fails :inconsistent
 }
 
 test "the more wander is allowed, the larger the slip that passes for it" {

@@ -5,8 +5,8 @@ import ../alignment { Alignment, Rate, Setup, WanderPpm }
 import ../fit { Mark }
 import ../timeline { max_frames }
 import ./helpers/marking {
-  hour_setup, is_within, moved, nearest_frame, nine_warm_marks, warm_marks, warm_position,
-  warm_setup, with_slip,
+  every_ten_minutes, exact_mark, hour_setup, is_within, moved, nearest_frame, nine_warm_marks,
+  usual, warm_marks, warm_position, warm_setup, with_slip,
 }
 
 // Returns how many milliseconds the fit is from the warm clock at worst, between two times.
@@ -72,6 +72,18 @@ test "the drift is steady beyond the marks, and the mean leaves that out" {
   expect head.is_near(51.25, 0.02) and alignment.drift_ppm_at(marks[0].first - 1) == head
   expect tail.is_near(53.125, 0.02) and alignment.drift_ppm_at(marks[3].first) == tail
   expect alignment.drift_ppm().to_fixed(2) == "52.50"
+}
+
+test "after the last mark, the trend mostly undoes a late change of drift" {
+  // This is README.md's example. The drift goes from 0 to 20 ppm at 150 minutes.
+  marks = with_slip(with_slip(every_ten_minutes(170m), 16, 529), 17, 1058)
+  alignment = Alignment.new(marks, Setup { ..usual, wander_ppm: 40 })
+  expect alignment.set_aside() is none
+  expect alignment.drift_ppm_at(489_599_999).to_fixed(1) == "20.0"
+  expect alignment.drift_ppm_at(489_600_000).to_fixed(1) == "7.4"
+
+  end = moved(exact_mark(3h), 0, 1588)
+  expect ((F64(end.second) - alignment.second_position(end.first)) / 44.1).to_fixed(1) == "7.6"
 }
 
 // Returns exact marks, in no order, of a clock that swings between the ends of its wander. The gaps
