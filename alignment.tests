@@ -1,4 +1,5 @@
 import random
+import ./setup { Rate }
 import ./tests/helpers/marking {
   exact_mark, exact_marks, fast_error, fast_mark, fast_marks, hour, hour_setup, minute, moved,
   textbook_step, usual,

@@ -3,13 +3,14 @@
 // Make an Alignment from the marks, and a Resampler from that. Then push the second track in chunks
 // from the Resampler's entry on, pull what's ready after each, and finish.
 
-// A panic would cost the editor its handle, in the middle of a take.
-must not panic
-
-import ./alignment { Alignment, Setup }
+import ./alignment { Alignment }
 import ./filter_bank { FilterBank }
 import ./fit { Mark }
+import ./setup { Setup }
 import ./timeline { Frame, Timeline, keeps_to_its_steps, max_frames, one_frame }
+
+// A panic would cost the editor its handle, in the middle of a take.
+must not panic
 
 // Why a chunk was refused. None of it was taken.
 pub type BadChunk =

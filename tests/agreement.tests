@@ -1,7 +1,8 @@
 // Marks are all kept if they're of two moments, and keep within the limits that the setup gives.
 
-import ../alignment { Alignment, Setup }
+import ../alignment { Alignment }
 import ../fit { Mark }
+import ../setup { Setup }
 import ./helpers/marking {
   Wobble, fast_error, fast_mark, fast_marks, is_within, minute, moved, nine_warm_marks, to_marks,
   usual, warm_setup, with_slip, wobbly_marks,

@@ -1,7 +1,8 @@
 // Given the lengths, the marks that are kept have to cover the take.
 
-import ../alignment { Alignment, Lengths, Setup }
+import ../alignment { Alignment }
 import ../fit { Mark }
+import ../setup { Lengths, Setup }
 import ../timeline { max_frames }
 import ./helpers/marking {
   exact_marks, hour, hour_setup, lasting, moved, nine_warm_marks, usual, warm_marks, warm_setup,

@@ -1,9 +1,10 @@
 // Plays from a start, as the editor does from its cursor.
 
 import math { tau }
-import ../alignment { Alignment, Rate, Setup, WanderPpm }
+import ../alignment { Alignment }
 import ../fit { Mark }
 import ../lockstep { Resampler }
+import ../setup { Rate, Setup, WanderPpm }
 import ../timeline { Frame, max_frames }
 import ./helpers/marking { to_marks, usual }
 import ./helpers/playing { Call, Pairing, aligned, bits, convert, finish_and_pull, play }

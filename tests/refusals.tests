@@ -1,7 +1,8 @@
 // What the errors say.
 
-import ../alignment { Alignment, BadMarks, Setup }
+import ../alignment { Alignment, BadMarks }
 import ../lockstep { BadChunk }
+import ../setup { Setup }
 import ./helpers/marking { exact_marks, fast_mark, fast_marks, minute }
 
 test "a refusal of marks says what's wrong" {

@@ -1,8 +1,9 @@
 // Which mark is set aside, which ones a refusal names, and which slips go unnoticed.
 
 import random
-import ../alignment { Alignment, Lengths, Rate, Setup }
+import ../alignment { Alignment }
 import ../fit { Mark }
+import ../setup { Lengths, Rate, Setup }
 import ./helpers/marking {
   Wobble, every_ten_minutes, exact_mark, exact_marks, fast_error, fast_marks, hour, hour_setup,
   is_within, minute, moved, nearest_frame, nine_warm_marks, to_marks, usual, warm_setup, with_slip,

@@ -1,8 +1,9 @@
 // Lines up clocks whose drift changes during the take.
 
 import random
-import ../alignment { Alignment, Rate, Setup, WanderPpm }
+import ../alignment { Alignment }
 import ../fit { Mark }
+import ../setup { Rate, Setup, WanderPpm }
 import ../timeline { max_frames }
 import ./helpers/marking {
   every_ten_minutes, exact_mark, hour_setup, is_within, moved, nearest_frame, nine_warm_marks,

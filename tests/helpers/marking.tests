@@ -1,7 +1,8 @@
 // Makes marks for the tests, on an exact, a fast and a warm clock, and checks a fit against them.
 
-import /alignment { Alignment, Lengths, Setup }
+import /alignment { Alignment }
 import /fit { Mark }
+import /setup { Lengths, Setup }
 import /timeline { Frame, one_frame }
 
 pub const usual = Setup { first_rate: 48_000, second_rate: 44_100 }

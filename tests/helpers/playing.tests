@@ -1,10 +1,11 @@
 // Makes alignments and tracks for the tests, and plays them through a Resampler.
 
 import random
-import /alignment { Alignment, Rate, Setup }
-import /lockstep { Resampler }
-import /timeline { Frame }
 import ./marking { to_marks }
+import /alignment { Alignment }
+import /lockstep { Resampler }
+import /setup { Rate, Setup }
+import /timeline { Frame }
 
 // Aligns two recorders that were at the frames `first` and `second` at one moment, and whose second
 // clock is steadily this much faster.
