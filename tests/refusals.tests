@@ -1,6 +1,7 @@
 // What the errors say.
 
-import ../alignment { Alignment, BadMarks }
+import ../alignment { Alignment }
+import ../bad_marks { BadMarks }
 import ../lockstep { BadChunk }
 import ../setup { Setup }
 import ./helpers/marking { exact_marks, fast_mark, fast_marks, minute }
