@@ -6,9 +6,10 @@ import ./agreement {
   agreement_is_exact, allow_step, can_be_explained, cover_two_moments, explains,
   limits_are_converted, slowest_steps, the_wander_widens_the_range,
 }
-import ./bad_marks { BadMarks, Ends }
+import ./bad_marks { BadMarks }
 import ./bent_fit { best_bent }
-import ./fit { Mark, Slack, Wander, best_line, span_more_than, suits_all }
+import ./cover { are_the_uncovered_ends, cover_the_take, outlasts_span, uncovered_ends }
+import ./fit { Mark, Slack, Wander, best_line, extent, span_more_than, suits_all }
 import ./route { passes }
 import ./setup { Lengths, Setup, are_allowed, is_allowed_drift, is_allowed_wander, million }
 import ./suspects {
@@ -26,39 +27,6 @@ pub type Alignment {
   mean_step: Int,
   agreed: Steps,
   slipped: Size?,
-}
-
-// Whether this many frames at this rate last longer than the marks span on the first track.
-spec fn outlasts_span(frames: Int, rate: Int, marks: [Mark], setup: Setup) -> Bool {
-  every a in marks {
-    every b in marks { frames * setup.first_rate > (b.first - a.first) * rate }
-  }
-}
-
-// Whether the lengths are given, and both tracks run for longer than the span before any mark.
-spec fn has_long_head(marks: [Mark], setup: Setup) -> Bool {
-  setup.lengths is not none and every mark in marks {
-    outlasts_span(mark.first, setup.first_rate, marks, setup)
-      and outlasts_span(mark.second, setup.second_rate, marks, setup)
-  }
-}
-
-// Whether the lengths are given, and both tracks run for longer than the span after every mark.
-spec fn has_long_tail(marks: [Mark], setup: Setup) -> Bool {
-  setup.lengths is some(lengths) and every mark in marks {
-    outlasts_span(lengths.first - mark.first, setup.first_rate, marks, setup)
-      and outlasts_span(lengths.second - mark.second, setup.second_rate, marks, setup)
-  }
-}
-
-spec fn cover_the_take(marks: [Mark], setup: Setup) -> Bool {
-  not has_long_head(marks, setup) and not has_long_tail(marks, setup)
-}
-
-// Whether these are just the ends that the marks leave uncovered.
-spec fn are_the_uncovered_ends(ends: Ends, marks: [Mark], setup: Setup) -> Bool {
-  has_long_head(marks, setup) == (ends is :start | :both)
-    and has_long_tail(marks, setup) == (ends is :end | :both)
 }
 
 // Estimates the offset and the drift from marks, which may be in any order. If the marks disagree,
@@ -315,49 +283,6 @@ export fn Alignment.drift_range_ppm(self) -> (F64, F64) {
 // Returns the position on the second track, in its frames, of one of the first track's frames.
 export fn Alignment.second_position(self, first: Frame) -> F64 {
   F64(@timeline.position(first)) / F64(one_frame)
-}
-
-// Returns the ends at which more of the take lies beyond the marks than they span, if the setup has
-// the lengths. It takes both tracks to make an echo, so at each end the shorter one counts.
-fn uncovered_ends(marks: [Mark], setup: Setup) -> Ends? {
-  require marks.size > 0
-  claim (result is none) == cover_the_take(marks, setup)
-  claim if result is some(ends) { are_the_uncovered_ends(ends, marks, setup) }
-
-  lengths = try setup.lengths
-  (first_from, first_to) = extent(marks.map(mark => mark.first))
-  (second_from, second_to) = extent(marks.map(mark => mark.second))
-
-  // These are seconds times both rates, which makes them whole numbers.
-  span = (first_to - first_from) * setup.second_rate
-  head = min(first_from * setup.second_rate, second_from * setup.first_rate)
-  tail = min(
-    (lengths.first - first_to) * setup.second_rate,
-    (lengths.second - second_to) * setup.first_rate,
-  )
-  prove every frames: Int {
-    outlasts_span(frames, setup.first_rate, marks, setup) == (frames * setup.second_rate > span)
-  }
-
-  prove every frames: Int {
-    outlasts_span(frames, setup.second_rate, marks, setup) == (frames * setup.first_rate > span)
-  }
-
-  prove has_long_head(marks, setup) == (head > span)
-  prove has_long_tail(marks, setup) == (tail > span)
-  match (head > span, tail > span) {
-    (false, false) => none
-    (true, false) => :start
-    (false, true) => :end
-    (true, true) => :both
-  }
-}
-
-// Returns the earliest and the latest of some frames.
-fn extent(frames: [Frame]) -> (Frame, Frame) {
-  require frames.size > 0
-
-  (frames.min() else panic("there are frames"), frames.max() else panic("there are frames"))
 }
 
 fn best_timeline(marks: [Mark], slowest: Steps, wander: Wander, slack: Slack) -> Timeline {

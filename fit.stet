@@ -125,6 +125,13 @@ pub fn span_more_than(marks: [Mark], frames: Size) -> Bool {
   marks.any(mark => mark.first - earliest.first > frames)
 }
 
+// Returns the earliest and the latest of some frames.
+pub fn extent(frames: [Frame]) -> (Frame, Frame) {
+  require frames.size > 0
+
+  (frames.min() else panic("there are frames"), frames.max() else panic("there are frames"))
+}
+
 // Returns the least-squares line, moved just as far as it takes to pass within `slack` of every
 // mark. `agreed` is what `agreed_steps` returned for these marks, with no wander.
 pub fn best_line(marks: [Mark], agreed: Steps, slack: Slack) -> Line {
