@@ -1,6 +1,6 @@
 // Works out from the recordist's marks how the two recorders' clocks relate.
 
-part whole_take
+part reports, accuracy
 
 import ./agreement {
   agreement_is_exact, allow_step, can_be_explained, cover_two_moments, explains,
@@ -112,6 +112,28 @@ export fn Alignment.new(marks: [Mark], setup: Setup) -> Alignment fails BadMarks
   Alignment { setup, timeline, mean_step: mean_step(timeline, kept), agreed, slipped }
 }
 
+fn best_timeline(marks: [Mark], slowest: Steps, wander: Wander, slack: Slack) -> Timeline {
+  require span_more_than(marks, 0), Step.of(slowest.high + wander) is not none
+  proved require every step: Step {
+    if slowest.has(step) { suits_all(step, wander, marks, slack) }
+  }
+
+  claim slowest.has(result.steps.low) and result.steps.high == result.steps.low + wander
+  claim passes(result, marks, slack)
+
+  if wander == 0 { return Timeline.straight(best_line(marks, slowest, slack)) }
+  best_bent(marks, slowest, wander, slack)
+}
+
+// Returns the timeline's mean step from the earliest mark to the latest.
+fn mean_step(timeline: Timeline, marks: [Mark]) -> Int {
+  require span_more_than(marks, 0)
+
+  (from, to) = extent(marks.map(mark => mark.first))
+  proof keeps_to_its_steps(timeline, from, to)
+  Int((timeline.position(to) - timeline.position(from)) / (to - from))
+}
+
 // However rough the marks, the timeline never jumps. From any frame to the next its drift is within
 // the limit, and within the wander of the drift at any other frame.
 pub proof fn the_drift_keeps_its_limits(marks: [Mark], setup: Setup, frame: Size, other: Size) {
@@ -175,51 +197,6 @@ pub proof fn one_moment_gives_no_drift(marks: [Mark], setup: Setup, moment: Fram
   }
 }
 
-// No echo builds up. Say that `truth` is how the clocks really ran, and that the kept marks are
-// good. Then a frame between any two of them is within twice the tolerance of its true place.
-// Beyond them, that grows by four times the tolerance for each further span of the two. A wander
-// adds what two timelines can bow apart by.
-pub proof fn stays_near_the_truth(
-  marks: [Mark],
-  setup: Setup,
-  truth: Timeline,
-  early: Mark,
-  late: Mark,
-  frame: Frame,
-) {
-  require early.first < late.first
-  claim if Alignment.new(marks, setup) returns fitted {
-    kept = all_but(marks, fitted.slipped else -1)
-    if explains(truth, kept, setup) and kept.has(early) and kept.has(late) {
-      fitted.timeline.gap(truth, frame).abs() * (late.first - early.first)
-        <= 2 * setup.slack() * ((frame - early.first).abs() + (frame - late.first).abs())
-          + 2 * setup.wander() * bow(early.first, late.first, frame)
-    }
-  }
-
-  if Alignment.new(marks, setup) returns fitted {
-    kept = all_but(marks, fitted.slipped else -1)
-    if explains(truth, kept, setup) and kept.has(early) and kept.has(late) {
-      limits_are_converted(fitted.timeline, kept, setup)
-      limits_are_converted(truth, kept, setup)
-      limit = 2 * setup.slack()
-
-      // Both timelines are within the tolerance of the early mark, and of the late one.
-      prove fitted.timeline.gap(truth, early.first).abs() <= limit
-        and fitted.timeline.gap(truth, late.first).abs() <= limit
-      gap_is_nearly_linear(
-        fitted.timeline,
-        truth,
-        early.first,
-        late.first,
-        frame,
-        limit,
-        setup.wander(),
-      )
-    }
-  }
-}
-
 // The lengths only decide whether marks are refused for not covering the take. They change no
 // result, nor which mark is set aside, nor any other refusal.
 pub proof fn the_lengths_only_refuse(marks: [Mark], setup: Setup) {
@@ -240,69 +217,4 @@ pub proof fn the_lengths_only_refuse(marks: [Mark], setup: Setup) {
   claim if Alignment.new(marks, plain) fails as_plain and Alignment.new(marks, setup) fails error {
     error == as_plain
   }
-}
-
-// The steps behind `drift_range_ppm` are just those that the kept marks allow, at any frame. So if
-// those marks are good, the true drift is always in the range.
-pub proof fn the_range_is_what_the_marks_allow(marks: [Mark], setup: Setup, step: Step) {
-  claim if Alignment.new(marks, setup) returns fitted {
-    fitted.agreed.has(step) == allow_step(all_but(marks, fitted.slipped else -1), setup, step)
-  }
-
-  if Alignment.new(marks, setup) returns fitted {
-    kept = all_but(marks, fitted.slipped else -1)
-    if slowest_steps(kept, setup) is some(slowest) {
-      the_wander_widens_the_range(kept, setup, slowest, step)
-    }
-  }
-}
-
-// Returns the index of the mark that was set aside, if one was.
-export fn Alignment.set_aside(self) -> Size? {
-  claim result == @slipped
-
-  @slipped
-}
-
-// Returns how much faster the second recorder's clock ran than the first's, in parts per million.
-// With a wander, that's the mean from the earliest kept mark to the latest.
-export fn Alignment.drift_ppm(self) -> F64 { @setup.drift_ppm(@mean_step) }
-
-// Returns the drift from one of the first track's frames to the next, in parts per million.
-export fn Alignment.drift_ppm_at(self, first: Frame) -> F64 {
-  @setup.drift_ppm(Int(@timeline.position(first + 1) - @timeline.position(first)))
-}
-
-// Returns the least and the most drift that the marks allow at any moment. If they're far apart,
-// the tracks may part beyond the outermost marks, and the recordist should add one nearer to each
-// end.
-export fn Alignment.drift_range_ppm(self) -> (F64, F64) {
-  (@setup.drift_ppm(@agreed.low), @setup.drift_ppm(@agreed.high))
-}
-
-// Returns the position on the second track, in its frames, of one of the first track's frames.
-export fn Alignment.second_position(self, first: Frame) -> F64 {
-  F64(@timeline.position(first)) / F64(one_frame)
-}
-
-fn best_timeline(marks: [Mark], slowest: Steps, wander: Wander, slack: Slack) -> Timeline {
-  require span_more_than(marks, 0), Step.of(slowest.high + wander) is not none
-  proved require every step: Step {
-    if slowest.has(step) { suits_all(step, wander, marks, slack) }
-  }
-
-  claim slowest.has(result.steps.low) and result.steps.high == result.steps.low + wander
-  claim passes(result, marks, slack)
-
-  if wander == 0 { return Timeline.straight(best_line(marks, slowest, slack)) }
-  best_bent(marks, slowest, wander, slack)
-}
-
-// Returns the timeline's mean step from the earliest mark to the latest.
-fn mean_step(timeline: Timeline, marks: [Mark]) -> Int {
-  require span_more_than(marks, 0)
-
-  (from, to) = extent(marks.map(mark => mark.first))
-  proof keeps_to_its_steps(timeline, from, to)
-  Int((timeline.position(to) - timeline.position(from)) / (to - from))
 }

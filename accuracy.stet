@@ -1,6 +1,51 @@
-// Says how far out the ends of a take can be, once its marks have been accepted.
+// Says how far out a take can be, once its marks have been accepted.
 
 part of alignment
+
+// No echo builds up. Say that `truth` is how the clocks really ran, and that the kept marks are
+// good. Then a frame between any two of them is within twice the tolerance of its true place.
+// Beyond them, that grows by four times the tolerance for each further span of the two. A wander
+// adds what two timelines can bow apart by.
+pub proof fn stays_near_the_truth(
+  marks: [Mark],
+  setup: Setup,
+  truth: Timeline,
+  early: Mark,
+  late: Mark,
+  frame: Frame,
+) {
+  require early.first < late.first
+  claim if Alignment.new(marks, setup) returns fitted {
+    kept = all_but(marks, fitted.slipped else -1)
+    if explains(truth, kept, setup) and kept.has(early) and kept.has(late) {
+      fitted.timeline.gap(truth, frame).abs() * (late.first - early.first)
+        <= 2 * setup.slack() * ((frame - early.first).abs() + (frame - late.first).abs())
+          + 2 * setup.wander() * bow(early.first, late.first, frame)
+    }
+  }
+
+  if Alignment.new(marks, setup) returns fitted {
+    kept = all_but(marks, fitted.slipped else -1)
+    if explains(truth, kept, setup) and kept.has(early) and kept.has(late) {
+      limits_are_converted(fitted.timeline, kept, setup)
+      limits_are_converted(truth, kept, setup)
+      limit = 2 * setup.slack()
+
+      // Both timelines are within the tolerance of the early mark, and of the late one.
+      prove fitted.timeline.gap(truth, early.first).abs() <= limit
+        and fitted.timeline.gap(truth, late.first).abs() <= limit
+      gap_is_nearly_linear(
+        fitted.timeline,
+        truth,
+        early.first,
+        late.first,
+        frame,
+        limit,
+        setup.wander(),
+      )
+    }
+  }
+}
 
 // Whether a gap is within six times the tolerance, and a little more, since a second clock that's
 // slow makes its track's head and tail seem shorter than they are. The one further part in a
