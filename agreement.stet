@@ -1,6 +1,6 @@
 // Says what it means for marks to agree under a Setup, and decides whether they do.
 
-import ./fit { Mark, agreed_steps, suits_all }
+import ./fit { Comparison, Mark, compare_pairs, suits_all }
 import ./route { has_timeline, passes, passing_suits_all }
 import ./setup { Setup, are_allowed, is_tolerated }
 import ./timeline { Frame, Step, Steps, Timeline, keeps_to_its_steps, one_frame }
@@ -37,7 +37,18 @@ pub fn agree(marks: [Mark], setup: Setup) -> Bool {
   claim result == can_be_explained(marks, setup)
 
   proof agreement_is_exact(marks, setup)
-  slowest_steps(marks, setup) is not none
+  compare(marks, setup) is :agree(_)
+}
+
+// Returns a few of the marks that disagree by themselves, or none if the marks all agree.
+pub fn find_clash(marks: [Mark], setup: Setup) -> List<Mark>? {
+  claim (result is none) == can_be_explained(marks, setup)
+  claim if result is some(clash) {
+    every mark in clash { marks.has(mark) }
+  }
+
+  proof agreement_is_exact(marks, setup)
+  if compare(marks, setup) is :clash(clash) { Set.of(clash).keys() } else { none }
 }
 
 // Whether the steps from this one to a whole wander faster are plausible, and suit the marks.
@@ -57,7 +68,14 @@ pub fn slowest_steps(marks: [Mark], setup: Setup) -> Steps? {
     could_be_slowest(steps.low, marks, setup) and could_be_slowest(steps.high, marks, setup)
   }
 
-  agreed_steps(marks, setup.slowest_candidates(), setup.wander(), setup.slack())
+  compare(marks, setup).slowest_steps()
+}
+
+fn compare(marks: [Mark], setup: Setup) -> Comparison {
+  // A slowest step has to leave room for the whole wander above it.
+  (plausible, wander) = (setup.plausible_steps(), setup.wander())
+  candidates = Steps { low: plausible.low, high: plausible.high - wander }
+  compare_pairs(marks, candidates, wander, setup.slack())
 }
 
 // Comparing the marks two at a time is enough to tell whether one timeline explains them all.

@@ -10,7 +10,7 @@ import ./route { Route, passes }
 import ./timeline { Step, Steps, Timeline, one_frame }
 
 // Returns the timeline that's closest to the marks, of those that pass within `slack` of them all.
-// `agreed` is what `agreed_steps` returned for these marks.
+// `agreed` is what `compare_pairs` found for these marks.
 pub fn best_bent(marks: [Mark], agreed: Steps, wander: Wander, slack: Slack) -> Timeline {
   require span_more_than(marks, 0), Step.of(agreed.high + wander) is not none
   proved require every step: Step {

@@ -1,4 +1,4 @@
-import ./fit { agreed_steps }
+import ./fit { compare_pairs }
 import ./timeline { max_frames }
 
 const near_one = Steps { low: one_frame - one_frame / 100, high: one_frame + one_frame / 100 }
@@ -8,7 +8,8 @@ const wander = one_frame / 1024
 
 fn fitted(marks: [Mark], slack_frames: Size) -> Timeline {
   slack = i128(slack_frames) * one_frame
-  agreed = agreed_steps(marks, near_one, wander, slack) else panic("the marks should agree")
+  agreed = compare_pairs(marks, near_one, wander, slack).slowest_steps()
+    else panic("the marks should agree")
   best_bent(marks, agreed, wander, slack)
 }
 

@@ -40,15 +40,31 @@ spec fn suits_after(step: Int, wander: Int, a: Mark, marks: [Mark], slack: Slack
 
 spec fn allows(steps: Steps?, step: Int) -> Bool { steps is some(range) and range.has(step) }
 
-// Returns each of the candidates for which a timeline can pass within `slack` of every mark, if
-// it's never slower than that step, nor faster by more than `wander`. Returns none if the marks
-// disagree.
-pub fn agreed_steps(marks: [Mark], candidates: Steps, wander: Wander, slack: Slack) -> Steps? {
+pub type Comparison =
+  // The marks agree, and each of these could be a timeline's slowest step.
+  | agree(Steps)
+  // These marks disagree by themselves: the pairs that had set the two limits, and the pair that
+  // then left no step. Some may repeat. It's an array since the search for suspects makes many of
+  // them.
+  | clash([Mark; 6])
+
+pub fn Comparison.slowest_steps(self) -> Steps? {
+  if self is :agree(steps) { steps } else { none }
+}
+
+// Finds each of the candidates for which a timeline can pass within `slack` of every mark, if it's
+// never slower than that step, nor faster by more than `wander`. If there's none, finds a clash.
+pub fn compare_pairs(marks: [Mark], candidates: Steps, wander: Wander, slack: Slack) -> Comparison {
   claim every step: Step {
-    allows(result, step) == (candidates.has(step) and suits_all(step, wander, marks, slack))
+    (result is :agree(slowest_steps) and slowest_steps.has(step))
+      == (candidates.has(step) and suits_all(step, wander, marks, slack))
   }
 
-  var steps = candidates
+  claim if result is :clash(clash) {
+    every mark in clash { marks.has(mark) }
+  }
+
+  var steps = candidates, low_pair: (Mark, Mark)? = none, high_pair: (Mark, Mark)? = none
   for i, a in marks {
     invariant every step: Step {
       steps.has(step)
@@ -62,30 +78,19 @@ pub fn agreed_steps(marks: [Mark], candidates: Steps, wander: Wander, slack: Sla
         steps.has(step) == (before.has(step) and suits_after(step, wander, a, marks[..j], slack))
       }
 
-      if a.first <= b.first { steps = try narrow(steps, wander, a, b, slack) }
-    }
-  }
-
-  steps
-}
-
-// If `agreed_steps` finds that the marks disagree, returns at most six of them that disagree by
-// themselves: the pair that leaves no step, and the pairs that had set the two limits.
-pub fn find_clash(marks: [Mark], candidates: Steps, wander: Wander, slack: Slack) -> List<Mark> {
-  claim every mark in result { marks.has(mark) }
-
-  var steps = candidates, low_pair = List<Mark>(), high_pair = List<Mark>()
-  for a in marks {
-    for b in marks {
       if a.first > b.first { continue }
-      narrowed = narrow(steps, wander, a, b, slack) else return low_pair + high_pair + [a, b]
-      if narrowed.low > steps.low { low_pair = [a, b] }
-      if narrowed.high < steps.high { high_pair = [a, b] }
+      narrowed = narrow(steps, wander, a, b, slack) else {
+        (low, high) = (low_pair else (a, b), high_pair else (a, b))
+        return :clash([low.0, low.1, high.0, high.1, a, b])
+      }
+
+      if narrowed.low > steps.low { low_pair = (a, b) }
+      if narrowed.high < steps.high { high_pair = (a, b) }
       steps = narrowed
     }
   }
 
-  []
+  :agree(steps)
 }
 
 // Keeps the steps that suit a pair of marks, each of which may be off by `slack`.
@@ -97,9 +102,12 @@ fn narrow(steps: Steps, wander: Wander, earlier: Mark, later: Mark, slack: Slack
 
   frames = i128(later.first - earlier.first)
   distance = i128(later.second - earlier.second) * one_frame
-  if frames == 0 {
-    return if distance.abs() <= 2 * slack { steps } else { none }
-  }
+
+  // Most pairs rule out no step, which can be seen without dividing.
+  keeps_all =
+    frames * steps.high - 2 * slack <= distance <= frames * (steps.low + wander) + 2 * slack
+  if keeps_all { return steps }
+  if frames == 0 { return none }
 
   // These limit the mean step between the two.
   least = -(2 * slack - distance).floor_div(frames)
@@ -133,7 +141,7 @@ pub fn extent(frames: [Frame]) -> (Frame, Frame) {
 }
 
 // Returns the least-squares line, moved just as far as it takes to pass within `slack` of every
-// mark. `agreed` is what `agreed_steps` returned for these marks, with no wander.
+// mark. `agreed` is what `compare_pairs` found for these marks, with no wander.
 pub fn best_line(marks: [Mark], agreed: Steps, slack: Slack) -> Line {
   require span_more_than(marks, 0)
   proved require every step: Step {

@@ -6,12 +6,13 @@ const near_one = Steps { low: one_frame - one_frame / 1000, high: one_frame + on
 const ten_frames = 10 * one_frame
 
 fn agree(pairs: [(Int, Int)], wander: Wander = 0) -> Bool {
-  agreed_steps(to_marks(pairs), near_one, wander, ten_frames) is not none
+  compare_pairs(to_marks(pairs), near_one, wander, ten_frames) is :agree(_)
 }
 
 fn fitted(pairs: [(Int, Int)]) -> Line {
   marks = to_marks(pairs)
-  agreed = agreed_steps(marks, near_one, 0, ten_frames) else panic("the marks should agree")
+  agreed = compare_pairs(marks, near_one, 0, ten_frames).slowest_steps()
+    else panic("the marks should agree")
   best_line(marks, agreed, ten_frames)
 }
 
@@ -75,10 +76,9 @@ test "a few marks show any disagreement" (rough: List<(u8, Wobble)>, wanders: Bo
   marks =
     rough.map(((at, wobble)) => Mark { first: 1000 * at, second: 1000 * at + 50 + wobble / 3 })
   wander = if wanders { one_frame / 4096 } else { 0 }
-  clash = find_clash(marks, near_one, wander, ten_frames)
-  expect clash.size <= 6
-  expect (agreed_steps(clash, near_one, wander, ten_frames) is none)
-    == (agreed_steps(marks, near_one, wander, ten_frames) is none)
+  if compare_pairs(marks, near_one, wander, ten_frames) is :clash(clash) {
+    expect compare_pairs(clash, near_one, wander, ten_frames) is :clash(_)
+  }
 }
 
 test "the fit is least squares, wherever the marks are" (rough: [(u16, Wobble); 5], far: Bool) {
@@ -89,7 +89,8 @@ test "the fit is least squares, wherever the marks are" (rough: [(u16, Wobble); 
 
   // This is wide enough that the fit never has to be moved.
   slack = 1000 * one_frame
-  agreed = agreed_steps(marks, near_one, 0, slack) else panic("the marks should agree")
+  agreed =
+    compare_pairs(marks, near_one, 0, slack).slowest_steps() else panic("the marks should agree")
   line = best_line(marks, agreed, slack)
   expect (line.step - textbook_step(marks)).abs() <= 1
 

@@ -83,12 +83,6 @@ pub fn Setup.wander(self) -> Wander {
   min(Int(asked), plausible.high - plausible.low)
 }
 
-// Returns the plausible steps that leave room for the whole wander above them.
-pub fn Setup.slowest_candidates(self) -> Steps {
-  plausible = @plausible_steps()
-  Steps { low: plausible.low, high: plausible.high - @wander() }
-}
-
 pub fn Setup.slack(self) -> Slack {
   claim is_tolerated(result, self) and not is_tolerated(result + 1, self)
 

@@ -4,9 +4,10 @@
 
 import ./agreement {
   agree, agreement_is_exact, can_be_explained, could_be_slowest, cover_two_moments, explains,
+  find_clash,
 }
 import ./bad_marks { BadMarks }
-import ./fit { Mark, find_clash }
+import ./fit { Mark }
 import ./setup { Setup }
 import ./timeline { Frame, Timeline }
 
@@ -144,9 +145,7 @@ pub fn find_slip(marks: [Mark], setup: Setup) -> Size? fails BadMarks {
     every index in 0..marks.size { not could_be_slip(index, marks, setup) }
   }
 
-  if agree(marks, setup) { return none }
-
-  clash = find_clash(marks, setup.slowest_candidates(), setup.wander(), setup.slack())
+  clash = find_clash(marks, setup) else return none
   alone = lone_suspects(marks, clash, setup)
   if alone.is_empty() { fail :inconsistent }
 
