@@ -59,7 +59,7 @@ pub spec fn could_be_slowest(step: Int, marks: [Mark], setup: Setup) -> Bool {
 
 // Returns the steps that could be the slowest on a timeline that explains the marks, and that uses
 // all of the wander.
-pub fn slowest_steps(marks: [Mark], setup: Setup) -> Steps? {
+pub fn find_slowest_steps(marks: [Mark], setup: Setup) -> Steps? {
   claim every step: Step {
     (result is some(steps) and steps.has(step)) == could_be_slowest(step, marks, setup)
   }
@@ -81,10 +81,10 @@ fn compare(marks: [Mark], setup: Setup) -> Comparison {
 // Comparing the marks two at a time is enough to tell whether one timeline explains them all.
 pub proof fn agreement_is_exact(marks: [Mark], setup: Setup) {
   require marks.size <= 1 << 48
-  claim can_be_explained(marks, setup) == (slowest_steps(marks, setup) is not none)
+  claim can_be_explained(marks, setup) == (find_slowest_steps(marks, setup) is not none)
 
-  if slowest_steps(marks, setup) is some(slowest) {
-    suited_steps_are_allowed(marks, setup, slowest.low, slowest.low)
+  if find_slowest_steps(marks, setup) is some(slowest_steps) {
+    suited_steps_are_allowed(marks, setup, slowest_steps.low, slowest_steps.low)
   } else {
     prove every timeline: Timeline { not explains(timeline, marks, setup) } by {
       has_a_slowest_step(timeline, marks, setup)
@@ -92,13 +92,22 @@ pub proof fn agreement_is_exact(marks: [Mark], setup: Setup) {
   }
 }
 
-pub proof fn the_wander_widens_the_range(marks: [Mark], setup: Setup, slowest: Steps, step: Step) {
+pub proof fn the_wander_widens_the_range(
+  marks: [Mark],
+  setup: Setup,
+  slowest_steps: Steps,
+  step: Step,
+) {
   require marks.size <= 1 << 48
-  require every low: Step { slowest.has(low) == could_be_slowest(low, marks, setup) }
-  claim allow_step(marks, setup, step) == (slowest.low <= step <= slowest.high + setup.wander())
+  require every low: Step {
+    slowest_steps.has(low) == could_be_slowest(low, marks, setup)
+  }
 
-  if slowest.low <= step <= slowest.high + setup.wander() {
-    suited_steps_are_allowed(marks, setup, min(step, slowest.high), step)
+  claim allow_step(marks, setup, step)
+    == (slowest_steps.low <= step <= slowest_steps.high + setup.wander())
+
+  if slowest_steps.low <= step <= slowest_steps.high + setup.wander() {
+    suited_steps_are_allowed(marks, setup, min(step, slowest_steps.high), step)
   } else {
     prove every timeline: Timeline {
       every frame: Frame {

@@ -4,7 +4,7 @@ part reports, accuracy
 
 import ./agreement {
   agreement_is_exact, allow_step, can_be_explained, cover_two_moments, explains,
-  limits_are_converted, slowest_steps, the_wander_widens_the_range,
+  limits_are_converted, find_slowest_steps, the_wander_widens_the_range,
 }
 import ./bad_marks { BadMarks }
 import ./bent_fit { best_bent }
@@ -25,7 +25,8 @@ pub type Alignment {
   setup: Setup,
   pub readonly timeline: Timeline,
   mean_step: Int,
-  agreed: Steps,
+  // Every step that the kept marks allow at some frame, so up to a wander above the slowest steps.
+  step_range: Steps,
   slipped: Size?,
 }
 
@@ -105,24 +106,27 @@ export fn Alignment.new(marks: [Mark], setup: Setup) -> Alignment fails BadMarks
   if uncovered_ends(kept, setup) is some(ends) { fail :uncovered(ends, slipped) }
 
   proof agreement_is_exact(kept, setup)
-  slowest = slowest_steps(kept, setup) else panic("the marks that are kept agree")
-  timeline = best_timeline(kept, slowest, setup.wander(), setup.slack())
+  slowest_steps = find_slowest_steps(kept, setup) else panic("the marks that are kept agree")
+  timeline = best_timeline(kept, slowest_steps, setup.wander(), setup.slack())
   proof limits_are_converted(timeline, kept, setup)
-  agreed = Steps { low: slowest.low, high: slowest.high + setup.wander() }
-  Alignment { setup, timeline, mean_step: mean_step(timeline, kept), agreed, slipped }
+  step_range = Steps { low: slowest_steps.low, high: slowest_steps.high + setup.wander() }
+  Alignment { setup, timeline, mean_step: mean_step(timeline, kept), step_range, slipped }
 }
 
-fn best_timeline(marks: [Mark], slowest: Steps, wander: Wander, slack: Slack) -> Timeline {
-  require span_more_than(marks, 0), Step.of(slowest.high + wander) is not none
+fn best_timeline(marks: [Mark], slowest_steps: Steps, wander: Wander, slack: Slack) -> Timeline {
+  require span_more_than(marks, 0), Step.of(slowest_steps.high + wander) is not none
   proved require every step: Step {
-    if slowest.has(step) { suits_all(step, wander, marks, slack) }
+    if slowest_steps.has(step) { suits_all(step, wander, marks, slack) }
   }
 
-  claim slowest.has(result.steps.low) and result.steps.high == result.steps.low + wander
+  claim slowest_steps.has(result.steps.low) and result.steps.high == result.steps.low + wander
   claim passes(result, marks, slack)
 
-  if wander == 0 { return Timeline.straight(best_line(marks, slowest, slack)) }
-  best_bent(marks, slowest, wander, slack)
+  if wander == 0 {
+    return Timeline.straight(best_line(marks, slowest_steps, slack))
+  }
+
+  best_bent(marks, slowest_steps, wander, slack)
 }
 
 // Returns the timeline's mean step from the earliest mark to the latest.
@@ -156,7 +160,7 @@ pub proof fn a_slip_has_no_effect(marks: [Mark], setup: Setup) {
       and alone.slipped is none
       and alone.timeline == with_slip.timeline
       and alone.mean_step == with_slip.mean_step
-      and alone.agreed == with_slip.agreed
+      and alone.step_range == with_slip.step_range
   }
 }
 
@@ -205,7 +209,7 @@ pub proof fn the_lengths_only_refuse(marks: [Mark], setup: Setup) {
     Alignment.new(marks, plain) returns same
       and same.slipped == fitted.slipped
       and same.timeline == fitted.timeline
-      and same.agreed == fitted.agreed
+      and same.step_range == fitted.step_range
       and identical(same.drift_ppm(), fitted.drift_ppm())
       and identical(same.drift_range_ppm(), fitted.drift_range_ppm())
   }

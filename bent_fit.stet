@@ -10,27 +10,28 @@ import ./route { Route, passes }
 import ./timeline { Step, Steps, Timeline, one_frame }
 
 // Returns the timeline that's closest to the marks, of those that pass within `slack` of them all.
-// `agreed` is what `compare_pairs` found for these marks.
-pub fn best_bent(marks: [Mark], agreed: Steps, wander: Wander, slack: Slack) -> Timeline {
-  require span_more_than(marks, 0), Step.of(agreed.high + wander) is not none
+// `slowest_steps` is what `compare_pairs` found for these marks.
+pub fn best_bent(marks: [Mark], slowest_steps: Steps, wander: Wander, slack: Slack) -> Timeline {
+  require span_more_than(marks, 0), Step.of(slowest_steps.high + wander) is not none
   proved require every step: Step {
-    if agreed.has(step) { suits_all(step, wander, marks, slack) }
+    if slowest_steps.has(step) { suits_all(step, wander, marks, slack) }
   }
 
-  claim agreed.has(result.steps.low) and result.steps.high == result.steps.low + wander
+  claim slowest_steps.has(result.steps.low) and result.steps.high == result.steps.low + wander
   claim passes(result, marks, slack)
 
   sorted = marks.sorted_by(mark => mark.first)
-  low = best_slowest_step(sorted, agreed, wander, slack)
-  best_route(sorted, low, wander, slack).follow(sorted, Steps { low, high: low + wander }, slack)
+  slowest_step = best_slowest_step(sorted, slowest_steps, wander, slack)
+  steps = Steps { low: slowest_step, high: slowest_step + wander }
+  best_route(sorted, slowest_step, wander, slack).follow(sorted, steps, slack)
 }
 
 // The squared error is convex in the slowest step, so each comparison rules out a third of them.
-fn best_slowest_step(marks: [Mark], agreed: Steps, wander: Wander, slack: Slack) -> Step {
+fn best_slowest_step(marks: [Mark], slowest_steps: Steps, wander: Wander, slack: Slack) -> Step {
   require marks.size > 0
-  claim agreed.has(result)
+  claim slowest_steps.has(result)
 
-  var low = agreed.low, high = agreed.high
+  var low = slowest_steps.low, high = slowest_steps.high
   while low < high {
     third = (high - low) / 3
     slower = errors(marks, low + third, wander, slack).sum(error => error * error)
@@ -41,14 +42,14 @@ fn best_slowest_step(marks: [Mark], agreed: Steps, wander: Wander, slack: Slack)
   low
 }
 
-fn best_route(marks: [Mark], slowest: Step, wander: Wander, slack: Slack) -> Route {
+fn best_route(marks: [Mark], slowest_step: Step, wander: Wander, slack: Slack) -> Route {
   require marks.size > 0
   claim result.positions.size == marks.size
 
   // An error may be too large for an Int in the timeline's units, so it's converted in coarser
   // ones.
   coarse =
-    errors(marks, slowest, wander, slack).map(error => (error * F64(one_frame >> 16)).round())
+    errors(marks, slowest_step, wander, slack).map(error => (error * F64(one_frame >> 16)).round())
   positions = List.filled_by(
     marks.size,
     index => i128(marks[index].second) * one_frame
@@ -70,13 +71,13 @@ fn trend(marks: [Mark], end: Mark, other_end: Mark) -> Int {
 
 // Returns how many frames after each mark the least-squares timeline passes, if this is its slowest
 // step. The marks are in order.
-fn errors(marks: [Mark], slowest: Step, wander: Wander, slack: Slack) -> List<F64> {
+fn errors(marks: [Mark], slowest_step: Step, wander: Wander, slack: Slack) -> List<F64> {
   require marks.size > 0
   claim result.size == marks.size
 
   // Measured from a line with that step, the timeline never falls, and the wander limits its rise.
-  base = start_through(marks[0], slowest)
-  targets = marks.map(mark => F64(start_through(mark, slowest) - base) / F64(one_frame))
+  base = start_through(marks[0], slowest_step)
+  targets = marks.map(mark => F64(start_through(mark, slowest_step) - base) / F64(one_frame))
   max_rises = List.filled_by(
     marks.size - 1,
     index => F64(marks[index + 1].first - marks[index].first) * F64(wander) / F64(one_frame),

@@ -8,9 +8,9 @@ const wander = one_frame / 1024
 
 fn fitted(marks: [Mark], slack_frames: Size) -> Timeline {
   slack = i128(slack_frames) * one_frame
-  agreed = compare_pairs(marks, near_one, wander, slack).slowest_steps()
+  slowest_steps = compare_pairs(marks, near_one, wander, slack).slowest_steps()
     else panic("the marks should agree")
-  best_bent(marks, agreed, wander, slack)
+  best_bent(marks, slowest_steps, wander, slack)
 }
 
 fn error_at(timeline: Timeline, mark: Mark) -> F64 {

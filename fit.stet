@@ -141,18 +141,18 @@ pub fn extent(frames: [Frame]) -> (Frame, Frame) {
 }
 
 // Returns the least-squares line, moved just as far as it takes to pass within `slack` of every
-// mark. `agreed` is what `compare_pairs` found for these marks, with no wander.
-pub fn best_line(marks: [Mark], agreed: Steps, slack: Slack) -> Line {
+// mark. `slowest_steps` is what `compare_pairs` found for these marks, with no wander.
+pub fn best_line(marks: [Mark], slowest_steps: Steps, slack: Slack) -> Line {
   require span_more_than(marks, 0)
   proved require every step: Step {
-    if agreed.has(step) { suits_all(step, 0, marks, slack) }
+    if slowest_steps.has(step) { suits_all(step, 0, marks, slack) }
   }
 
-  claim agreed.has(result.step)
+  claim slowest_steps.has(result.step)
   claim every mark in marks { is_close(result, mark, slack) }
 
-  step =
-    (least_squares_slope(marks) * F64(one_frame)).round().to_int_clamped(agreed.low, agreed.high)
+  step = (least_squares_slope(marks) * F64(one_frame)).round()
+    .to_int_clamped(slowest_steps.low, slowest_steps.high)
 
   starts = marks.map(mark => start_through(mark, step))
   lowest = starts.min() else panic("there are marks")

@@ -11,9 +11,9 @@ fn agree(pairs: [(Int, Int)], wander: Wander = 0) -> Bool {
 
 fn fitted(pairs: [(Int, Int)]) -> Line {
   marks = to_marks(pairs)
-  agreed = compare_pairs(marks, near_one, 0, ten_frames).slowest_steps()
+  slowest_steps = compare_pairs(marks, near_one, 0, ten_frames).slowest_steps()
     else panic("the marks should agree")
-  best_line(marks, agreed, ten_frames)
+  best_line(marks, slowest_steps, ten_frames)
 }
 
 test "a middle mark may be twice the slack from the line through its neighbors" {
@@ -89,9 +89,9 @@ test "the fit is least squares, wherever the marks are" (rough: [(u16, Wobble); 
 
   // This is wide enough that the fit never has to be moved.
   slack = 1000 * one_frame
-  agreed =
+  slowest_steps =
     compare_pairs(marks, near_one, 0, slack).slowest_steps() else panic("the marks should agree")
-  line = best_line(marks, agreed, slack)
+  line = best_line(marks, slowest_steps, slack)
   expect (line.step - textbook_step(marks)).abs() <= 1
 
   // The errors cancel, apart from rounding.

@@ -22,20 +22,20 @@ export fn Alignment.drift_ppm_at(self, first: Frame) -> F64 {
 // the tracks may part beyond the outermost marks, and the recordist should add one nearer to each
 // end.
 export fn Alignment.drift_range_ppm(self) -> (F64, F64) {
-  (@setup.drift_ppm(@agreed.low), @setup.drift_ppm(@agreed.high))
+  (@setup.drift_ppm(@step_range.low), @setup.drift_ppm(@step_range.high))
 }
 
 // The steps behind `drift_range_ppm` are just those that the kept marks allow, at any frame. So if
 // those marks are good, the true drift is always in the range.
 pub proof fn the_range_is_what_the_marks_allow(marks: [Mark], setup: Setup, step: Step) {
   claim if Alignment.new(marks, setup) returns fitted {
-    fitted.agreed.has(step) == allow_step(all_but(marks, fitted.slipped else -1), setup, step)
+    fitted.step_range.has(step) == allow_step(all_but(marks, fitted.slipped else -1), setup, step)
   }
 
   if Alignment.new(marks, setup) returns fitted {
     kept = all_but(marks, fitted.slipped else -1)
-    if slowest_steps(kept, setup) is some(slowest) {
-      the_wander_widens_the_range(kept, setup, slowest, step)
+    if find_slowest_steps(kept, setup) is some(slowest_steps) {
+      the_wander_widens_the_range(kept, setup, slowest_steps, step)
     }
   }
 }
