@@ -5,7 +5,7 @@
 // gain little from a change of speed, and so can't use up the wander that the rest of the take
 // needs.
 
-import ./fit { Mark, Slack, Wander, least_squares_slope, span_more_than, start_through, suits_all }
+import ./fit { Mark, Slack, Wander, least_squares_slope, offset_through, span_more_than, suits_all }
 import ./route { Route, passes }
 import ./timeline { Step, Steps, Timeline, one_frame }
 
@@ -56,7 +56,11 @@ fn best_route(marks: [Mark], slowest_step: Step, wander: Wander, slack: Slack) -
       + i128(coarse[index].to_int_clamped()) * (1 << 16),
   )
   (earliest, latest) = (marks[0], marks[marks.size - 1])
-  Route { head: trend(marks, earliest, latest), positions, tail: trend(marks, latest, earliest) }
+  Route {
+    step_before: trend(marks, earliest, latest),
+    positions,
+    step_after: trend(marks, latest, earliest),
+  }
 }
 
 // Returns the step to go on with beyond one end of the marks. The outermost two may be rough and
@@ -76,8 +80,8 @@ fn errors(marks: [Mark], slowest_step: Step, wander: Wander, slack: Slack) -> Li
   claim result.size == marks.size
 
   // Measured from a line with that step, the timeline never falls, and the wander limits its rise.
-  base = start_through(marks[0], slowest_step)
-  targets = marks.map(mark => F64(start_through(mark, slowest_step) - base) / F64(one_frame))
+  base = offset_through(marks[0], slowest_step)
+  targets = marks.map(mark => F64(offset_through(mark, slowest_step) - base) / F64(one_frame))
   max_rises = List.filled_by(
     marks.size - 1,
     index => F64(marks[index + 1].first - marks[index].first) * F64(wander) / F64(one_frame),

@@ -47,11 +47,11 @@ pub fn FilterBank.new(steps: Steps) -> FilterBank {
   claim (result.reach - 8) * one_frame < 92 * lower_frame <= result.reach * one_frame
   claim result.phases * lower_frame >= 1024 * one_frame
 
-  // To lower the rate, the filter is stretched. It's then smoother, and needs fewer phases.
-  stretch = max(steps.high, one_frame)
-  least_reach = (i128(filter_frames / 2) * stretch + one_frame - 1) / one_frame
+  // To lower the rate, the filter is widened. It's then smoother, and needs fewer phases.
+  widening = max(steps.high, one_frame)
+  least_reach = (i128(filter_frames / 2) * widening + one_frame - 1) / one_frame
   reach = Int(least_reach).round_up(lanes / 2)
-  phases = (max_phases * one_frame).ceil_div(stretch)
+  phases = (max_phases * one_frame).ceil_div(widening)
 
   // One bank serves every step, so the sound doesn't change at a bend. The edge is placed for the
   // middle step, since there's room on each side of it for half of the widest wander, but not all.

@@ -4,7 +4,7 @@
 // and not how far each is from a trend, means that a lone mark at the far end of a take isn't
 // doubted just because the marks near the start predict it badly.
 
-import ./timeline { Frame, Line, Start, Step, Steps, max_slack, one_frame }
+import ./timeline { Frame, Line, Offset, Step, Steps, max_slack, one_frame }
 
 // One moment that was heard on both tracks, as a count of frames from the start of each.
 pub data Mark { first: Frame, second: Frame }
@@ -17,7 +17,7 @@ pub type Wander = Int where 0 <= it <= one_frame
 
 // Whether the line passes within `slack` of the mark.
 pub spec fn is_close(line: Line, mark: Mark, slack: Slack) -> Bool {
-  -slack <= line.start + mark.first * line.step - mark.second * one_frame <= slack
+  -slack <= line.offset + mark.first * line.step - mark.second * one_frame <= slack
 }
 
 // Whether a timeline whose steps are from `step` to `step + wander` could pass within `slack` of
@@ -154,29 +154,29 @@ pub fn best_line(marks: [Mark], slowest_steps: Steps, slack: Slack) -> Line {
   step = (least_squares_slope(marks) * F64(one_frame)).round()
     .to_int_clamped(slowest_steps.low, slowest_steps.high)
 
-  starts = marks.map(mark => start_through(mark, step))
-  lowest = starts.min() else panic("there are marks")
-  highest = starts.max() else panic("there are marks")
-  mean = mean_above(lowest, starts)
-  Line { start: mean.clamp(highest - slack, lowest + slack), step }
+  offsets = marks.map(mark => offset_through(mark, step))
+  lowest = offsets.min() else panic("there are marks")
+  highest = offsets.max() else panic("there are marks")
+  mean = mean_above(lowest, offsets)
+  Line { offset: mean.clamp(highest - slack, lowest + slack), step }
 }
 
-// Returns the mean of starts that are close together, without adding up their whole size.
-fn mean_above(lowest: Start, starts: [i128]) -> i128 {
-  proved require starts.size > 0, every start in starts { 0 <= start - lowest <= 2 * max_slack }
+// Returns the mean of offsets that are close together, without adding up their whole size.
+fn mean_above(lowest: Offset, offsets: [i128]) -> i128 {
+  proved require offsets.size > 0, every offset in offsets { 0 <= offset - lowest <= 2 * max_slack }
 
   var excess: i128 = 0
-  for index, start in starts {
+  for index, offset in offsets {
     invariant 0 <= excess <= index * 2 * max_slack
 
-    excess += start - lowest
+    excess += offset - lowest
   }
 
-  lowest + excess / starts.size
+  lowest + excess / offsets.size
 }
 
-// Returns the start of the line that has this step and passes exactly through the mark.
-pub fn start_through(mark: Mark, step: Step) -> i128 {
+// Returns the offset of the line that has this step and passes exactly through the mark.
+pub fn offset_through(mark: Mark, step: Step) -> i128 {
   i128(mark.second) * one_frame - i128(mark.first) * step
 }
 

@@ -55,19 +55,19 @@ test "no wander lets a timeline jump" {
 }
 
 test "exact marks give the exact line, in any order" {
-  expected = Line { start: -100 * one_frame, step: one_frame + one_frame / 4096 }
+  expected = Line { offset: -100 * one_frame, step: one_frame + one_frame / 4096 }
   expect fitted([(4096, 3997), (8192, 8094), (40_960, 40_870)]) == expected
   expect fitted([(40_960, 40_870), (4096, 3997), (8192, 8094)]) == expected
 }
 
 test "errors in the marks are averaged" {
   line = fitted([(0, 103), (10_000, 10_097), (20_000, 20_097), (30_000, 30_103)])
-  expect line == Line { start: 100 * one_frame, step: one_frame }
+  expect line == Line { offset: 100 * one_frame, step: one_frame }
 }
 
 test "the line is moved to reach a mark that least squares would miss" {
   line = fitted([(0, 0), (10_000, 10_000), (20_000, 20_018), (30_000, 30_000), (40_000, 40_000)])
-  expect line == Line { start: 8 * one_frame, step: one_frame }
+  expect line == Line { offset: 8 * one_frame, step: one_frame }
 }
 
 type Wobble = Int where -50 <= it <= 50

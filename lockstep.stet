@@ -265,7 +265,7 @@ export fn Resampler.pull(edit self, edit out: [F32]) -> Size {
   var stretch = @timeline.stretch_from(@frames_out)
   for index in 0..count {
     invariant every later in @frames_out + index..=stretch.until {
-      @timeline.place(later) == stretch.line.start + later * stretch.line.step
+      @timeline.place(later) == stretch.line.offset + later * stretch.line.step
     }
 
     frame = @frames_out + index

@@ -90,7 +90,7 @@ test "a tone is clean and on time however late in the take it comes" {
 
 test "a tone follows the timeline through its bends, without a click" {
   steps = Steps { low: one_frame - one_frame / 2000, high: one_frame + one_frame / 2000 }
-  var timeline = Timeline.new(Line { start: 0, step: steps.low }, steps)
+  var timeline = Timeline.new(Line { offset: 0, step: steps.low }, steps)
   for index, frame in [300, 301, 302, 700, 1100] {
     timeline.bend(frame, if index % 2 == 0 { steps.high } else { steps.low })
   }

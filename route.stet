@@ -7,7 +7,7 @@ import ./fit { Mark, Slack, suits, suits_all }
 import ./timeline { Frame, Line, Step, Steps, Timeline, keeps_to_its_steps, max_frames, one_frame }
 
 // A position for each mark, and the steps to take before the first of them and after the last.
-pub data Route { head: Int, positions: List<i128>, tail: Int }
+pub data Route { step_before: Int, positions: List<i128>, step_after: Int }
 
 pub spec fn are_in_order(marks: [Mark]) -> Bool {
   every later, mark in marks {
@@ -40,15 +40,16 @@ pub fn Route.follow(self, marks: [Mark], steps: Steps, slack: Slack) -> Timeline
   claim result.steps == steps and passes(result, marks, slack)
 
   // The drift is steady before the earliest mark, and after the latest.
-  claim every frame in 0..marks[0].first { result.pace(frame) == steps.nearest(@head) }
+  claim every frame in 0..marks[0].first { result.pace(frame) == steps.nearest(@step_before) }
   claim every frame: Frame {
-    frame < marks[marks.size - 1].first or result.pace(frame) == steps.nearest(@tail)
+    frame < marks[marks.size - 1].first or result.pace(frame) == steps.nearest(@step_after)
   }
 
   var frame = marks[0].first
   var position = nearest_in_reach(@positions[0], frame, marks, steps, slack)
-  head = steps.nearest(@head)
-  var timeline = Timeline.new(Line { start: position - i128(frame) * head, step: head }, steps)
+  step_before = steps.nearest(@step_before)
+  var timeline =
+    Timeline.new(Line { offset: position - i128(frame) * step_before, step: step_before }, steps)
   for index, mark in marks {
     invariant frame == marks[max(index - 1, 0)].first
     invariant timeline.place(frame) == position
@@ -68,7 +69,7 @@ pub fn Route.follow(self, marks: [Mark], steps: Steps, slack: Slack) -> Timeline
     frame = mark.first
   }
 
-  timeline.bend(frame, steps.nearest(@tail))
+  timeline.bend(frame, steps.nearest(@step_after))
   timeline
 }
 
@@ -90,19 +91,21 @@ fn nearest_in_reach(wanted: i128, frame: Frame, marks: [Mark], steps: Steps, sla
 
 // If some steps suit every pair of marks, then one timeline with those steps is close to them all,
 // and it can end with any of them.
-pub proof fn has_timeline(marks: [Mark], steps: Steps, slack: Slack, tail: Step) {
-  require suits_all(steps.low, steps.high - steps.low, marks, slack), steps.has(tail)
+pub proof fn has_timeline(marks: [Mark], steps: Steps, slack: Slack, step_after: Step) {
+  require suits_all(steps.low, steps.high - steps.low, marks, slack), steps.has(step_after)
   require marks.size <= 1 << 48
   claim any timeline: Timeline {
-    timeline.steps == steps and passes(timeline, marks, slack) and timeline.pace(max_frames) == tail
+    timeline.steps == steps
+      and passes(timeline, marks, slack)
+      and timeline.pace(max_frames) == step_after
   }
 
   if marks.size == 0 {
-    prove Timeline.new(Line { start: 0, step: tail }, steps).pace(max_frames) == tail
+    prove Timeline.new(Line { offset: 0, step: step_after }, steps).pace(max_frames) == step_after
   } else {
-    route = Route { head: tail, positions: marks.map(_ => i128(0)), tail }
+    route = Route { step_before: step_after, positions: marks.map(_ => i128(0)), step_after }
     timeline = route.follow(marks.sorted_by(mark => mark.first), steps, slack)
-    prove passes(timeline, marks, slack) and timeline.pace(max_frames) == tail
+    prove passes(timeline, marks, slack) and timeline.pace(max_frames) == step_after
   }
 }
 

@@ -7,9 +7,9 @@ const slack = 2 * one_frame
 // The last two are 12 frames apart, of which the steps can make up 10.
 const marks = to_marks([(1024, 1024), (31_025, 31_025), (31_025, 31_026), (41_265, 41_277)])
 
-fn route_at(offsets: [Int], head: Int, tail: Int) -> Route {
-  positions = List.filled_by(marks.size, i => i128(marks[i].second + offsets[i]) * one_frame)
-  Route { head, positions, tail }
+fn route_at(errors: [Int], step_before: Int, step_after: Int) -> Route {
+  positions = List.filled_by(marks.size, i => i128(marks[i].second + errors[i]) * one_frame)
+  Route { step_before, positions, step_after }
 }
 
 test "a route that keeps to the limits is followed exactly" {
@@ -27,12 +27,13 @@ test "a timeline leaves its route in time to reach a later mark" {
 }
 
 test "any route gives a timeline within the limits" (
-  offsets: [i8; 4],
-  head: Int,
-  tail: Int,
+  errors: [i8; 4],
+  step_before: Int,
+  step_after: Int,
   at: u16,
 ) {
-  timeline = route_at(offsets.map(offset => Int(offset)), head, tail).follow(marks, near_one, slack)
+  timeline = route_at(errors.map(error => Int(error)), step_before, step_after)
+    .follow(marks, near_one, slack)
   for mark in marks {
     expect (timeline.position(mark.first) - i128(mark.second) * one_frame).abs() <= slack
   }

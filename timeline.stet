@@ -23,24 +23,24 @@ pub spec fn Steps.has(self, step: Int) -> Bool { @low <= step <= @high }
 pub fn Steps.nearest(self, step: Int) -> Step { step.clamp(@low, @high) }
 
 // Where the first track's frame 0 falls. It's negative if the second recorder was started later.
-pub type Start = i128 where -(1 << 100) <= it <= 1 << 100
+pub type Offset = i128 where -(1 << 100) <= it <= 1 << 100
 
 // How far a good mark may be from a timeline.
 pub const max_slack: i128 = 1 << 72
 
 // A steady drift. The second track starts no later than a mark could put it, so the first one's
 // frames can be counted.
-pub data Line { start: Start, step: Step } where start >= -(i128(max_frames) * step + max_slack)
+pub data Line { offset: Offset, step: Step } where offset >= -(i128(max_frames) * step + max_slack)
 
 // Returns the position on the second track of one of the first track's frames.
-pub fn Line.position(self, frame: Size) -> i128 { @start + i128(frame) * @step }
+pub fn Line.position(self, frame: Size) -> i128 { @offset + i128(frame) * @step }
 
 // Returns how many of the first track's frames fall before one of the second track's.
 pub fn Line.frames_before(self, second: Int) -> Size {
   require second <= max_frames
   claim every frame: Size { (frame < result) == (@position(frame) < second * one_frame) }
 
-  distance = i128(second) * one_frame - @start
+  distance = i128(second) * one_frame - @offset
   if distance <= 0 { 0 } else { Int((distance - 1) / @step + 1) }
 }
 
@@ -66,9 +66,9 @@ spec fn are_joined(first: Line, bends: [Bend], steps: Steps) -> Bool {
 }
 
 spec fn place_on(first: Line, bends: [Bend], frame: Int) -> Int {
-  last = bends.last() else return first.start + frame * first.step
+  last = bends.last() else return first.offset + frame * first.step
   if frame < last.frame { return place_on(first, bends[..bends.size - 1], frame) }
-  last.line.start + frame * last.line.step
+  last.line.offset + frame * last.line.step
 }
 
 // Where a frame falls on the second track: on the line of the latest bend that it has reached.
@@ -90,7 +90,7 @@ pub spec fn Timeline.is_straight_from(self, frame: Int) -> Bool {
 pub fn Timeline.new(line: Line, steps: Steps) -> Timeline {
   proved require steps.has(line.step)
   claim result.steps == steps and result.is_straight_from(0)
-  claim every frame: Size { result.place(frame) == line.start + frame * line.step }
+  claim every frame: Size { result.place(frame) == line.offset + frame * line.step }
 
   Timeline { first: line, bends: [], steps }
 }
@@ -109,8 +109,8 @@ pub fn Timeline.bend(edit self, frame: Frame, step: Step) {
     @place(other) == (old self).place(min(other, frame)) + max(other - frame, 0) * step
   }
 
-  start = @position(frame) - i128(frame) * step
-  @bends.push(Bend { frame, line: Line { start, step } })
+  offset = @position(frame) - i128(frame) * step
+  @bends.push(Bend { frame, line: Line { offset, step } })
 }
 
 // Bends the timeline at `from`, so that it arrives at exactly this position at `to`.
@@ -136,13 +136,13 @@ pub data Stretch { line: Line, until: Size }
 pub fn Timeline.stretch_from(self, frame: Size) -> Stretch {
   claim frame <= result.until
   claim every later in frame..=result.until {
-    @place(later) == result.line.start + later * result.line.step
+    @place(later) == result.line.offset + later * result.line.step
   }
 
   passed = @bends.partition_point(bend => bend.frame <= frame)
   stretch = Stretch { line: @line(passed), until: @bends.get(passed)?.frame else (1 << 56) }
   prove every later in frame..=stretch.until {
-    @place(later) == stretch.line.start + later * stretch.line.step
+    @place(later) == stretch.line.offset + later * stretch.line.step
   } by {
     follows_its_line(@first, @bends, @steps, passed, later)
   }
@@ -204,7 +204,7 @@ proof fn follows_its_line(first: Line, bends: [Bend], steps: Steps, passed: Int,
   require passed == bends.size or frame <= bends[passed].frame
 
   spec line = line_after(passed, first, bends)
-  claim place_on(first, bends, frame) == line.start + frame * line.step
+  claim place_on(first, bends, frame) == line.offset + frame * line.step
 
   if passed < bends.size {
     follows_its_line(first, bends[..bends.size - 1], steps, passed, frame)

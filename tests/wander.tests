@@ -69,9 +69,9 @@ test "a wander keeps the lone far mark of a clock that speeds up" {
 test "the drift is steady beyond the marks, and the mean leaves that out" {
   marks = nine_warm_marks[1..4] + [nine_warm_marks[7]]
   alignment = Alignment.new(marks, warm_setup)
-  (head, tail) = (alignment.drift_ppm_at(0), alignment.drift_ppm_at(max_frames))
-  expect head.is_near(51.25, 0.02) and alignment.drift_ppm_at(marks[0].first - 1) == head
-  expect tail.is_near(53.125, 0.02) and alignment.drift_ppm_at(marks[3].first) == tail
+  (before, after) = (alignment.drift_ppm_at(0), alignment.drift_ppm_at(max_frames))
+  expect before.is_near(51.25, 0.02) and alignment.drift_ppm_at(marks[0].first - 1) == before
+  expect after.is_near(53.125, 0.02) and alignment.drift_ppm_at(marks[3].first) == after
   expect alignment.drift_ppm().to_fixed(2) == "52.50"
 }
 
