@@ -16,7 +16,7 @@ pub proof fn stays_near_the_truth(
 ) {
   require early.first < late.first
   claim if Alignment.new(marks, setup) returns fitted {
-    kept = all_but(marks, fitted.slipped else -1)
+    kept = all_but(marks, fitted.slipped)
     if explains(truth, kept, setup) and kept.has(early) and kept.has(late) {
       fitted.timeline.gap(truth, frame).abs() * (late.first - early.first)
         <= 2 * setup.slack() * ((frame - early.first).abs() + (frame - late.first).abs())
@@ -25,7 +25,7 @@ pub proof fn stays_near_the_truth(
   }
 
   if Alignment.new(marks, setup) returns fitted {
-    kept = all_but(marks, fitted.slipped else -1)
+    kept = all_but(marks, fitted.slipped)
     if explains(truth, kept, setup) and kept.has(early) and kept.has(late) {
       limits_are_converted(fitted.timeline, kept, setup)
       limits_are_converted(truth, kept, setup)
@@ -70,14 +70,14 @@ pub proof fn the_whole_take_lines_up(marks: [Mark], setup: Setup, truth: Timelin
     and frame <= lengths.first
     and 0 <= truth.position(frame) <= lengths.second * one_frame
   claim if Alignment.new(marks, setup) returns fitted {
-    kept = all_but(marks, fitted.slipped else -1)
+    kept = all_but(marks, fitted.slipped)
     if explains(truth, kept, setup) {
       lines_up(fitted.timeline.gap(truth, frame), frame, kept, setup)
     }
   }
 
   if Alignment.new(marks, setup) returns fitted and setup.lengths is some(lengths) {
-    kept = all_but(marks, fitted.slipped else -1)
+    kept = all_but(marks, fitted.slipped)
     if explains(truth, kept, setup) {
       cover_limits_the_gap(kept, setup, lengths, fitted.timeline, truth, frame)
     }

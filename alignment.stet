@@ -38,18 +38,14 @@ pub type Alignment {
 export fn Alignment.new(marks: [Mark], setup: Setup) -> Alignment fails BadMarks {
   // The tracks line up at every mark that's kept.
   claim if succeeds {
-    explains(result.timeline, all_but(marks, result.slipped else -1), setup)
+    explains(result.timeline, all_but(marks, result.slipped), setup)
   }
 
   // The marks that are kept are of two or more moments.
-  claim if succeeds {
-    cover_two_moments(all_but(marks, result.slipped else -1), setup)
-  }
+  claim if succeeds { cover_two_moments(all_but(marks, result.slipped), setup) }
 
   // The marks that are kept leave no more of the take at either end than they span.
-  claim if succeeds {
-    cover_the_take(all_but(marks, result.slipped else -1), setup)
-  }
+  claim if succeeds { cover_the_take(all_but(marks, result.slipped), setup) }
 
   // Marks that are all good are all kept.
   claim if cover_two_moments(marks, setup) and can_be_explained(marks, setup) {
@@ -91,7 +87,7 @@ export fn Alignment.new(marks: [Mark], setup: Setup) -> Alignment fails BadMarks
   }
 
   claim if fails :uncovered(ends, aside) {
-    are_the_uncovered_ends(ends, all_but(marks, aside else -1), setup)
+    are_the_uncovered_ends(ends, all_but(marks, aside), setup)
   }
 
   if not span_more_than(marks, setup.moment_frames()) { fail :too_few }
@@ -195,7 +191,7 @@ pub proof fn only_a_slip_is_blamed(marks: [Mark], setup: Setup, truth: Timeline,
 // the same frame, there's no alignment.
 pub proof fn one_moment_gives_no_drift(marks: [Mark], setup: Setup, moment: Frame) {
   claim if Alignment.new(marks, setup) returns fitted {
-    any mark in all_but(marks, fitted.slipped else -1) {
+    any mark in all_but(marks, fitted.slipped) {
       (mark.first - moment).abs() * 1_000_000 > setup.tolerance.micros() * setup.first_rate
     }
   }

@@ -29,11 +29,11 @@ export fn Alignment.drift_range_ppm(self) -> (F64, F64) {
 // those marks are good, the true drift is always in the range.
 pub proof fn the_range_is_what_the_marks_allow(marks: [Mark], setup: Setup, step: Step) {
   claim if Alignment.new(marks, setup) returns fitted {
-    fitted.step_range.has(step) == allow_step(all_but(marks, fitted.slipped else -1), setup, step)
+    fitted.step_range.has(step) == allow_step(all_but(marks, fitted.slipped), setup, step)
   }
 
   if Alignment.new(marks, setup) returns fitted {
-    kept = all_but(marks, fitted.slipped else -1)
+    kept = all_but(marks, fitted.slipped)
     if find_slowest_steps(kept, setup) is some(slowest_steps) {
       the_wander_widens_the_range(kept, setup, slowest_steps, step)
     }

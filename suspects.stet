@@ -11,9 +11,13 @@ import ./fit { Mark }
 import ./setup { Setup }
 import ./timeline { Frame, Timeline }
 
-// The marks other than this one and its copies.
-pub spec fn all_but(marks: [Mark], index: Int) -> [Mark] {
-  if 0 <= index < marks.size { marks.filter(mark => mark != marks[index]) } else { marks }
+// The marks that are kept if the one at this index is set aside with its copies, or if none is.
+pub spec fn all_but(marks: [Mark], set_aside: Int?) -> [Mark] {
+  if set_aside is some(index) and 0 <= index < marks.size {
+    marks.filter(mark => mark != marks[index])
+  } else {
+    marks
+  }
 }
 
 // Whether the other marks would make sense if this one and its copies were the only slip.
