@@ -22,10 +22,15 @@ pub spec fn Steps.has(self, step: Int) -> Bool { @low <= step <= @high }
 
 pub fn Steps.nearest(self, step: Int) -> Step { step.clamp(@low, @high) }
 
-// Where the first track's frame 0 falls. It's negative if the second recorder was started later.
-pub type Offset = i128 where -(1 << 100) <= it <= 1 << 100
+// A bound on a line's offset, and on the position of a bend. The fastest step covers 2^99 units
+// in the longest take, and twice that leaves room for a mark's own position and the slack. It's
+// also small enough that no frame's position on such a line overflows an i128.
+const max_position: i128 = 1 << 100
 
-// How far a good mark may be from a timeline.
+// Where the first track's frame 0 falls. It's negative if the second recorder was started later.
+pub type Offset = i128 where -max_position <= it <= max_position
+
+// The most that a good mark may be from a timeline. It's 2^24 frames, which is over 10 s at 1 MHz.
 pub const max_slack: i128 = 1 << 72
 
 // A steady drift. The second track starts no later than a mark could put it, so the first one's
@@ -103,7 +108,7 @@ pub fn Timeline.straight(line: Line) -> Timeline {
 // Has the timeline go on from a frame with another step.
 pub fn Timeline.bend(edit self, frame: Frame, step: Step) {
   proved require @is_straight_from(frame), @steps.has(step)
-  proved require -max_slack <= @place(frame) <= 1 << 100
+  proved require -max_slack <= @place(frame) <= max_position
   claim @steps == old @steps and @is_straight_from(frame + 1)
   claim every other: Size {
     @place(other) == (old self).place(min(other, frame)) + max(other - frame, 0) * step
@@ -116,7 +121,7 @@ pub fn Timeline.bend(edit self, frame: Frame, step: Step) {
 // Bends the timeline at `from`, so that it arrives at exactly this position at `to`.
 pub fn Timeline.steer(edit self, from: Frame, to: Frame, position: i128) {
   require from < to
-  proved require @is_straight_from(from), -max_slack <= @place(from), position <= 1 << 100
+  proved require @is_straight_from(from), -max_slack <= @place(from), position <= max_position
   proved require (to - from) * @steps.low <= position - @place(from) <= (to - from) * @steps.high
   claim @steps == old @steps and @is_straight_from(to) and @place(to) == position
   claim every frame in 0..=from { @place(frame) == (old self).place(frame) }
@@ -129,7 +134,8 @@ pub fn Timeline.steer(edit self, from: Frame, to: Frame, position: i128) {
   @bend(from + left_over, step)
 }
 
-// A timeline follows this line as far as the frame `until`.
+// A timeline follows this line as far as the frame `until`. The last stretch has no end, so its
+// `until` is the largest Size.
 pub data Stretch { line: Line, until: Size }
 
 // Returns the straight stretch that leads on from a frame.
@@ -140,7 +146,7 @@ pub fn Timeline.stretch_from(self, frame: Size) -> Stretch {
   }
 
   passed = @bends.partition_point(bend => bend.frame <= frame)
-  stretch = Stretch { line: @line(passed), until: @bends.get(passed)?.frame else (1 << 56) }
+  stretch = Stretch { line: @line(passed), until: @bends.get(passed)?.frame else Size.largest() }
   prove every later in frame..=stretch.until {
     @place(later) == stretch.line.offset + later * stretch.line.step
   } by {
@@ -153,7 +159,7 @@ pub fn Timeline.stretch_from(self, frame: Size) -> Stretch {
 // Returns the position on the second track of one of the first track's frames.
 pub fn Timeline.position(self, frame: Size) -> i128 {
   claim result == @place(frame)
-  claim result >= -(1 << 100)
+  claim result >= -max_position
 
   @stretch_from(frame).line.position(frame)
 }
