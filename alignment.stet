@@ -47,7 +47,7 @@ export fn Alignment.new(marks: [Mark], setup: Setup) -> Alignment fails BadMarks
   // The marks that are kept leave no more of the take at either end than they span.
   claim if succeeds { cover_the_take(all_but(marks, result.slipped), setup) }
 
-  // Marks that are all good are all kept.
+  // Marks that agree are all kept.
   claim if cover_two_moments(marks, setup) and can_be_explained(marks, setup) {
     if cover_the_take(marks, setup) {
       succeeds and result.slipped is none
@@ -56,7 +56,8 @@ export fn Alignment.new(marks: [Mark], setup: Setup) -> Alignment fails BadMarks
     }
   }
 
-  // A good mark is never blamed for a slip on another.
+  // A mark is set aside only if it's the only suspect. It can still be a good one, if slips at two
+  // moments outvote it.
   claim if succeeds and result.slipped is some(blamed) {
     blamed < marks.size and is_only_suspect(blamed, marks, setup)
   }

@@ -13,7 +13,7 @@ pub data Mark { first: Frame, second: Frame }
 // marks to real code has to require this, which is true of all marks that come from real code.
 pub spec fn fit_in_a_list(marks: [Mark]) -> Bool { marks.size <= Size.max_items() }
 
-// How far a good mark may be from the line, in the timeline's units.
+// How far a good mark may be from a timeline, in the timeline's units.
 pub type Slack = i128 where 0 <= it <= max_slack
 
 // How much faster one of a timeline's steps may be than another.

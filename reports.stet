@@ -18,9 +18,9 @@ export fn Alignment.drift_ppm_at(self, first: Frame) -> F64 {
   @setup.drift_ppm(Int(@timeline.position(first + 1) - @timeline.position(first)))
 }
 
-// Returns the least and the most drift that the marks allow at any moment. If they're far apart,
-// the tracks may part beyond the outermost marks, and the recordist should add one nearer to each
-// end.
+// Returns the least and the most drift that the marks allow at any moment. They're at least the
+// wander apart whatever is marked, unless the drift limit is narrower. If they're much further
+// apart than that, the tracks may part beyond the outermost marks, so add one nearer to each end.
 export fn Alignment.drift_range_ppm(self) -> (F64, F64) {
   (@setup.drift_ppm(@step_range.low), @setup.drift_ppm(@step_range.high))
 }

@@ -32,14 +32,14 @@ fn middle_third(first: Int, second: Int) -> List<Mark> {
   exact_marks([20m, 40m]).map(mark => moved(mark, first, second))
 }
 
-test "the tail may most the span, on either track" {
+test "the tail may be as long as the span, on either track" {
   marks = middle_third(0, 0)
   (first, second) = each((0, 0), (1, 0), (0, 1))
   expect Alignment.new(marks, longer_hour(first, second)).set_aside() is none
   expect Alignment.new(marks, longer_hour(1, 1)) fails :uncovered(:end, none)
 }
 
-test "the head may most the span, on either track" {
+test "the head may be as long as the span, on either track" {
   (first, second) = each((1, 0), (0, 1))
   expect Alignment.new(middle_third(first, second), hour_setup).set_aside() is none
   expect Alignment.new(middle_third(1, 1), hour_setup) fails :uncovered(:start, none)

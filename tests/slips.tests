@@ -106,7 +106,7 @@ test "a slip that was given twice doesn't outvote a good mark" {
   expect Alignment.new([early, slip, slip, late], usual) fails :ambiguous([0, 1])
 }
 
-test "setting a mark aside has to leave two moments" {
+test "marks of one moment don't outvote a lone mark of another" {
   marks = with_slip(fast_marks([1m, 1m, 59m]), 2, 441_000)
   expect Alignment.new(with_slip(marks, 1, 1), usual) fails :ambiguous([0, 1, 2])
 
