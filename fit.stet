@@ -44,6 +44,11 @@ spec fn suits_after(step: Int, wander: Int, a: Mark, marks: [Mark], slack: Slack
 
 spec fn allows(steps: Steps?, step: Int) -> Bool { steps is some(range) and range.has(step) }
 
+// Whether both of the pair are among the marks, if there's a pair yet.
+spec fn is_among(pair: (Mark, Mark)?, marks: [Mark]) -> Bool {
+  if pair is some((a, b)) { marks.has(a) and marks.has(b) } else { true }
+}
+
 pub type Comparison =
   // The marks agree, and each of these could be a timeline's slowest step.
   | agree(Steps)
@@ -70,6 +75,7 @@ pub fn compare_pairs(marks: [Mark], candidates: Steps, wander: Wander, slack: Sl
 
   var steps = candidates, low_pair: (Mark, Mark)? = none, high_pair: (Mark, Mark)? = none
   for i, a in marks {
+    invariant is_among(low_pair, marks) and is_among(high_pair, marks)
     invariant every step: Step {
       steps.has(step)
         == (candidates.has(step)
@@ -78,6 +84,7 @@ pub fn compare_pairs(marks: [Mark], candidates: Steps, wander: Wander, slack: Sl
 
     spec before = steps
     for j, b in marks {
+      invariant is_among(low_pair, marks) and is_among(high_pair, marks)
       invariant every step: Step {
         steps.has(step) == (before.has(step) and suits_after(step, wander, a, marks[..j], slack))
       }
