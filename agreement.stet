@@ -48,7 +48,17 @@ pub fn find_clash(marks: [Mark], setup: Setup) -> List<Mark>? {
   }
 
   proof agreement_is_exact(marks, setup)
-  if compare(marks, setup) is :clash(clash) { Set.of(clash).keys() } else { none }
+  :clash(clash) = compare(marks, setup) else return none
+
+  // The search for suspects compares these again and again, so repeats would slow it.
+  var distinct = List<Mark>()
+  for mark in clash {
+    invariant every found in distinct { marks.has(found) }
+
+    distinct.push_unique(mark)
+  }
+
+  distinct
 }
 
 // Whether the steps from this one to a whole wander faster are plausible, and suit the marks.
@@ -71,7 +81,8 @@ pub fn find_slowest_steps(marks: [Mark], setup: Setup) -> Steps? {
   compare(marks, setup).slowest_steps()
 }
 
-fn compare(marks: [Mark], setup: Setup) -> Comparison {
+// This is inline because the call would be a few percent of aligning just two marks.
+inline fn compare(marks: [Mark], setup: Setup) -> Comparison {
   // A slowest step has to leave room for the whole wander above it.
   (plausible, wander) = (setup.plausible_steps(), setup.wander())
   candidates = Steps { low: plausible.low, high: plausible.high - wander }
