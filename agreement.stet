@@ -1,6 +1,6 @@
 // Says what it means for marks to agree under a Setup, and decides whether they do.
 
-import ./fit { Comparison, Mark, compare_pairs, fit_in_a_list, suits_all }
+import ./fit { Comparison, Mark, compare_pairs, have_a_real_size, suits_all }
 import ./route { has_timeline, passes, passing_suits_all }
 import ./setup { Setup, are_allowed, is_tolerated }
 import ./timeline { Frame, Step, Steps, Timeline, keeps_to_its_steps, one_frame }
@@ -91,7 +91,7 @@ inline fn compare(marks: [Mark], setup: Setup) -> Comparison {
 
 // Comparing the marks two at a time is enough to tell whether one timeline explains them all.
 pub proof fn agreement_is_exact(marks: [Mark], setup: Setup) {
-  require fit_in_a_list(marks)
+  require have_a_real_size(marks)
   claim can_be_explained(marks, setup) == (find_slowest_steps(marks, setup) is not none)
 
   if find_slowest_steps(marks, setup) is some(slowest_steps) {
@@ -109,7 +109,7 @@ pub proof fn the_wander_widens_the_range(
   slowest_steps: Steps,
   step: Step,
 ) {
-  require fit_in_a_list(marks)
+  require have_a_real_size(marks)
   require every low: Step {
     slowest_steps.has(low) == could_be_slowest(low, marks, setup)
   }
@@ -132,7 +132,7 @@ pub proof fn the_wander_widens_the_range(
 }
 
 proof fn suited_steps_are_allowed(marks: [Mark], setup: Setup, low: Step, step: Step) {
-  require fit_in_a_list(marks)
+  require have_a_real_size(marks)
   require could_be_slowest(low, marks, setup), low <= step <= low + setup.wander()
   claim allow_step(marks, setup, step)
 

@@ -30,8 +30,8 @@ test "a climb stays within the slack of every target" {
     == [5.0, 5.0, 5.0, 5.0, 9.0]
 }
 
-test "no allowed move brings a climb closer to its targets" (start: i8, rest: List<(i8, u8)>) {
-  targets = [F64(start)] + rest.map(next => F64(next.0))
+test "no allowed move brings a climb closer to its targets" (target: i8, rest: List<(i8, u8)>) {
+  targets = [F64(target)] + rest.map(next => F64(next.0))
   max_rises = rest.map(next => F64(next.1 / 4))
   heights = closest_climb(targets, max_rises, 256.0)
 

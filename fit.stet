@@ -11,7 +11,7 @@ pub data Mark { first: Frame, second: Frame }
 
 // A list in a proof can be longer than any that a program could hold. So a lemma that passes its
 // marks to real code has to require this, which is true of all marks that come from real code.
-pub spec fn fit_in_a_list(marks: [Mark]) -> Bool { marks.size <= Size.max_items() }
+pub spec fn have_a_real_size(marks: [Mark]) -> Bool { marks.size <= Size.max_items() }
 
 // How far a good mark may be from a timeline, in the timeline's units.
 pub type Slack = i128 where 0 <= it <= max_slack

@@ -70,21 +70,20 @@ test "the line is moved to reach a mark that least squares would miss" {
   expect line == Line { offset: 8 * one_frame, step: one_frame }
 }
 
-type Wobble = Int where -50 <= it <= 50
+type Roughness = Int where -50 <= it <= 50
 
-test "a few marks show any disagreement" (rough: List<(u8, Wobble)>, wanders: Bool) {
-  marks =
-    rough.map(((at, wobble)) => Mark { first: 1000 * at, second: 1000 * at + 50 + wobble / 3 })
+test "a few marks show any disagreement" (rough: List<(u8, Roughness)>, wanders: Bool) {
+  marks = rough.map(((at, late)) => Mark { first: 1000 * at, second: 1000 * at + 50 + late / 3 })
   wander = if wanders { one_frame / 4096 } else { 0 }
   if compare_pairs(marks, near_one, wander, ten_frames) is :clash(clash) {
     expect compare_pairs(clash, near_one, wander, ten_frames) is :clash(_)
   }
 }
 
-test "the fit is least squares, wherever the marks are" (rough: [(u16, Wobble); 5], far: Bool) {
+test "the fit is least squares, wherever the marks are" (rough: [(u16, Roughness); 5], far: Bool) {
   from = if far { max_frames - (1 << 30) } else { 0 }
-  marks = ([(u16(0), 0), (u16(65_535), 0)] + rough.map(((at, wobble)) => (at, Int(wobble)))).map(
-    ((at, wobble)) => Mark { first: from + 1000 * at, second: from + 1000 * at + 99 + wobble }
+  marks = ([(u16(0), 0), (u16(65_535), 0)] + rough.map(((at, late)) => (at, Int(late)))).map(
+    ((at, late)) => Mark { first: from + 1000 * at, second: from + 1000 * at + 99 + late }
   )
 
   // This is wide enough that the fit never has to be moved.

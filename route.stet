@@ -3,7 +3,7 @@
 // The route comes from floats, and nothing is taken for granted about it. Where it breaks a limit,
 // the timeline leaves it by just as much as it has to.
 
-import ./fit { Mark, Slack, fit_in_a_list, suits, suits_all }
+import ./fit { Mark, Slack, have_a_real_size, suits, suits_all }
 import ./timeline { Frame, Line, Step, Steps, Timeline, keeps_to_its_steps, max_frames, one_frame }
 
 // A position for each mark, and the steps to take before the first of them and after the last.
@@ -93,7 +93,7 @@ fn nearest_in_reach(wanted: i128, frame: Frame, marks: [Mark], steps: Steps, sla
 // and it can end with any of them.
 pub proof fn has_timeline(marks: [Mark], steps: Steps, slack: Slack, step_after: Step) {
   require suits_all(steps.low, steps.high - steps.low, marks, slack), steps.has(step_after)
-  require fit_in_a_list(marks)
+  require have_a_real_size(marks)
   claim any timeline: Timeline {
     timeline.steps == steps
       and passes(timeline, marks, slack)

@@ -7,7 +7,7 @@ import ./agreement {
   find_clash,
 }
 import ./bad_marks { BadMarks }
-import ./fit { Mark, fit_in_a_list }
+import ./fit { Mark, have_a_real_size }
 import ./setup { Setup }
 import ./timeline { Frame, Timeline }
 
@@ -68,7 +68,7 @@ pub spec fn are_the_suspects(suspects: [Size], marks: [Mark], setup: Setup) -> B
 
 // If slips of one moment make the marks disagree, and there's any suspect, then a slip is one.
 pub proof fn a_slip_is_a_suspect(marks: [Mark], setup: Setup, truth: Timeline, slips: [Mark]) {
-  require fit_in_a_list(marks)
+  require have_a_real_size(marks)
   require explains(truth, marks.filter(mark => not slips.has(mark)), setup)
   require not cover_two_moments(slips, setup)
   claim if slips.size <= 1 or any index in 0..marks.size { could_be_slip(index, marks, setup) } {
@@ -107,7 +107,7 @@ pub proof fn agreement_singles_out_no_mark(marks: [Mark], setup: Setup) {
 
 // Setting a mark aside leaves two moments. If the rest were of one, they'd be suspects too.
 pub proof fn one_moment_outvotes_no_mark(slip: Size, marks: [Mark], setup: Setup) {
-  require fit_in_a_list(marks),
+  require have_a_real_size(marks),
     slip < marks.size,
     cover_two_moments(marks, setup),
     is_only_suspect(slip, marks, setup)
