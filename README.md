@@ -124,33 +124,8 @@ and three can seldom show which slipped, unless it's so large that no clock coul
 can a cluster of marks check a lone one far away. `drift_range_ppm()` says how well the marks pin
 the drift down, and `second_position(frame)` lets you show how far each is from the fit.
 
-Show the recordist which mark was set aside, since it can be a good one. These are the limits:
-
-- **Slips at two moments can outvote a good mark,** though they're usually refused. With marks at 1,
-  20, 39 and 59 minutes, and the middle two 100 and 200 ms late, the last is set aside and the hour
-  ends 310 ms out. One wrong note counts as two slips if its marks are more than twice the tolerance
-  apart on the first track, which is 192 frames by default at 48 kHz. With good marks at 1 and 59
-  minutes, and two at 58 that are 200 ms late and 193 frames apart, the one at 59 is set aside and
-  the hour ends 207 ms out. The lengths catch neither case.
-- **Audio that a recorder lost looks like a slip,** and the marks can't tell them apart. With exact
-  marks every ten minutes for an hour, and 500 ms lost from the second track at 55 minutes, the last
-  mark is set aside and the last five minutes are 500 ms out, with or without the lengths.
-- **A cluster can miss a slip on a lone far mark.** Marks at 1 to 4 minutes can't expose a slip of
-  70 ms at 59, and the end is then that far out, with or without the lengths.
-- **The drift is taken to keep within the wander and the limit.** Otherwise good marks look wrong,
-  and a lone far one can be set aside. With no wander, and marks at 1, 10, 20, 30 and 59 minutes, a
-  clock that speeds up by 20 ppm over the hour loses the last and ends 19 ms out. (A wander of 20
-  keeps all five.) At 1,020 ppm, marks at 0, 1, 2 and 59 minutes lose the last too, and end 70 ms
-  out. Given the lengths, both of these are refused as `Uncovered`, but the rest of the marks can
-  cover the take in other such cases.
-- **The search for a slip is meant for a few marks.** Its time grows with the square of their
-  number: 5 ms for 300, and 0.3 s for 2,000. That can become the cube if each moment has many marks.
-
-**If a mark that's set aside is right by ear, don't trust the result in that part of the take.**
-Check the other marks, and then add some between it and its neighbor. If the echo starts all at
-once, a recorder lost audio there, and no timeline can jump. Cut both tracks at that point, and line
-up each part as a take of its own, with its own marks. If the echo grows slowly, the clock is at
-fault, so raise the wander or the drift limit.
+The search for a slip is meant for a few marks. Its time grows with the square of their number, to
+about 0.1 s for 2,000, and can grow with the cube if each moment has many marks.
 
 ## The ends of the take
 
@@ -163,15 +138,8 @@ the span. The three are compared exactly, in seconds at each track's stated rate
 - The *tail* runs from a track's latest kept mark to its end, on whichever track that's shorter. A
   mark at or past the end leaves none.
 
-Once marks are accepted, **the ends of the take are at most about six times the tolerance out:
-12.02 ms at the defaults,** and under seven times the tolerance at any drift limit. Between the marks
-it's twice the tolerance. That takes the kept marks to be good, and the drift to be steady and within
-the limit. It doesn't cover time when only one recorder ran, or audio past the lengths that you gave.
-A wander adds to both figures, as the next section says.
-
 The lengths have no say in which mark is set aside, in the fit or in the stream, which takes a track
-of any length. Without them, marks a few seconds apart are accepted, and can leave the end of an hour
-seconds out. Only `drift_range_ppm()` warns of that.
+of any length.
 
 ## A clock that warms
 
@@ -192,41 +160,73 @@ or set aside. The drift that you then see tells you what to give next time.
 **Mark about every ten minutes, and near both ends.** The fit only knows where the clock went at the
 marks, so mark more often while the temperature is changing fast. Marks seconds apart add little.
 
-**How far out the take can be.** A ppm is 0.06 ms a minute. If the kept marks are good, and the
-clocks keep within the wander and the limit:
-
-| Where | At most | At the default tolerance, with a wander of 10 |
-|-|-|-|
-| Between two marks | Twice the tolerance, plus the wander over half the time between them | 7 ms, for marks 10 minutes apart |
-| At the ends, if you gave the lengths | About six times the tolerance, plus twice the wander over the time beyond the outermost mark | 13.3 ms a minute beyond it, and 24.1 ms at 10 minutes |
-
-Those are for the worst marks and the worst clock. One that warms smoothly does far better: from 50
-to 55 ppm over three hours, nine exact marks keep it within 0.2 ms all the way. Beyond the outermost
-marks the fit goes on at a steady drift, whatever the clock did.
-
-**The price is that the more wander you allow, the larger the slip that can pass for it.** Such a
-slip is kept, and the timeline bends to meet it, so the take is about that far out at that mark.
-With a steady clock, and exact marks every ten minutes for an hour, these slips go unnoticed:
-
-| Wander | On a mark in the middle | On the first or the last |
-|-|-|-|
-| 0 | Up to 4 ms | Up to 5 ms |
-| 10 | 7 ms | 11 ms |
-| 100 | 34 ms | 65 ms |
-
-That's about twice the tolerance, plus the wander over half the time to the next mark, or over all
-of it at an end. So closer marks catch smaller slips. A slip can be larger still if its neighbors
-are rough, or the clock itself bent the other way.
-
-**Beyond an outermost mark, such a slip grows,** since the fit takes it for drift and goes on that
-way. With the lengths, a wander of 100 and marks at 0, 10, 20 and 30 minutes, the last 60 ms late,
-all four are kept and the hour ends 240 ms out. So mark near both ends, and check those by ear.
-
 `drift_ppm_at(frame)` gives the drift from a frame of the first track to the next, to draw how the
 clock moved. Between rough marks that are close together, it shows their roughness too. With a
 wander, `drift_ppm()` is the mean from the earliest kept mark to the latest, and `drift_range_ppm()`
 covers every drift that the marks allow at any moment, so it's at least as wide as the wander unless
 the drift limit is narrower.
+
+## How an accepted take can still be out
+
+**Good marks leave a small error.** If the kept marks are good, and the clocks keep within the limit
+and the wander, these are the most that a frame can be out. A ppm adds up to 0.06 ms in a minute.
+
+| Where | At most | At the defaults | With a wander of 10 |
+|-|-|-|-|
+| Between two marks | Twice the tolerance, plus the wander over half the time between them | 4 ms | 7 ms, for marks 10 minutes apart |
+| Beyond the marks, if you gave the lengths | About six times the tolerance (under seven at any drift limit), plus twice the wander over the time to the nearest mark | 12.02 ms | 13.3 ms after a minute, and 24.1 ms after 10 |
+
+The second row doesn't cover time when only one recorder ran, or audio past the lengths that you
+gave. Both rows are for the worst marks and the worst clock. A clock that warms smoothly from 50 to
+55 ppm over three hours stays within 0.2 ms of a fit to nine exact marks.
+
+**The marks can also hide a larger error.** In these examples the take is an hour long unless they
+say otherwise, and giving the lengths only helps where they say so.
+
+1. **Without the lengths, marks that are seconds apart are accepted,** and can leave the end seconds
+   out. Only `drift_range_ppm()` warns of that.
+2. **A slip is kept if the other marks can't expose it.** Two marks can't check each other, so a slip
+   of 3 s on one can leave the end 3 s out. Nor can a cluster check a lone far mark. Marks at 1 to 4
+   minutes miss a slip of 70 ms at 59, and the end is then that far out.
+3. **The more wander you allow, the larger the slip that passes for it.** The timeline bends to meet
+   the slip, so the take is about that far out at that mark. With a steady clock, and exact marks
+   every ten minutes, the slips in this table go unnoticed. Closer marks catch smaller ones, while
+   rough neighbors, or a clock that bent the other way, let larger ones through.
+
+   | Wander | On a mark in the middle | On the first or the last |
+   |-|-|-|
+   | 0 | Up to 4 ms | Up to 5 ms |
+   | 10 | 7 ms | 11 ms |
+   | 100 | 34 ms | 65 ms |
+
+4. **Such a slip grows beyond an outermost mark,** since the fit takes it for drift. With a wander of
+   100 and marks at 0, 10, 20 and 30 minutes, the last 60 ms late, the hour ends 240 ms out. So check
+   the outermost marks by ear.
+5. **Slips at two moments can outvote a good mark,** though they're usually refused. With marks at 1,
+   20, 39 and 59 minutes, and the middle two 100 and 200 ms late, the last is set aside and the hour
+   ends 310 ms out. One wrong note counts as two slips if its marks are more than twice the tolerance
+   apart, which is 192 frames by default at 48 kHz. With good marks at 1 and 59 minutes, and two at
+   58 that are 200 ms late and 193 frames apart, the one at 59 is set aside and the hour ends 207 ms
+   out.
+6. **Audio that a recorder lost looks like a slip.** With marks every ten minutes, and 500 ms lost
+   from the second track at 55 minutes, the last mark is set aside and the last five minutes are
+   500 ms out.
+7. **A clock that breaks the wander or the limit makes good marks look wrong.** With no wander, and
+   marks at 1, 10, 20, 30 and 59 minutes, a clock that speeds up by 20 ppm has the last set aside and
+   ends 19 ms out. A wander of 20 keeps all five. At 1,020 ppm, marks at 0, 1, 2 and 59 minutes lose
+   the last too, and end 70 ms out. The lengths would refuse both of these, but not every such case.
+8. **Beyond the marks, the fit goes on at a steady drift, whatever the clock did.** With a wander,
+   that's the trend over a quarter of the span or more, so it mostly undoes a late change. With a
+   wander of 40, marks every ten minutes up to 170, and a drift that goes from 0 to 20 ppm at 150,
+   `drift_ppm_at` falls from 20.0 to 7.4 at the last mark, and three hours end 7.6 ms out.
+9. **Rounding leaves a tiny delay.** A mark is a whole frame, which can move it by half of one. The
+   speed is rounded to 2^-48, which comes to about a millionth of a frame in an hour at 192 kHz, and
+   to 1/100 in the longest take.
+
+**Show the recordist which mark was set aside. If it's right by ear, don't trust that part of the
+take.** Check the other marks, and then add some between it and its neighbor. If the echo starts all
+at once, a recorder lost audio there, so cut both tracks at that point and line up each part with
+its own marks. If the echo grows slowly, raise the wander or the drift limit.
 
 ## Sound and speed
 
@@ -235,12 +235,9 @@ The filters are Kaiser-windowed sincs, 192 taps long when the rate isn't lowered
 out with errors below -115 dB, and one that the first rate can't hold is cut by over 120 dB. That
 holds at every drift that the timeline takes, and where it bends.
 
-Those errors are measured from where the fitted timeline puts the tone. How well that's placed is up
-to the marks, and rounding one to a whole frame can move it by half a frame. Exact marks leave just
-the rounding of the speed to 2^-48, which is about a millionth of a frame in an hour at 192 kHz and
-1/100 in the longest take. That's a delay and not a noise, but it shows if you subtract an ideal
-tone that's timed by the marks, and in a long take it can leave more than -115 dB. A delay that far
-below a frame doesn't count against "clean".
+Those errors are measured from where the fitted timeline puts the tone. A delay far below a frame
+doesn't count against "clean", though it shows if you subtract an ideal tone that's timed by the
+marks, and in a long take it can leave more than -115 dB.
 
 An hour at 44.1 kHz becomes 48 kHz in about 5 s on one core of a recent Xeon, at any wander, and
 with 300 marks as with three. At such rates a handle holds about 1 MB, and room for the most input
