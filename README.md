@@ -1,86 +1,87 @@
 # lockstep
 
-Keeps two recorders in step. It's a library, written in Stet, for an audio editor in Rust. Give it a
-few moments that were heard on both tracks, and both sample rates. It estimates the offset and the
-drift, sets aside a mark that slipped, and streams the second track onto the first one's clock. It
-can also follow a drift that changes as a recorder warms, and start anywhere in the take.
+Two recorders that are left running agree at first, but their clocks differ a little, and an hour
+later every sound has an echo. This library removes it. You give it both sample rates and a few
+*marks*, which are moments that were heard on both tracks. It estimates the drift, sets aside a mark
+that slipped, and streams the second track onto the first one's clock. It's written in Stet, for an
+audio editor in Rust. Files, playback and marking stay with the editor.
 
-## Using it
+## Lining up a take
 
-Build the crate, and add `stet_lockstep = { path = "dist/rust" }` to your dependencies:
+Build the crate, and run the small caller in hosts/rust, which lines up two hours of generated clicks:
 
-    stet release lockstep.stet --lib rust -o dist/rust
+```sh
+stet release lockstep.stet --lib rust -o dist/rust
+cargo run --release --manifest-path hosts/rust/Cargo.toml
+```
+
+In your own program, add `stet_lockstep = { path = "dist/rust" }` to the dependencies, with the path
+from your Cargo.toml. This is a whole main.rs:
 
 ```rust
 use stet_lockstep::{Alignment, Lengths, Mark, Resampler, Setup};
 
 fn main() -> Result<(), Box<dyn std::error::Error>> {
-    // Each mark is one moment, in frames from the start of each track.
+    // Each mark is one moment, in frames from the beginning of each track.
     let marks = [
         Mark { first: 480_000, second: 529_222 },
         Mark { first: 57_600_000, second: 53_010_846 },
-        Mark { first: 115_200_000, second: 105_942_000 }, // A slip of the hand.
+        Mark { first: 115_200_000, second: 105_942_000 }, // The hand slipped on this one.
         Mark { first: 172_800_000, second: 158_856_138 },
     ];
-    // With the tracks' lengths, marks are refused if they leave too much of the take unchecked.
     let lengths = Lengths { first: 173_280_000, second: 159_300_000 };
     let setup = Setup { lengths: Some(lengths), ..Setup::with_defaults(48_000, 44_100) };
     let alignment = Alignment::new(&marks, &setup)?;
-    if let Some(index) = alignment.set_aside()? {
-        println!("set aside the mark at index {index}"); // 2
-    }
-    println!("drift: {:.1} ppm", alignment.drift_ppm()?); // 50.0
+    assert_eq!(alignment.set_aside()?, Some(2));
+    assert_eq!(alignment.drift_ppm()?.round(), 50.0);
 
-    let second_track = vec![0.0; 10 * 44_100]; // Just its first 10 s, to keep this quick.
+    // Push the second track in chunks of any size, and pull what's ready after each.
+    let second_track = vec![0.0; 10 * 44_100]; // This is just its first 10 s.
     let mut resampler = Resampler::new(&alignment)?;
-    let mut buffer = [0.0; 4096];
     let mut aligned = Vec::new();
-    let mut chunks = second_track.chunks(1000);
-    loop {
-        let chunk = chunks.next();
-        match chunk {
-            Some(chunk) => resampler.push(chunk)?,
-            None => resampler.finish()?,
-        }
-        while let count @ 1.. = resampler.pull(&mut buffer)? {
-            aligned.extend_from_slice(&buffer[..count]);
-        }
-        if chunk.is_none() {
-            break;
-        }
+    for chunk in second_track.chunks(1000) {
+        resampler.push(chunk)?;
+        pull_all(&mut resampler, &mut aligned)?;
     }
-    println!("{} frames at 48 kHz", aligned.len());
+    resampler.finish()?;
+    pull_all(&mut resampler, &mut aligned)?;
+
+    // The second recorder was started 2 s earlier, so about 8 s are left, now at 48 kHz.
+    assert_eq!(aligned.len(), 383_981);
+    println!("lined up {} frames", aligned.len());
+    Ok(())
+}
+
+fn pull_all(resampler: &mut Resampler, out: &mut Vec<f32>) -> Result<(), Box<dyn std::error::Error>> {
+    let mut buffer = [0.0; 4096];
+    while let count @ 1.. = resampler.pull(&mut buffer)? {
+        out.extend_from_slice(&buffer[..count]);
+    }
     Ok(())
 }
 ```
 
 Frame n of the output belongs at frame n of the first track, with no filter delay to allow for. If
-the second recorder was started later, the output begins with silence. If it was started earlier,
-that part is left out. The output ends where the second track does. A `Resampler` takes one channel
-of `f32`, so for stereo make two from one `Alignment`.
+the second recorder was started later, the output begins with silence, and if it was started earlier,
+that part is left out. The output ends where the second track does. A `Resampler`, or *handle*, takes
+one channel, so for stereo make two from one `Alignment`.
 
-**A loud track can come out above full scale, and the library doesn't clip it.** A sound can peak
-between the frames that were recorded, and the output lands there. A full-scale square wave peaks at
-1.27, and noise that was clipped hard can pass 2. That would distort if it were saved as whole
-numbers, so measure the output's peak first, and turn it down or limit it.
-
-hosts/rust is a small caller. Its demo lines up an hour of generated clicks, and then another on a
-clock that warms:
-
-    cargo run --release --manifest-path hosts/rust/Cargo.toml
+**A loud track can come out above full scale, and the library doesn't clip it.** A full-scale square
+wave peaks at 1.27, and noise that was clipped hard can pass 2. So turn the output down or limit it
+before you save it as whole numbers.
 
 ## Playing from the cursor
 
 Make the handle with a *start*, which is any frame of the first track from 0 to 2^40. It tells you
-its *entry*, the frame of the second track to push from. In the example above, replace the lines
-that make `resampler` and `chunks` with these, and push, pull and finish as before:
+its *entry*, the frame of the second track to push from. In the example above, replace the line
+that makes `resampler` with these:
 
-```rust
+```rust,ignore
 let cursor = 5 * 48_000;
 let mut resampler = Resampler::starting_at(&alignment, cursor)?;
 let entry = usize::try_from(resampler.entry()?)?; // In a file, seek to this frame.
 // The entry can be past the track's end. Then there's nothing to push.
-let mut chunks = second_track.get(entry..).unwrap_or_default().chunks(1000);
+let second_track = second_track.get(entry..).unwrap_or_default();
 ```
 
 Frame k of the output belongs at frame start + k of the first track, and has the same bits as when
@@ -148,7 +149,7 @@ at one moment of the take may differ from the drift at any other, as a whole num
 With a wander, the timeline runs straight from each kept mark to the next, and the stream follows
 it.
 
-```rust
+```rust,ignore
 let setup = Setup { wander_ppm: 10, ..Setup::with_defaults(48_000, 44_100) };
 ```
 

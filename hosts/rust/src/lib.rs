@@ -35,3 +35,8 @@ pub fn play(
     resampler.finish()?;
     drain(&mut resampler)
 }
+
+/// Has `cargo test` run README.md's example as it's shown there.
+#[cfg(doctest)]
+#[doc = include_str!("../../../README.md")]
+struct Readme;
