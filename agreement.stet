@@ -53,6 +53,7 @@ pub fn find_clash(marks: [Mark], setup: Setup) -> List<Mark>? {
   // The search for suspects compares these again and again, so repeats would slow it.
   var distinct = List<Mark>()
   for mark in clash {
+    // Each comes from the clash, which has only marks that were given.
     invariant every found in distinct { marks.has(found) }
 
     distinct.push_unique(mark)

@@ -75,6 +75,7 @@ pub fn compare_pairs(marks: [Mark], candidates: Steps, wander: Wander, slack: Sl
 
   var steps = candidates, low_pair: (Mark, Mark)? = none, high_pair: (Mark, Mark)? = none
   for i, a in marks {
+    // A clash is made of these pairs, so this is why it has only marks that were given.
     invariant is_among(low_pair, marks) and is_among(high_pair, marks)
     invariant every step: Step {
       steps.has(step)
@@ -84,6 +85,7 @@ pub fn compare_pairs(marks: [Mark], candidates: Steps, wander: Wander, slack: Sl
 
     spec before = steps
     for j, b in marks {
+      // A pair is only ever replaced by `a` and `b`.
       invariant is_among(low_pair, marks) and is_among(high_pair, marks)
       invariant every step: Step {
         steps.has(step) == (before.has(step) and suits_after(step, wander, a, marks[..j], slack))
